@@ -1,0 +1,78 @@
+// These tests run the real main on a simulated network, disk and clock.
+import tasks
+import server/scenarios { checkpoint, power_loss, send_sigterm, start, write_bytes }
+
+with scenarios
+
+fn token_of(writer: Str) -> Text { "{writer}-0123456789abcdef" }
+
+// Starts the server, with a connection named after each writer, who has signed in on it.
+fn with_server(scenario: fn()) {
+  writers = "WRITERS=ann:{token_of("ann")},bo:{token_of("bo")}"
+  scenarios.run(main, settings: ["--listen", "127.0.0.1:8090", writers], () => {
+    for writer in ["ann", "bo"] { sign_in(writer, writer) }
+    scenario()
+  })
+}
+
+fn sign_in(connection: Str, writer: Str) {
+  expect send(connection, "LOGIN {token_of(writer)}") == "OK {writer}"
+}
+
+// Sends a request on the named connection, which stays open. Returns the reply, which is empty if
+// there wasn't one.
+fn send(connection: Str, request: Str) -> Text {
+  write_bytes(connection, "{request}\n", 10s).bytes().utf8_lossy().trim_end()
+}
+
+// ## Connections
+
+test "a stranger gets one reply, and nothing that they send is run" {
+  with_server(() => {
+    first_line = each("OPEN exile", "LOGIN", "LOGIN wrong", "")
+    reply = write_bytes("stranger", "{first_line}\nOPEN exile\n", 1s)
+    lines = reply.bytes().utf8_lossy().lines().map(line => copy line)
+    expect lines.size == 1 and lines[0].starts_with("ERR login ") and reply.is_closed()
+    expect send("ann", "OPEN exile") == "OK new"
+  })
+}
+
+test "a writer's slip keeps the connection open, and QUIT or an endless line closes it" {
+  with_server(() => {
+    expect send("ann", "OPEN") == "ERR syntax write OPEN story"
+    goodbye = write_bytes("ann", "quit\r\n", 1s)
+    expect goodbye.bytes() == "OK bye\n" and goodbye.is_closed()
+
+    cut_off = write_bytes("bo", "x".repeat(2_000), 1s)
+    expect cut_off.bytes() == "ERR syntax a line may have 1024 bytes\n" and cut_off.is_closed()
+  })
+}
+
+test "a shutdown doesn't wait for an idle writer" {
+  with_server(() => {
+    since = checkpoint()
+    send_sigterm()
+    expect since.exit_codes() == [0]
+    expect checkpoint().at - since.at < 1000
+  })
+}
+
+// ## Drafts
+
+test "a draft stays its writer's after a power failure" {
+  with_server(() => {
+    expect send("ann", "OPEN exile") == "OK new"
+    power_loss()
+    start([])
+    for writer in ["ann", "bo"] { sign_in("{writer}-again", writer) }
+    expect send("bo-again", "OPEN exile") == "ERR taken another story or draft is called exile"
+    expect send("ann-again", "OPEN exile") == "OK resumed"
+  })
+}
+
+test "when two writers want one name at once, one gets it" {
+  with_server(() => {
+    replies = simulate(only: [], () => tasks.map(["ann", "bo"], it => send(it, "OPEN exile")))
+    expect replies.sorted() == ["ERR taken another story or draft is called exile", "OK new"]
+  })
+}

@@ -1,0 +1,78 @@
+// Handles one connection: it signs the writer in, and then answers each line.
+import error
+import net
+import server/auth_throttle
+import server/config
+import server/listener
+import ./protocol
+import ./refusal { Refusal }
+import ./session { Session }
+
+const max_line_size = 1_024
+
+pub const options: listener.Options = listener.Options {
+  idle_timeout: 1h,  // A writer may think for a long time between two statements.
+  request_read_timeout: 30s,
+  shutdown_timeout: 4s,
+  files_per_connection: 0,
+}
+
+pub fn handle_connection(edit connection: listener.Connection, tokens: config.Tokens) {
+  writer = sign_in(edit connection, tokens) else return
+  var session = Session(writer)
+  loop {
+    connection.mark_idle()  // A shutdown doesn't wait for a connection that is between requests.
+    line = connection.read_line(max_line_size)
+    request = protocol.parse(line) catch refusal {
+      connection.send("ERR {refusal.line()}\n")
+      continue
+    }
+
+    reply = session.respond(request) catch e {
+      match e {
+        Refusal(refusal) => "ERR {refusal.line()}"
+        error.Error(failure) => {
+          Log.line("can't carry out a request: {failure}")
+          outcome = if failure.had_no_effect() { "nothing was" } else { "it may have been" }
+          return connection.send("ERR down {outcome} saved\n")
+        }
+      }
+    }
+
+    connection.send("{reply}\n")
+    if request is :quit { return }
+  }
+}
+
+// Returns the writer's name. A stranger gets just one line, since they may be speaking some other
+// protocol.
+fn sign_in(edit connection: listener.Connection, tokens: config.Tokens) -> Text? {
+  connection.mark_idle()
+  line = connection.read_line(max_line_size).utf8_lossy()
+  (command, rest) = line.trim().cut(' ')
+  token = (rest else "").trim()
+  if not command.equals_no_case_ascii("LOGIN") or token.is_empty() {
+    connection.send("ERR login begin with LOGIN token\n")
+    return none
+  }
+
+  match auth_throttle.verify_token_text(connection.socket, token, tokens) {
+    :valid(writer) => {
+      connection.send("OK {writer}\n")
+      return writer
+    }
+    :invalid => connection.send("ERR login that token is wrong\n")
+    :try_later => connection.send("ERR busy try again later\n")
+  }
+
+  none
+}
+
+// The listener calls this whenever a connection ends, unless handle_connection returned normally.
+pub fn send_goodbye(socket: net.Conn, reason: listener.EndReason) {
+  match reason {
+    :full => _ = Net.write(socket, "ERR busy try again later\n")
+    :too_long => _ = Net.write(socket, "ERR syntax a line may have {max_line_size} bytes\n")
+    :draining | :idle | :stopped(_) | :closed | :aborted => {}
+  }
+}
