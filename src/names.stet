@@ -15,3 +15,34 @@ pub fn parse_name(word: Str) -> Name? { Name.of(word) }
 expect parse_name("voyage-2") == "voyage-2"
 expect parse_name(each("", "2241", "-a", "Ada", "a/b", "a.b", "é")) is none
 expect parse_name("a".repeat(48)) is not none and parse_name("a".repeat(49)) is none
+
+// What a story can declare. A period or a character has two events, which are named by a suffix.
+pub table Kind | first_suffix: Str | last_suffix: Str {
+  event        | ""                | ""
+  period       | ".start"          | ".end"
+  character    | ".birth"          | ".death"
+}
+
+// Reads the name of something declared, and returns it in full, as in founding/ada. A name with no
+// story in front belongs to `own_story`.
+pub fn parse_thing(word: Str, own_story: Name?) -> Text? {
+  (first, second) = word.cut('/')
+  name = second else return "{try own_story}/{try parse_name(first)}"
+  "{try parse_name(first)}/{try parse_name(name)}"
+}
+
+// The same for an event, which may have a suffix, as in founding/ada.birth.
+pub fn parse_event(word: Str, own_story: Name?) -> Text? {
+  (thing, _) = word.cut('.')
+  suffix = word[thing.size..]
+  if not Kind.all.any(kind => suffix == kind.first_suffix or suffix == kind.last_suffix) {
+    return none
+  }
+
+  "{try parse_thing(thing, own_story)}{suffix}"
+}
+
+expect parse_event("meeting", "exile") == "exile/meeting"
+expect parse_event("founding/ada.birth", none) == "founding/ada.birth"
+expect parse_event("meeting", none) is none
+expect parse_event(each("a.", "a.middle", "a/", "/a", "a/b/c", "a.end.end"), "exile") is none
