@@ -39,7 +39,7 @@ pub fn is_impossible_loop(limits: [Limit], cited: [Size]) -> Bool {
   if cited.is_empty() or cited.any(at => at >= limits.size) { return false }
   start = limits[cited[0]].from
   var reached = start, total = 0
-  for done, at in cited {
+  for at in cited {
     invariant every days: List<Int> {
       if every i in 0..cited.size { holds(limits[cited[i]], days) } {
         start < days.size and reached < days.size and days[reached] - days[start] <= total

@@ -63,3 +63,29 @@ test "a long loop is cited in full" {
 
   expect false
 }
+
+test "the gaps are the tightest that the limits imply" (
+  drawn: List<(Event, Event, Length)>,
+  source: Event,
+) {
+  // Keep each limit that fits, so that long lists aren't all contradictions.
+  var all = List<Limit>()
+  for limit in limits_of(drawn) {
+    if is_possible(all + [limit]) { all.push(limit) }
+  }
+
+  network = solve(all, List.filled(event_count, 0))
+  most = tightest(all)
+  for event, gap in network.gaps_from(source) {
+    expect gap == Gap { least: most[event][source].map(days => -days), most: most[source][event] }
+  }
+
+  expect network.furthest(source, :forward, all.size / 2) == tightest(all[..all.size / 2])[source]
+}
+
+test "an order is certain only if the same day is ruled out too" {
+  network = solve(limits_of([(1, 0, 0), (2, 1, -1)]), [0, 0, 0])
+  expect network.compare(0, 1) == (Gap { least: 0, most: none }, none)
+  expect network.compare(0, 2) == (Gap { least: 1, most: none }, some(Order.before))
+  expect network.compare(2, 0) == (Gap { least: none, most: -1 }, some(Order.after))
+}

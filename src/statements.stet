@@ -1,12 +1,10 @@
 // The sentences that a writer can state, and what each one means.
 import ./calendar { DayRange }
+import ./gaps { Gap }
 import ./names { Kind, Name }
 import ./refusal { Refusal }
 
 const max_days = calendar.max_year * calendar.days_in_year
-
-// How many days one day comes after another, including both ends. A missing end has no limit.
-pub data Gap { least: Int?, most: Int? }
 
 // Events, periods and characters have their full names here, except where they're declared.
 pub type Statement =
