@@ -33,7 +33,7 @@ pub fn parse_thing(word: Str, own_story: Name?) -> Text? {
 
 // The same for an event, which may have a suffix, as in founding/ada.birth.
 pub fn parse_event(word: Str, own_story: Name?) -> Text? {
-  (thing, _) = word.cut('.')
+  thing = thing_of(word)
   suffix = word[thing.size..]
   if not Kind.all.any(kind => suffix == kind.first_suffix or suffix == kind.last_suffix) {
     return none
@@ -41,6 +41,9 @@ pub fn parse_event(word: Str, own_story: Name?) -> Text? {
 
   "{try parse_thing(thing, own_story)}{suffix}"
 }
+
+// Returns an event's name without its suffix.
+pub fn thing_of(event: Str) -> Str { event.cut('.').0 }
 
 expect parse_event("meeting", "exile") == "exile/meeting"
 expect parse_event("founding/ada.birth", none) == "founding/ada.birth"

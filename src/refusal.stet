@@ -10,6 +10,8 @@ pub type Refusal =
   | bad_length
   | backwards_range
   | story_name_taken(Name)
+  | no_statement(Int)
+  | in_use(citation: Text)
   | full(Text)
 
 // The word that a client can act on, and then an explanation for the writer.
@@ -23,6 +25,8 @@ pub fn Refusal.line(self) -> Text {
     :bad_length => "syntax a length is like 3 to 5 years, at least 2 weeks or 10 days"
     :backwards_range => "syntax that range ends before it starts"
     :story_name_taken(name) => "taken another story or draft is called {name}"
+    :no_statement(number) => "missing the draft has no statement {number}"
+    :in_use(citation) => "in-use it is needed by {citation}"
     :full(limit) => "full {limit}"
   }
 }

@@ -3,10 +3,9 @@ import server/saved_state
 import server/store
 import ./names { Name }
 import ./refusal { Refusal }
+import ./stories { Story }
 
 const max_drafts_per_writer = 50
-
-pub data Story { writer: Text }
 
 data DraftIndexes { writer: store.Index<Text> }
 

@@ -13,6 +13,16 @@ pub type Statement =
   | apart(earlier: Text, later: Text, gap: Gap)
   | during(event: Text, span: Text)
 
+// Whether it uses an event, a period or a character, other than by declaring it.
+pub fn Statement.refers_to(self, thing: Str) -> Bool {
+  match self {
+    :declare(_, _) => false
+    :dated(only, _) => names.thing_of(only) == thing
+    :apart(first, second, _) | :during(first, second) =>
+      names.thing_of(first) == thing or names.thing_of(second) == thing
+  }
+}
+
 const some_time: Gap = Gap { least: 1, most: none }
 
 // Reads a sentence that's stated in the given story.

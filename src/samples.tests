@@ -1,0 +1,14 @@
+// Helpers that several modules' tests share.
+import ./names { Name }
+import ./statements
+import ./stories { Story }
+
+// Makes a story from sentences that are separated by semicolons.
+pub fn story(name: Name, sentences: Str, writer: Str = "ann") -> Story {
+  var made = Story { writer }
+  for sentence in sentences.split(';') {
+    _ = made.add(sentence.trim(), statements.parse(sentence.words().list(), name))
+  }
+
+  made
+}

@@ -1,0 +1,44 @@
+// A story is one writer's numbered statements. A draft is a story that hasn't been accepted yet.
+import ./names { Name }
+import ./refusal { Refusal }
+import ./statements { Statement }
+
+const max_statements = 1_000
+
+// A statement, with the words that it was stated in.
+pub data Line { number: Int, text: Text, statement: Statement }
+
+// The lines are frozen because every question about the world gathers all of its stories.
+pub data Story {
+  writer: Text,
+  lines: Frozen<List<Line>> = Frozen.of([]),
+  last_number: Int = 0,  // A number is never used twice, so a repeated RETRACT is harmless.
+}
+
+pub fn Line.citation(self, story: Name) -> Text { "{story}#{@number} {@text}" }
+
+// Returns the statement's number. If the story already says the same thing, it's left as it is.
+pub fn Story.add(edit self, text: Str, statement: Statement) -> Int {
+  if @lines.first_where(line => line.statement == statement) is some(same) { return same.number }
+  if @lines.size >= max_statements {
+    fail Refusal.full("a story may have {max_statements} statements")
+  }
+
+  @last_number += 1
+  line = Line { number: @last_number, text, statement }
+  @lines.edit_value(lines => lines.push(line))
+  line.number
+}
+
+// `name` is the story's own.
+pub fn Story.retract(edit self, name: Name, number: Int) {
+  at = @lines.find_where(line => line.number == number) else fail Refusal.no_statement(number)
+  if @lines[at].statement is :declare(_, declared) {
+    thing = "{name}/{declared}"
+    if @lines.first_where(line => line.statement.refers_to(thing)) is some(user) {
+      fail Refusal.in_use(user.citation(name))
+    }
+  }
+
+  @lines.edit_value(lines => { _ = lines.remove(at) })
+}
