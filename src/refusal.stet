@@ -10,23 +10,31 @@ pub type Refusal =
   | bad_length
   | backwards_range
   | story_name_taken(Name)
+  | declared_twice(Text)
+  | no_event(Text)
+  | no_span(Text)
   | no_statement(Int)
   | in_use(citation: Text)
   | full(Text)
+  | contradiction(citations: List<Text>)
 
-// The word that a client can act on, and then an explanation for the writer.
-pub fn Refusal.line(self) -> Text {
+// After ERR comes a word that a client can act on, and then an explanation for the writer.
+pub fn Refusal.reply(self) -> Text {
   match self {
-    :unknown_command => "syntax there is no such command"
-    :usage(form) => "syntax write {form}"
-    :bad_name => "syntax a name is up to 48 of a-z, 0-9 and -, and starts with a letter"
-    :bad_sentence => "syntax there is no such sentence"
-    :bad_date => "syntax a date is like 2241, 2241-03 or 2241-03-15, and there are no leap days"
-    :bad_length => "syntax a length is like 3 to 5 years, at least 2 weeks or 10 days"
-    :backwards_range => "syntax that range ends before it starts"
-    :story_name_taken(name) => "taken another story or draft is called {name}"
-    :no_statement(number) => "missing the draft has no statement {number}"
-    :in_use(citation) => "in-use it is needed by {citation}"
-    :full(limit) => "full {limit}"
+    :unknown_command => "ERR syntax there is no such command"
+    :usage(form) => "ERR syntax write {form}"
+    :bad_name => "ERR syntax a name is up to 48 of a-z, 0-9 and -, and starts with a letter"
+    :bad_sentence => "ERR syntax there is no such sentence"
+    :bad_date => "ERR syntax a date is like 2241, 2241-03 or 2241-03-15, and there are no leap days"
+    :bad_length => "ERR syntax a length is like 3 to 5 years, at least 2 weeks or 10 days"
+    :backwards_range => "ERR syntax that range ends before it starts"
+    :story_name_taken(name) => "ERR taken another story or draft is called {name}"
+    :declared_twice(name) => "ERR taken {name} is already declared as something else"
+    :no_event(name) => "ERR missing there is no event {name}"
+    :no_span(name) => "ERR missing there is no period or character {name}"
+    :no_statement(number) => "ERR missing the draft has no statement {number}"
+    :in_use(citation) => "ERR in-use it is needed by {citation}"
+    :full(limit) => "ERR full {limit}"
+    :contradiction(citations) => "CONFLICT {citations.size}\n{citations.join("\n")}"
   }
 }

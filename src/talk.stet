@@ -24,13 +24,13 @@ pub fn handle_connection(edit connection: listener.Connection, tokens: config.To
     connection.mark_idle()  // A shutdown doesn't wait for a connection that is between requests.
     line = connection.read_line(max_line_size)
     request = protocol.parse(line) catch refusal {
-      connection.send("ERR {refusal.line()}\n")
+      connection.send("{refusal.reply()}\n")
       continue
     }
 
     reply = session.respond(request) catch e {
       match e {
-        Refusal(refusal) => "ERR {refusal.line()}"
+        Refusal(refusal) => refusal.reply()
         error.Error(failure) => {
           Log.line("can't carry out a request: {failure}")
           outcome = if failure.had_no_effect() { "nothing was" } else { "it may have been" }
