@@ -25,6 +25,14 @@ fn send(connection: Str, request: Str) -> Text {
   write_bytes(connection, "{request}\n", 10s).bytes().utf8_lossy().trim_end()
 }
 
+// Starts a draft, and states sentences that are separated by semicolons.
+fn write_draft(connection: Str, name: Str, sentences: Str) {
+  expect send(connection, "OPEN {name}") == "OK new"
+  for at, sentence in sentences.split(';').list() {
+    expect send(connection, "STATE {sentence}") == "OK {at + 1}"
+  }
+}
+
 // ## Connections
 
 test "a stranger gets one reply, and nothing that they send is run" {
@@ -39,7 +47,7 @@ test "a stranger gets one reply, and nothing that they send is run" {
 
 test "a writer's slip keeps the connection open, and QUIT or an endless line closes it" {
   with_server(() => {
-    expect send("ann", "OPEN") == "ERR syntax write OPEN story"
+    expect send("ann", "RETRACT") == "ERR syntax write RETRACT number"
     goodbye = write_bytes("ann", "quit\r\n", 1s)
     expect goodbye.bytes() == "OK bye\n" and goodbye.is_closed()
 
@@ -74,5 +82,39 @@ test "when two writers want one name at once, one gets it" {
   with_server(() => {
     replies = simulate(only: [], () => tasks.map(["ann", "bo"], it => send(it, "OPEN exile")))
     expect replies.sorted() == ["ERR taken another story or draft is called exile", "OK new"]
+  })
+}
+
+test "a statement that contradicts the draft is refused, until its opponent is retracted" {
+  with_server(() => {
+    write_draft("ann", "exile", "period voyage; voyage lasts 3 to 5 years")
+    expect send("ann", "STATE voyage lasts 6 years")
+      == "CONFLICT 2\nexile#2 voyage lasts 3 to 5 years\nexile#3 voyage lasts 6 years"
+    expect send("ann", "RETRACT 3") == "ERR missing the draft has no statement 3"
+    expect send("ann", "RETRACT 2") == "OK"
+    expect send("ann", "STATE voyage lasts 6 years") == "OK 3"
+  })
+}
+
+test "after an OPEN that's refused, statements don't go to the previous draft" {
+  with_server(() => {
+    write_draft("bo", "siege", "event a")
+    write_draft("ann", "exile", "event a")
+    expect send("ann", each("OPEN siege", "OPEN two words")).starts_with("ERR ")
+    expect send("ann", "STATE event b") == "ERR no-draft you have no draft open"
+  })
+}
+
+test "a connection can't reach a draft whose name has passed to another writer" {
+  with_server(() => {
+    write_draft("ann", "exile", "event a")
+    sign_in("laptop", "ann")
+    expect send("laptop", "OPEN exile") == "OK resumed"
+    expect send("laptop", "DISCARD") == "OK"
+    write_draft("bo", "exile", "event secret")
+
+    for request in ["STATE event b", "RETRACT 1", "DISCARD"] {
+      expect send("ann", request) == "ERR no-draft you have no draft open"
+    }
   })
 }

@@ -9,6 +9,7 @@ pub type Refusal =
   | bad_date
   | bad_length
   | backwards_range
+  | no_draft
   | story_name_taken(Name)
   | declared_twice(Text)
   | no_event(Text)
@@ -28,6 +29,7 @@ pub fn Refusal.reply(self) -> Text {
     :bad_date => "ERR syntax a date is like 2241, 2241-03 or 2241-03-15, and there are no leap days"
     :bad_length => "ERR syntax a length is like 3 to 5 years, at least 2 weeks or 10 days"
     :backwards_range => "ERR syntax that range ends before it starts"
+    :no_draft => "ERR no-draft you have no draft open"
     :story_name_taken(name) => "ERR taken another story or draft is called {name}"
     :declared_twice(name) => "ERR taken {name} is already declared as something else"
     :no_event(name) => "ERR missing there is no event {name}"

@@ -2,9 +2,10 @@
 import server/rules
 import ./names { Name }
 import ./protocol { Request }
+import ./refusal { Refusal }
 import ./state { database }
 
-pub type Session { writer: Text, open_draft: Name? = none }
+pub type Session { writer: Text, pub readonly open_draft: Name? = none }
 
 pub fn Session.new(writer: Str) -> Session { Session { writer } }
 
@@ -12,13 +13,33 @@ pub fn Session.new(writer: Str) -> Session { Session { writer } }
 pub fn Session.respond(edit self, request: Request) -> Text {
   match request {
     :open(name) => @open(name)
+    :state(text, statement) => {
+      name = @draft_name()
+      number =
+        database.change(rules.no_caller(), (state, _) => state.add(@writer, name, text, statement))
+      "OK {number}"
+    }
+    :retract(number) => {
+      name = @draft_name()
+      database.change(rules.no_caller(), (state, _) => state.retract(@writer, name, number))
+      "OK"
+    }
+    :discard => {
+      name = @draft_name()
+      database.change(rules.no_caller(), (state, _) => state.discard(@writer, name))
+      @open_draft = none
+      "OK"
+    }
     :quit => "OK bye"
   }
 }
 
-fn Session.open(edit self, name: Name) -> Text {
+fn Session.draft_name(self) -> Name { @open_draft else fail Refusal.no_draft }
+
+fn Session.open(edit self, wanted: Name?) -> Text {
   // If this is refused, commands that were sent behind it mustn't go to the previous draft.
   @open_draft = none
+  name = wanted else fail Refusal.bad_name
   is_new = database.change(rules.no_caller(), (state, _) => state.open_draft(@writer, name))
   @open_draft = name
   if is_new { "OK new" } else { "OK resumed" }

@@ -3,7 +3,9 @@ import server/saved_state
 import server/store
 import ./names { Name }
 import ./refusal { Refusal }
+import ./statements { Statement }
 import ./stories { Story }
+import ./world { Entry, World }
 
 const max_drafts_per_writer = 50
 
@@ -25,6 +27,24 @@ pub State is saved_state.Stored {
   fn rules(_before: State, _after: State, edit _tx: saved_state.Tx) {}
 }
 
+// ## Reading
+
+// Every use of a draft goes through here. A session can outlive its draft, and another writer may
+// then take the name.
+fn State.draft(self, writer: Str, name: Name) -> Story {
+  claim if succeeds { result.writer == writer }
+
+  draft = @drafts.get(name) else fail Refusal.no_draft
+  if draft.writer != writer { fail Refusal.no_draft }
+  draft
+}
+
+fn State.world_with(self, name: Name, draft: Story) -> World {
+  World.of([Entry { name, story: draft }])
+}
+
+// ## Changing
+
 // Starts a draft, unless the writer already has one of that name. Returns true if it's new.
 pub fn State.open_draft(edit self, writer: Str, name: Name) -> Bool {
   if @drafts.get(name) is some(draft) {
@@ -38,4 +58,24 @@ pub fn State.open_draft(edit self, writer: Str, name: Name) -> Bool {
 
   @drafts.insert(name, Story { writer })
   true
+}
+
+// Adds a statement to a draft, if everything can still be true. Returns its number.
+pub fn State.add(edit self, writer: Str, name: Name, text: Str, statement: Statement) -> Int {
+  var draft = @draft(writer, name)
+  number = draft.add(text, statement)
+  _ = @world_with(name, draft)
+  @drafts.put(name, draft)
+  number
+}
+
+pub fn State.retract(edit self, writer: Str, name: Name, number: Int) {
+  var draft = @draft(writer, name)
+  draft.retract(name, number)
+  @drafts.put(name, draft)
+}
+
+pub fn State.discard(edit self, writer: Str, name: Name) {
+  _ = @draft(writer, name)
+  @drafts.remove(name)
 }

@@ -23,7 +23,7 @@ pub fn handle_connection(edit connection: listener.Connection, tokens: config.To
   loop {
     connection.mark_idle()  // A shutdown doesn't wait for a connection that is between requests.
     line = connection.read_line(max_line_size)
-    request = protocol.parse(line) catch refusal {
+    request = protocol.parse(line, session.open_draft) catch refusal {
       connection.send("{refusal.reply()}\n")
       continue
     }
