@@ -8,6 +8,7 @@ pub type Request =
   | open(Name?)  // It's none for a bad name, since even that closes the previous draft.
   | state(text: Text, statement: Statement)
   | retract(Int)
+  | submit
   | discard
   | quit
 
@@ -15,6 +16,7 @@ table Command | arguments: Str {
   open        | "story"
   state       | "sentence"
   retract     | "number"
+  submit      | ""
   discard     | ""
   quit        | ""
 }
@@ -35,6 +37,7 @@ pub fn parse(line: [u8], open_draft: Name?) -> Request {
       :state(arguments.join(" "), statement)
     }
     (:retract, [word]) if number(word) is some(line_number) => :retract(line_number)
+    (:submit, []) => :submit
     (:discard, []) => :discard
     (:quit, []) => :quit
     else => fail Refusal.usage(command.usage())

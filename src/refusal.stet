@@ -11,6 +11,8 @@ pub type Refusal =
   | backwards_range
   | no_draft
   | story_name_taken(Name)
+  | already_accepted(Name)
+  | empty_draft
   | declared_twice(Text)
   | no_event(Text)
   | no_span(Text)
@@ -31,6 +33,8 @@ pub fn Refusal.reply(self) -> Text {
     :backwards_range => "ERR syntax that range ends before it starts"
     :no_draft => "ERR no-draft you have no draft open"
     :story_name_taken(name) => "ERR taken another story or draft is called {name}"
+    :already_accepted(name) => "ERR accepted {name} has been accepted, and can't be changed"
+    :empty_draft => "ERR empty the draft has no statements"
     :declared_twice(name) => "ERR taken {name} is already declared as something else"
     :no_event(name) => "ERR missing there is no event {name}"
     :no_span(name) => "ERR missing there is no period or character {name}"

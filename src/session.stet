@@ -24,6 +24,12 @@ pub fn Session.respond(edit self, request: Request) -> Text {
       database.change(rules.no_caller(), (state, _) => state.retract(@writer, name, number))
       "OK"
     }
+    :submit => {
+      name = @draft_name()
+      database.change(rules.no_caller(), (state, _) => state.submit(@writer, name))
+      @open_draft = none
+      "OK accepted"
+    }
     :discard => {
       name = @draft_name()
       database.change(rules.no_caller(), (state, _) => state.discard(@writer, name))

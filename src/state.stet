@@ -8,6 +8,7 @@ import ./stories { Story }
 import ./world { Entry, World }
 
 const max_drafts_per_writer = 50
+const max_accepted_statements = 50_000
 
 data DraftIndexes { writer: store.Index<Text> }
 
@@ -15,7 +16,15 @@ DraftIndexes is store.Indexes<Name, Story> {
   fn add_keys(edit self, _name: Name, draft: Story) { @writer.add(draft.writer) }
 }
 
-pub type State { drafts: store.Table<Name, Story, store.InMemory, DraftIndexes> = store.Table() }
+// One possible day for each event that an accepted story declares. Together they show that the
+// accepted stories can all be true, and they give the solver its start. Writers never see them.
+data Witness { days: List<Int> }
+
+pub type State {
+  drafts: store.Table<Name, Story, store.InMemory, DraftIndexes> = store.Table(),
+  accepted: store.Table<Name, Story> = store.Table(),
+  witnesses: store.Table<Name, Witness> = store.Table(),
+}
 
 pub State is store.Tables
 
@@ -24,7 +33,21 @@ pub const database = saved_state.Database<State>.new()
 pub fn State.new() -> State { State {} }
 
 pub State is saved_state.Stored {
-  fn rules(_before: State, _after: State, edit _tx: saved_state.Tx) {}
+  // This runs after every change, and nothing is saved if a rule is broken.
+  fn rules(before: State, after: State, edit tx: saved_state.Tx) {
+    tx.guard_rule("an accepted story never changes", keeps_accepted(before, after))
+    tx.guard_rule("the accepted stories can all be true", stays_consistent(before, after))
+  }
+}
+
+fn keeps_accepted(before: State, after: State) -> Bool {
+  after.accepted.all_old_rows(before.accepted, _ => false)
+}
+
+fn stays_consistent(before: State, after: State) -> Bool {
+  is_untouched = after.accepted.all_changes(before.accepted, (_, _, _) => false)
+    and after.witnesses.all_changes(before.witnesses, (_, _, _) => false)
+  is_untouched or world.fit_their_days(after.accepted_entries())
 }
 
 // ## Reading
@@ -39,14 +62,23 @@ fn State.draft(self, writer: Str, name: Name) -> Story {
   draft
 }
 
+fn State.accepted_entries(self) -> List<Entry> {
+  @accepted.all().to_list().map(((name, story)) => {
+    witness = @witnesses.get(name) else panic("a story is accepted along with its witness")
+    Entry { name, story, days: witness.days }
+  })
+}
+
+// The draft is the last of the world's entries.
 fn State.world_with(self, name: Name, draft: Story) -> World {
-  World.of([Entry { name, story: draft }])
+  World.of(@accepted_entries() + [Entry { name, story: draft }])
 }
 
 // ## Changing
 
 // Starts a draft, unless the writer already has one of that name. Returns true if it's new.
 pub fn State.open_draft(edit self, writer: Str, name: Name) -> Bool {
+  if @accepted.has(name) { fail Refusal.already_accepted(name) }
   if @drafts.get(name) is some(draft) {
     if draft.writer != writer { fail Refusal.story_name_taken(name) }
     return false
@@ -73,6 +105,24 @@ pub fn State.retract(edit self, writer: Str, name: Name, number: Int) {
   var draft = @draft(writer, name)
   draft.retract(name, number)
   @drafts.put(name, draft)
+}
+
+// The draft is solved again here, since stories may have been accepted after its last statement.
+pub fn State.submit(edit self, writer: Str, name: Name) {
+  draft = @draft(writer, name)
+  if draft.lines.is_empty() { fail Refusal.empty_draft }
+  combined = @world_with(name, draft)
+  if combined.entries.sum(entry => entry.story.lines.size) > max_accepted_statements {
+    fail Refusal.full("the accepted stories may have {max_accepted_statements} statements in all")
+  }
+
+  for at, entry in combined.entries {
+    witness = Witness { days: combined.days_of(at) }
+    if @witnesses.get(entry.name) != witness { @witnesses.put(entry.name, witness) }
+  }
+
+  @accepted.insert(name, draft)
+  @drafts.remove(name)
 }
 
 pub fn State.discard(edit self, writer: Str, name: Name) {

@@ -22,6 +22,7 @@ pub type Catalog {
   pub readonly event_names: List<Text> = ["epoch"],
   pub readonly spans: Map<Text, Span> = Map(),
   event_numbers: Map<Text, Size> = Map(),
+  story_starts: List<Size> = [],  // The number of each story's first event.
 }
 
 pub fn Catalog.event(self, name: Str) -> Size {
@@ -29,6 +30,13 @@ pub fn Catalog.event(self, name: Str) -> Size {
 }
 
 fn Catalog.span(self, name: Str) -> Span { @spans.get(name) else fail Refusal.no_span(name) }
+
+// The events that the story at this position declares.
+pub fn Catalog.declared_by(self, entry: Size) -> List<Size> {
+  first = @story_starts[entry]
+  end = @story_starts.get(entry + 1) else @event_names.size
+  List.filled_by(end - first, at => first + at)
+}
 
 fn Catalog.declare(edit self, kind: Kind, name: Str) {
   if @event_numbers.has(name) or @spans.has(name) { fail Refusal.declared_twice(name) }
@@ -86,6 +94,7 @@ data Layout { catalog: Catalog, guess: List<Int>, limits: List<Limit>, sources: 
 fn lay_out(entries: [Entry]) -> Layout {
   var catalog = Catalog {}, guess: List<Int> = [0]
   for entry in entries {
+    catalog.story_starts.push(catalog.event_names.size)
     for line in entry.story.lines {
       if line.statement is :declare(kind, name) { catalog.declare(kind, "{entry.name}/{name}") }
     }
@@ -105,6 +114,12 @@ fn lay_out(entries: [Entry]) -> Layout {
   Layout { catalog, guess, limits: all, sources }
 }
 
+// Whether the days that come with the stories satisfy every statement. This doesn't use the solver.
+pub fn fit_their_days(entries: [Entry]) -> Bool {
+  layout = lay_out(entries) catch _ { return false }
+  limits.are_met(layout.limits, layout.guess)
+}
+
 // Stories that don't contradict each other.
 pub type World {
   pub readonly entries: List<Entry>,
@@ -121,6 +136,11 @@ pub fn World.of(take entries: List<Entry>) -> World {
   }
 
   World { entries, catalog, network: solved }
+}
+
+// One possible day for each event that the story at this position declares.
+pub fn World.days_of(self, entry: Size) -> List<Int> {
+  @catalog.declared_by(entry).map(event => @network.days[event] - @network.days[epoch])
 }
 
 fn citation(entry: Entry, line: Size) -> Text { entry.story.lines[line].citation(entry.name) }
