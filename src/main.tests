@@ -38,6 +38,9 @@ fn publish(connection: Str, name: Str, sentences: Str) {
   expect send(connection, "SUBMIT") == "OK accepted"
 }
 
+// The reply for a list that fits on one page.
+fn listing(rows: [Str]) -> Text { "ROWS {rows.size} END\n{rows.join("\n")}".trim_end() }
+
 // ## Connections
 
 test "a stranger gets one reply, and nothing that they send is run" {
@@ -181,5 +184,40 @@ test "whatever fails, a story is accepted whole or stays a draft, and a confirme
     expect send("later", "OPEN exile") == "OK new"
     expect send("later", "STATE founding/vote in 2250")
       == "CONFLICT 2\nfounding#2 vote in 2241\nexile#1 founding/vote in 2250"
+  })
+}
+
+// ## Lists
+
+test "a writer can read the accepted stories and their own drafts, and no other draft" {
+  with_server(() => {
+    publish("ann", "founding", "event vote")
+    write_draft("ann", "exile", "event duel; duel  after founding/vote")
+    expect send("ann", "SHOW")
+      == listing(["exile#1 event duel", "exile#2 duel after founding/vote"])
+    expect send("ann", "DRAFTS") == listing(["exile"])
+    expect send("ann", "LEAVE") == "OK"
+    expect send("ann", "SHOW") == "ERR no-draft you have no draft open"
+
+    expect send("bo", "STORIES") == listing(["founding 1 ann"])
+    expect send("bo", "SHOW founding") == listing(["founding#1 event vote"])
+    expect send("bo", "DRAFTS") == listing([])
+    expect send("bo", "SHOW exile") == "ERR missing there is no story exile"
+  })
+}
+
+test "a cursor belongs to its connection, and keeps its rows while the story changes" {
+  with_server(() => {
+    write_draft("ann", "saga", List.filled_by(103, at => "event e{at + 1}").join(";"))
+    expect send("ann", "SHOW").starts_with("ROWS 100 MORE 1\nsaga#1 event e1\n")
+    expect send("bo", "FETCH 1") == "ERR missing cursor 1 isn't open"
+
+    expect send("ann", "RETRACT 102") == "OK"
+    expect send("ann", "FETCH 1 1") == "ROWS 1 MORE 1\nsaga#101 event e101"
+    expect send("ann", "FETCH 1") == listing(["saga#102 event e102", "saga#103 event e103"])
+
+    expect send("ann", "SHOW").starts_with("ROWS 100 MORE 2\n")
+    expect send("ann", "CLOSE 2") == "OK"
+    expect send("ann", "FETCH 2") == "ERR missing cursor 2 isn't open"
   })
 }

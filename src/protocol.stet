@@ -1,8 +1,12 @@
 // Reads one line from a writer who has signed in.
 import ./calendar
+import ./cursors { PageSize }
 import ./names { Name }
 import ./refusal { Refusal }
 import ./statements { Statement }
+
+// A request that only reads. Where a story is left out, it's the open draft.
+pub type Query = stories | drafts | show(story: Name?)
 
 pub type Request =
   | open(Name?)  // It's none for a bad name, since even that closes the previous draft.
@@ -10,6 +14,10 @@ pub type Request =
   | retract(Int)
   | submit
   | discard
+  | leave
+  | query(Query)
+  | fetch(cursor: Int, size: PageSize)
+  | close(cursor: Int)
   | quit
 
 table Command | arguments: Str {
@@ -18,6 +26,12 @@ table Command | arguments: Str {
   retract     | "number"
   submit      | ""
   discard     | ""
+  leave       | ""
+  stories     | ""
+  drafts      | ""
+  show        | "[story]"
+  fetch       | "cursor [1-1000]"
+  close       | "cursor"
   quit        | ""
 }
 
@@ -39,9 +53,22 @@ pub fn parse(line: [u8], open_draft: Name?) -> Request {
     (:retract, [word]) if number(word) is some(line_number) => :retract(line_number)
     (:submit, []) => :submit
     (:discard, []) => :discard
+    (:leave, []) => :leave
+    (:stories, []) => :query(:stories)
+    (:drafts, []) => :query(:drafts)
+    (:show, []) => :query(:show(none))
+    (:show, [story]) => :query(:show(name(story)))
+    (:fetch, [word]) if number(word) is some(id) => :fetch(id, cursors.usual_page_size)
+    (:fetch, [word, count]) if number(word) is some(id) and page_size(count) is some(size) =>
+      :fetch(id, size)
+    (:close, [word]) if number(word) is some(id) => :close(id)
     (:quit, []) => :quit
     else => fail Refusal.usage(command.usage())
   }
 }
 
 fn number(word: Str) -> Int? { calendar.number_between(word, 1, Int.max_value()) }
+
+fn page_size(word: Str) -> PageSize? { PageSize.of(try number(word)) }
+
+fn name(word: Str) -> Name { names.parse_name(word) else fail Refusal.bad_name }

@@ -7,6 +7,9 @@ expect parse("STATE  event \t duel", "exile") == :state("event duel", :declare(:
 expect parse("STATE event duel", none) fails :no_draft
 expect parse(each("RETRACT", "RETRACT 0", "RETRACT x"), "exile") fails :usage("RETRACT number")
 
+expect parse("FETCH 2 1000", none) == :fetch(2, 1_000)
+expect parse(each("FETCH 2 0", "FETCH 2 1001", "FETCH"), none) fails :usage(_)
+
 test "any line is read or refused" (command: Command, rest: List<u8>, open_draft: Name?) {
   _ = parse(concat(["{command.name} ", rest]), open_draft) catch _ { return }
 }

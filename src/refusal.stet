@@ -14,11 +14,14 @@ pub type Refusal =
   | already_accepted(Name)
   | empty_draft
   | declared_twice(Text)
+  | no_story(Name)
   | no_event(Text)
   | no_span(Text)
   | no_statement(Int)
+  | no_cursor(Int)
   | in_use(citation: Text)
   | full(Text)
+  | busy
   | contradiction(citations: List<Text>)
 
 // After ERR comes a word that a client can act on, and then an explanation for the writer.
@@ -36,11 +39,14 @@ pub fn Refusal.reply(self) -> Text {
     :already_accepted(name) => "ERR accepted {name} has been accepted, and can't be changed"
     :empty_draft => "ERR empty the draft has no statements"
     :declared_twice(name) => "ERR taken {name} is already declared as something else"
+    :no_story(name) => "ERR missing there is no story {name}"
     :no_event(name) => "ERR missing there is no event {name}"
     :no_span(name) => "ERR missing there is no period or character {name}"
     :no_statement(number) => "ERR missing the draft has no statement {number}"
+    :no_cursor(id) => "ERR missing cursor {id} isn't open"
     :in_use(citation) => "ERR in-use it is needed by {citation}"
     :full(limit) => "ERR full {limit}"
+    :busy => "ERR busy try again later"
     :contradiction(citations) => "CONFLICT {citations.size}\n{citations.join("\n")}"
   }
 }

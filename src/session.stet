@@ -1,11 +1,18 @@
 // Carries out one writer's requests. A change is confirmed only once it's on disk.
+import cores
 import server/rules
+import ./cursors { Cursors }
 import ./names { Name }
-import ./protocol { Request }
+import ./protocol { Query, Request }
+import ./queries { Asker }
 import ./refusal { Refusal }
 import ./state { database }
 
-pub type Session { writer: Text, pub readonly open_draft: Name? = none }
+pub type Session {
+  writer: Text,
+  pub readonly open_draft: Name? = none,
+  cursors: Cursors = Cursors(),
+}
 
 pub fn Session.new(writer: Str) -> Session { Session { writer } }
 
@@ -36,6 +43,16 @@ pub fn Session.respond(edit self, request: Request) -> Text {
       @open_draft = none
       "OK"
     }
+    :leave => {
+      @open_draft = none
+      "OK"
+    }
+    :query(query) => @ask(query)
+    :fetch(id, size) => @cursors.fetch(id, size).reply()
+    :close(id) => {
+      @cursors.close(id)
+      "OK"
+    }
     :quit => "OK bye"
   }
 }
@@ -49,4 +66,15 @@ fn Session.open(edit self, wanted: Name?) -> Text {
   is_new = database.change(rules.no_caller(), (state, _) => state.open_draft(@writer, name))
   @open_draft = name
   if is_new { "OK new" } else { "OK resumed" }
+}
+
+// A query reads the saved state at one moment, and other writers are served while it runs.
+fn Session.ask(edit self, query: Query) -> Text {
+  state = database.state()
+  asker = Asker { writer: @writer, open_draft: @open_draft }
+  answer = cores.compute(() => queries.answer(state, asker, query)) else fail Refusal.busy
+  match take answer {
+    :line(text) => "OK {text}"
+    :rows(rows) => @cursors.start(rows).reply()
+  }
 }

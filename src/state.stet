@@ -62,7 +62,17 @@ fn State.draft(self, writer: Str, name: Name) -> Story {
   draft
 }
 
-fn State.accepted_entries(self) -> List<Entry> {
+pub fn State.draft_names(self, writer: Str) -> List<Name> {
+  @drafts.all_with_key(it => it.writer, writer).keys()
+}
+
+// An accepted story, or one of the writer's own drafts.
+pub fn State.readable_story(self, writer: Str, name: Name) -> Story {
+  if @accepted.get(name) is some(story) { return story }
+  @draft(writer, name) catch _ { fail Refusal.no_story(name) }
+}
+
+pub fn State.accepted_entries(self) -> List<Entry> {
   @accepted.all().to_list().map(((name, story)) => {
     witness = @witnesses.get(name) else panic("a story is accepted along with its witness")
     Entry { name, story, days: witness.days }

@@ -1,0 +1,57 @@
+// Hands out long lists a page at a time. A cursor holds its list as it was when it was asked for,
+// so stories that are accepted meanwhile can't make it skip or repeat a row.
+import ./refusal { Refusal }
+
+const max_open = 8
+
+pub type PageSize = Int where 1 <= it <= 1_000
+pub const usual_page_size: PageSize = 100
+
+// `cursor` is none on the last page.
+pub data Page { rows: List<Text>, cursor: Int? }
+
+pub fn Page.reply(self) -> Text {
+  ending = if @cursor is some(id) { "MORE {id}" } else { "END" }
+  var reply = "ROWS {@rows.size} {ending}"
+  for row in @rows { reply.add("\n{row}") }
+  reply
+}
+
+data Cursor { id: Int, rows: List<Text>, sent: Size }
+
+// One connection's cursors, with the one that was used longest ago first.
+pub type Cursors { open: List<Cursor> = [], last_id: Int = 0 }
+
+pub fn Cursors.new() -> Cursors { Cursors {} }
+
+// Returns a list's first page. If there are more, it opens a cursor, and closes the stalest one if
+// there would be too many.
+pub fn Cursors.start(edit self, take rows: List<Text>) -> Page {
+  if rows.size <= usual_page_size { return Page { rows, cursor: none } }
+  if @open.size >= max_open { _ = @open.remove(0) }
+  @last_id += 1
+  @advance(Cursor { id: @last_id, rows, sent: 0 }, usual_page_size)
+}
+
+// A cursor closes by itself after its last page.
+pub fn Cursors.fetch(edit self, id: Int, size: PageSize) -> Page {
+  cursor = @take_out(id)
+  @advance(cursor, size)
+}
+
+pub fn Cursors.close(edit self, id: Int) { _ = @take_out(id) }
+
+fn Cursors.take_out(edit self, id: Int) -> Cursor {
+  at = @open.find_where(cursor => cursor.id == id) else fail Refusal.no_cursor(id)
+  @open.remove(at)
+}
+
+fn Cursors.advance(edit self, take cursor: Cursor, size: PageSize) -> Page {
+  rows = copy cursor.rows[cursor.sent..].first_items(size)
+  cursor.sent += rows.size
+  if cursor.sent == cursor.rows.size { return Page { rows, cursor: none } }
+
+  id = cursor.id
+  @open.push(cursor)
+  Page { rows, cursor: id }
+}
