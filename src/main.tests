@@ -221,3 +221,56 @@ test "a cursor belongs to its connection, and keeps its rows while the story cha
     expect send("ann", "FETCH 2") == "ERR missing cursor 2 isn't open"
   })
 }
+
+// ## What remains possible
+
+const founding = "character ada; ada.birth in 2200; ada lives 60 to 80 years; event coronation; "
+  + "coronation between 2240 and 2245; coronation during ada"
+
+const exile = "period voyage; voyage lasts 3 to 5 years; voyage.start after 2235; event meeting; "
+  + "meeting after voyage.end; meeting before founding/coronation"
+
+test "a draft's dates follow from the accepted stories, and it narrows theirs only for its writer" {
+  with_server(() => {
+    publish("ann", "founding", founding)
+    write_draft("bo", "exile", exile)
+    expect send("bo", "DATES") == listing([
+      "exile/voyage.start 2236-01-01 2242-12-29",
+      "exile/voyage.end 2239-01-01 2245-12-29",
+      "exile/meeting 2239-01-02 2245-12-30",
+      "founding/coronation 2240-01-01 2245-12-31",
+    ])
+
+    expect send("bo", "STATE meeting after 2243") == "OK 7"
+    expect send("bo", "WHEN founding/coronation") == "OK 2244-01-02 2245-12-31"
+    accepted = listing([
+      "founding/ada.birth 2200-01-01 2200-12-31",
+      "founding/coronation 2240-01-01 2245-12-31",
+      "founding/ada.death 2260-01-01 2280-12-31",
+    ])
+    expect send("ann", "DATES *") == accepted and send("ann", "DATES founding") == accepted
+    expect send("ann", "DATES exile") == "ERR missing there is no story exile"
+    expect send("ann", "WHEN exile/meeting") == "ERR missing there is no event exile/meeting"
+  })
+}
+
+test "an order can be certain without any date, and isn't if the two could share a day" {
+  with_server(() => {
+    write_draft("ann", "s", "period trip; event a; event b; a before trip.start; b with trip.end")
+    expect send("ann", "WHEN a") == "OK open open"
+    expect send("ann", "ORDER a b") == "OK certain before 1 open"
+    expect send("ann", "ORDER b a") == "OK certain after open -1"
+    expect send("ann", "ORDER b trip.end") == "OK certain same-day 0 0"
+    expect send("ann", "ORDER trip.start b") == "OK uncertain before,same-day 0 open"
+  })
+}
+
+test "a draft that an accepted story has overtaken gets the contradiction, and no dates" {
+  with_server(() => {
+    publish("ann", "founding", "event vote")
+    write_draft("bo", "late", "founding/vote in 2250")
+    publish("ann", "early", "founding/vote in 2241")
+    expect send("bo", "DATES")
+      == "CONFLICT 2\nearly#1 founding/vote in 2241\nlate#1 founding/vote in 2250"
+  })
+}

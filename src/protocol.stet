@@ -6,7 +6,14 @@ import ./refusal { Refusal }
 import ./statements { Statement }
 
 // A request that only reads. Where a story is left out, it's the open draft.
-pub type Query = stories | drafts | show(story: Name?)
+pub type Query =
+  | stories
+  | drafts
+  | show(story: Name?)
+  | when(event: Text)
+  | dates(story: Name?)
+  | all_dates
+  | order(first: Text, second: Text)
 
 pub type Request =
   | open(Name?)  // It's none for a bad name, since even that closes the previous draft.
@@ -30,6 +37,9 @@ table Command | arguments: Str {
   stories     | ""
   drafts      | ""
   show        | "[story]"
+  when        | "event"
+  dates       | "[story|*]"
+  order       | "event event"
   fetch       | "cursor [1-1000]"
   close       | "cursor"
   quit        | ""
@@ -58,6 +68,11 @@ pub fn parse(line: [u8], open_draft: Name?) -> Request {
     (:drafts, []) => :query(:drafts)
     (:show, []) => :query(:show(none))
     (:show, [story]) => :query(:show(name(story)))
+    (:when, [word]) => :query(:when(event(word, open_draft)))
+    (:dates, []) => :query(:dates(none))
+    (:dates, ["*"]) => :query(:all_dates)
+    (:dates, [story]) => :query(:dates(name(story)))
+    (:order, [a, b]) => :query(:order(event(a, open_draft), event(b, open_draft)))
     (:fetch, [word]) if number(word) is some(id) => :fetch(id, cursors.usual_page_size)
     (:fetch, [word, count]) if number(word) is some(id) and page_size(count) is some(size) =>
       :fetch(id, size)
@@ -72,3 +87,8 @@ fn number(word: Str) -> Int? { calendar.number_between(word, 1, Int.max_value())
 fn page_size(word: Str) -> PageSize? { PageSize.of(try number(word)) }
 
 fn name(word: Str) -> Name { names.parse_name(word) else fail Refusal.bad_name }
+
+fn event(word: Str, open_draft: Name?) -> Text {
+  if open_draft is none and not word.has('/') { fail Refusal.no_draft }
+  names.parse_event(word, open_draft) else fail Refusal.bad_name
+}

@@ -10,6 +10,9 @@ expect parse(each("RETRACT", "RETRACT 0", "RETRACT x"), "exile") fails :usage("R
 expect parse("FETCH 2 1000", none) == :fetch(2, 1_000)
 expect parse(each("FETCH 2 0", "FETCH 2 1001", "FETCH"), none) fails :usage(_)
 
+expect parse("ORDER a t/b.end", "s") == :query(:order("s/a", "t/b.end"))
+expect parse("WHEN a", none) fails :no_draft
+
 test "any line is read or refused" (command: Command, rest: List<u8>, open_draft: Name?) {
   _ = parse(concat(["{command.name} ", rest]), open_draft) catch _ { return }
 }

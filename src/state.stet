@@ -79,6 +79,12 @@ pub fn State.accepted_entries(self) -> List<Entry> {
   })
 }
 
+// The accepted stories, along with the writer's draft if one is named.
+pub fn State.world(self, writer: Str, draft_name: Name?) -> World {
+  name = draft_name else return World.of(@accepted_entries())
+  @world_with(name, @draft(writer, name))
+}
+
 // The draft is the last of the world's entries.
 fn State.world_with(self, name: Name, draft: Story) -> World {
   World.of(@accepted_entries() + [Entry { name, story: draft }])

@@ -125,6 +125,7 @@ pub type World {
   pub readonly entries: List<Entry>,
   pub readonly catalog: Catalog,
   pub readonly network: Network,
+  sources: List<Source>,
 }
 
 pub fn World.of(take entries: List<Entry>) -> World {
@@ -135,12 +136,30 @@ pub fn World.of(take entries: List<Entry>) -> World {
     fail Refusal.contradiction(cited.map(source => citation(entries[source.entry], source.line)))
   }
 
-  World { entries, catalog, network: solved }
+  World { entries, catalog, network: solved, sources }
 }
 
 // One possible day for each event that the story at this position declares.
 pub fn World.days_of(self, entry: Size) -> List<Int> {
   @catalog.declared_by(entry).map(event => @network.days[event] - @network.days[epoch])
+}
+
+// How many of the network's limits come from the stories before this position.
+pub fn World.limits_before(self, entry: Size) -> Size {
+  @sources.partition_point(source => source.entry < entry)
+}
+
+// The events that the story at this position declares or mentions, in rising order.
+pub fn World.events_of(self, entry: Size) -> List<Size> {
+  var events = @catalog.declared_by(entry)
+  for limit in @network.limits[@limits_before(entry)..@limits_before(entry + 1)] {
+    events.extend([limit.from, limit.to])
+  }
+
+  events.retain(event => event != epoch)
+  events.sort()
+  events.dedup()
+  events
 }
 
 fn citation(entry: Entry, line: Size) -> Text { entry.story.lines[line].citation(entry.name) }
