@@ -274,3 +274,14 @@ test "a draft that an accepted story has overtaken gets the contradiction, and n
       == "CONFLICT 2\nearly#1 founding/vote in 2241\nlate#1 founding/vote in 2250"
   })
 }
+
+test "who could be alive at a scene depends on the draft too" {
+  with_server(() => {
+    publish("ann", "founding", founding)
+    write_draft("bo", "exile", "character cy; event duel; duel after 2250")
+    expect send("bo", "ALIVE duel") == listing(["exile/cy possibly", "founding/ada possibly"])
+    expect send("bo", "STATE duel before 2260") == "OK 4"
+    expect send("bo", "STATE cy.death before founding/coronation") == "OK 5"
+    expect send("bo", "ALIVE duel") == listing(["founding/ada certainly"])
+  })
+}

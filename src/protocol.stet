@@ -14,6 +14,7 @@ pub type Query =
   | dates(story: Name?)
   | all_dates
   | order(first: Text, second: Text)
+  | alive(scene: Text)
 
 pub type Request =
   | open(Name?)  // It's none for a bad name, since even that closes the previous draft.
@@ -40,6 +41,7 @@ table Command | arguments: Str {
   when        | "event"
   dates       | "[story|*]"
   order       | "event event"
+  alive       | "event"
   fetch       | "cursor [1-1000]"
   close       | "cursor"
   quit        | ""
@@ -73,6 +75,7 @@ pub fn parse(line: [u8], open_draft: Name?) -> Request {
     (:dates, ["*"]) => :query(:all_dates)
     (:dates, [story]) => :query(:dates(name(story)))
     (:order, [a, b]) => :query(:order(event(a, open_draft), event(b, open_draft)))
+    (:alive, [word]) => :query(:alive(event(word, open_draft)))
     (:fetch, [word]) if number(word) is some(id) => :fetch(id, cursors.usual_page_size)
     (:fetch, [word, count]) if number(word) is some(id) and page_size(count) is some(size) =>
       :fetch(id, size)

@@ -1,6 +1,7 @@
 // Answers the requests that change nothing.
 import ./calendar
 import ./gaps { Gap, Order }
+import ./lifetimes
 import ./names { Name }
 import ./protocol { Query }
 import ./refusal { Refusal }
@@ -31,7 +32,13 @@ pub fn answer(state: State, asker: Asker, query: Query) -> Answer {
     :dates(wanted) => :rows(story_dates(asker.world(state), asker.story_name(wanted)))
     :all_dates => :rows(all_dates(asker.world(state)))
     :order(first, second) => :line(order(asker.world(state), first, second))
+    :alive(scene) => :rows(alive(asker.world(state), scene))
   }
+}
+
+fn alive(combined: World, scene: Str) -> List<Text> {
+  lifetimes.alive_at(combined, combined.catalog.event(scene))
+    .map(((name, presence)) => { "{name} {presence.name}" })
 }
 
 // ## Dates and orders
