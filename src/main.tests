@@ -285,3 +285,18 @@ test "who could be alive at a scene depends on the draft too" {
     expect send("bo", "ALIVE duel") == listing(["founding/ada certainly"])
   })
 }
+
+test "a writer learns whose stories their draft would constrain" {
+  with_server(() => {
+    publish("ann", "founding", founding)
+    publish("bo", "myths", "event flood; event comet")
+    expect send("bo", "CONSTRAINS") == "ERR no-draft you have no draft open"
+
+    write_draft("bo", "exile", exile)
+    expect send("bo", "CONSTRAINS") == listing([])
+    expect send("bo", "STATE meeting after 2243") == "OK 7"
+    expect send("bo", "STATE myths/flood before myths/comet") == "OK 8"
+    expect send("bo", "CONSTRAINS")
+      == listing(["founding ann dates founding/coronation", "myths bo gap myths/comet myths/flood"])
+  })
+}

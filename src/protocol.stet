@@ -15,6 +15,7 @@ pub type Query =
   | all_dates
   | order(first: Text, second: Text)
   | alive(scene: Text)
+  | constrains
 
 pub type Request =
   | open(Name?)  // It's none for a bad name, since even that closes the previous draft.
@@ -42,6 +43,7 @@ table Command | arguments: Str {
   dates       | "[story|*]"
   order       | "event event"
   alive       | "event"
+  constrains  | ""
   fetch       | "cursor [1-1000]"
   close       | "cursor"
   quit        | ""
@@ -76,6 +78,7 @@ pub fn parse(line: [u8], open_draft: Name?) -> Request {
     (:dates, [story]) => :query(:dates(name(story)))
     (:order, [a, b]) => :query(:order(event(a, open_draft), event(b, open_draft)))
     (:alive, [word]) => :query(:alive(event(word, open_draft)))
+    (:constrains, []) => :query(:constrains)
     (:fetch, [word]) if number(word) is some(id) => :fetch(id, cursors.usual_page_size)
     (:fetch, [word, count]) if number(word) is some(id) and page_size(count) is some(size) =>
       :fetch(id, size)

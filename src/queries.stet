@@ -1,6 +1,7 @@
 // Answers the requests that change nothing.
 import ./calendar
 import ./gaps { Gap, Order }
+import ./impact
 import ./lifetimes
 import ./names { Name }
 import ./protocol { Query }
@@ -33,7 +34,27 @@ pub fn answer(state: State, asker: Asker, query: Query) -> Answer {
     :all_dates => :rows(all_dates(asker.world(state)))
     :order(first, second) => :line(order(asker.world(state), first, second))
     :alive(scene) => :rows(alive(asker.world(state), scene))
+    :constrains => {
+      if asker.open_draft is none { fail Refusal.no_draft }
+      :rows(constrained(asker.world(state)))
+    }
   }
+}
+
+fn constrained(combined: World) -> List<Text> {
+  event_names = combined.catalog.event_names
+  var rows = List<Text>()
+  for at, found in impact.narrowings(combined) {
+    loss = match found else continue {
+      :dates(event) => "dates {event_names[event]}"
+      :gap(first, second) => "gap {event_names[first]} {event_names[second]}"
+    }
+
+    entry = combined.entries[at]
+    rows.push("{entry.name} {entry.story.writer} {loss}")
+  }
+
+  rows
 }
 
 fn alive(combined: World, scene: Str) -> List<Text> {
