@@ -59,8 +59,10 @@ test "a writer's slip keeps the connection open, and QUIT or an endless line clo
     goodbye = write_bytes("ann", "quit\r\n", 1s)
     expect goodbye.bytes() == "OK bye\n" and goodbye.is_closed()
 
-    cut_off = write_bytes("bo", "x".repeat(2_000), 1s)
-    expect cut_off.bytes() == "ERR syntax a line may have 1024 bytes\n" and cut_off.is_closed()
+    for (connection, size) in [("bo", 530_000), ("stranger", 2_000)] {
+      cut_off = write_bytes(connection, "x".repeat(size), 1s)
+      expect cut_off.bytes() == "ERR syntax that line is too long\n" and cut_off.is_closed()
+    }
   })
 }
 
@@ -101,6 +103,16 @@ test "a statement that contradicts the draft is refused, until its opponent is r
     expect send("ann", "RETRACT 3") == "ERR missing the draft has no statement 3"
     expect send("ann", "RETRACT 2") == "OK"
     expect send("ann", "STATE voyage lasts 6 years") == "OK 3"
+  })
+}
+
+test "several sentences in one STATE are added together or not at all" {
+  with_server(() => {
+    write_draft("ann", "exile", "event a")
+    expect send("ann", "STATE event b; a before b; b before a")
+      == "CONFLICT 2\nexile#3 a before b\nexile#4 b before a"
+    expect send("ann", "SHOW") == listing(["exile#1 event a"])
+    expect send("ann", "STATE a before b; event a; event b") == "OK 2 1 3"
   })
 }
 

@@ -3,7 +3,7 @@ import ./calendar
 import ./cursors { PageSize }
 import ./names { Name }
 import ./refusal { Refusal }
-import ./statements { Statement }
+import ./statements { Sentence }
 
 // A request that only reads. Where a story is left out, it's the open draft.
 pub type Query =
@@ -19,7 +19,7 @@ pub type Query =
 
 pub type Request =
   | open(Name?)  // It's none for a bad name, since even that closes the previous draft.
-  | state(text: Text, statement: Statement)
+  | state(List<Sentence>)
   | retract(Int)
   | submit
   | discard
@@ -31,7 +31,7 @@ pub type Request =
 
 table Command | arguments: Str {
   open        | "story"
-  state       | "sentence"
+  state       | "sentence[; sentence...]"
   retract     | "number"
   submit      | ""
   discard     | ""
@@ -60,10 +60,8 @@ pub fn parse(line: [u8], open_draft: Name?) -> Request {
   arguments = words[1..]
   match (command, arguments) {
     (:open, _) => :open(names.parse_name(arguments.join(" ")))
-    (:state, [_, ..]) => {
-      statement = statements.parse(arguments, open_draft else fail Refusal.no_draft)
-      :state(arguments.join(" "), statement)
-    }
+    (:state, [_, ..]) =>
+      :state(statements.parse_all(arguments.join(" "), open_draft else fail Refusal.no_draft))
     (:retract, [word]) if number(word) is some(line_number) => :retract(line_number)
     (:submit, []) => :submit
     (:discard, []) => :discard

@@ -3,7 +3,9 @@ expect parse(each("OPEN", "OPEN Exile", "OPEN my exile"), none) == :open(none)
 expect parse(each("", "EAT pears"), none) fails :unknown_command
 expect parse([0xff], none) fails :unknown_command
 
-expect parse("STATE  event \t duel", "exile") == :state("event duel", :declare(:event, "duel"))
+expect parse("STATE  event \t duel", "exile")
+  == :state([Sentence { text: "event duel", statement: :declare(:event, "duel") }])
+
 expect parse("STATE event duel", none) fails :no_draft
 expect parse(each("RETRACT", "RETRACT 0", "RETRACT x"), "exile") fails :usage("RETRACT number")
 

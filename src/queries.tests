@@ -78,8 +78,7 @@ type Trial { state: State, facts: Map<Text, Fact>, possible: List<List<Int>> }
 fn Trial.say(edit self, story: Name, fact: Fact, all: [List<Int>]) {
   left = @possible.filter(days => fact.is_true(days))
   text = fact.sentence()
-  statement = statements.parse(text.words().list(), story)
-  _ = @state.add("ann", story, text, statement) catch refusal {
+  _ = @state.add("ann", story, statements.parse_all(text, story)) catch refusal {
     :contradiction(citations) = refusal else panic("{refusal.reply()}")
     cited = citations.map(it => @facts.get(it.cut(' ').1 else "") else fact)
     expect left.is_empty() and not all.any(days => cited.all(it => it.is_true(days)))

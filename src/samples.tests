@@ -6,9 +6,7 @@ import ./stories { Story }
 // Makes a story from sentences that are separated by semicolons.
 pub fn story(name: Name, sentences: Str, writer: Str = "ann") -> Story {
   var made = Story { writer }
-  for sentence in sentences.split(';') {
-    _ = made.add(sentence.trim(), statements.parse(sentence.words().list(), name))
-  }
+  for sentence in statements.parse_all(sentences, name) { _ = made.add(sentence) }
 
   made
 }

@@ -20,11 +20,11 @@ pub fn Session.new(writer: Str) -> Session { Session { writer } }
 pub fn Session.respond(edit self, request: Request) -> Text {
   match request {
     :open(name) => @open(name)
-    :state(text, statement) => {
+    :state(sentences) => {
       name = @draft_name()
-      number =
-        database.change(rules.no_caller(), (state, _) => state.add(@writer, name, text, statement))
-      "OK {number}"
+      numbers =
+        database.change(rules.no_caller(), (state, _) => state.add(@writer, name, sentences))
+      "OK {numbers.map(number => "{number}").join(" ")}"
     }
     :retract(number) => {
       name = @draft_name()

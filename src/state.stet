@@ -3,7 +3,7 @@ import server/saved_state
 import server/store
 import ./names { Name }
 import ./refusal { Refusal }
-import ./statements { Statement }
+import ./statements { Sentence }
 import ./stories { Story }
 import ./world { Entry, World }
 
@@ -108,13 +108,15 @@ pub fn State.open_draft(edit self, writer: Str, name: Name) -> Bool {
   true
 }
 
-// Adds a statement to a draft, if everything can still be true. Returns its number.
-pub fn State.add(edit self, writer: Str, name: Name, text: Str, statement: Statement) -> Int {
+// Adds all of the sentences to a draft if everything can still be true, or else none. Returns their
+// numbers.
+pub fn State.add(edit self, writer: Str, name: Name, sentences: [Sentence]) -> List<Int> {
   var draft = @draft(writer, name)
-  number = draft.add(text, statement)
+  var numbers = List<Int>()
+  for sentence in sentences { numbers.push(draft.add(sentence)) }
   _ = @world_with(name, draft)
   @drafts.put(name, draft)
-  number
+  numbers
 }
 
 pub fn State.retract(edit self, writer: Str, name: Name, number: Int) {

@@ -4,6 +4,7 @@ import ./gaps { Gap }
 import ./names { Kind, Name }
 import ./refusal { Refusal }
 
+const max_sentence_size = 300  // Any sentence fits, unless its numbers are padded with zeros.
 const max_days = calendar.max_year * calendar.days_in_year
 
 // Events, periods and characters have their full names here, except where they're declared.
@@ -25,8 +26,24 @@ pub fn Statement.refers_to(self, thing: Str) -> Bool {
 
 const some_time: Gap = Gap { least: 1, most: none }
 
+// A statement, with the words that it was stated in.
+pub data Sentence { text: Text, statement: Statement }
+
+// Reads sentences that are separated by semicolons.
+pub fn parse_all(text: Str, story: Name) -> List<Sentence> {
+  var sentences = List<Sentence>()
+  for part in text.split(';') {
+    words = part.words().list()
+    tidied = words.join(" ")
+    if tidied.size > max_sentence_size { fail Refusal.bad_sentence }
+    sentences.push(Sentence { text: tidied, statement: parse(words, story) })
+  }
+
+  sentences
+}
+
 // Reads a sentence that's stated in the given story.
-pub fn parse(words: [Str], story: Name) -> Statement {
+fn parse(words: [Str], story: Name) -> Statement {
   match words {
     [word, name] if Kind.from_name(word) is some(kind) =>
       :declare(kind, names.parse_name(name) else fail Refusal.bad_name)

@@ -32,6 +32,9 @@ expect read(each("v lasts", "v lasts 3 months", "a -1 days after b")) fails :bad
 expect read("v lasts 1000000 years") fails :bad_length
 expect read(each("v lasts 5 to 3 years", "a between 5 and 3")) fails :backwards_range
 
+expect parse_all(" event  a;a in 2", "s").map(it => it.text) == ["event a", "a in 2"]
+expect parse_all(each("event a;", "a in {"0".repeat(300)}"), "s") fails :bad_sentence
+
 const vocabulary = "a t/b.end 3 999999 2-02 to at least years before after lasts in between and"
 
 test "any run of words is read or refused, and no gap is empty" (choices: List<u8>) {

@@ -1,11 +1,11 @@
 // A story is one writer's numbered statements. A draft is a story that hasn't been accepted yet.
 import ./names { Name }
 import ./refusal { Refusal }
-import ./statements { Statement }
+import ./statements { Sentence, Statement }
 
 const max_statements = 1_000
 
-// A statement, with the words that it was stated in.
+// A sentence, as it's kept in a story.
 pub data Line { number: Int, text: Text, statement: Statement }
 
 // The lines are frozen because every question about the world gathers all of its stories.
@@ -18,7 +18,8 @@ pub data Story {
 pub fn Line.citation(self, story: Name) -> Text { "{story}#{@number} {@text}" }
 
 // Returns the statement's number. If the story already says the same thing, it's left as it is.
-pub fn Story.add(edit self, text: Str, statement: Statement) -> Int {
+pub fn Story.add(edit self, sentence: Sentence) -> Int {
+  Sentence { text, statement } = sentence
   if @lines.first_where(line => line.statement == statement) is some(same) { return same.number }
   if @lines.size >= max_statements {
     fail Refusal.full("a story may have {max_statements} statements")

@@ -1,12 +1,16 @@
 import ./samples { story }
 
+fn declaration(name: Name) -> Sentence {
+  Sentence { text: "event {name}", statement: :declare(:event, name) }
+}
+
 test "saying the same thing again adds nothing, and a retracted number isn't used again" {
   var draft = story("s", "event a; event b; a before b; s/b after a")
   expect draft.lines.map(line => line.number) == [1, 2, 3]
 
   draft.retract("s", 3)
   expect draft.retract("s", 3) fails :no_statement(3)
-  expect draft.add("event c", :declare(:event, "c")) == 4
+  expect draft.add(declaration("c")) == 4
 }
 
 test "a declaration can't be retracted while a statement uses it" {
@@ -20,6 +24,6 @@ test "a declaration can't be retracted while a statement uses it" {
 
 test "a story has a quota of statements" {
   var draft = Story { writer: "ann" }
-  for number in 0..1_000 { _ = draft.add("", :declare(:event, "e{number}")) }
-  expect draft.add("", :declare(:event, "one-more")) fails :full(_)
+  for number in 0..1_000 { _ = draft.add(declaration("e{number}")) }
+  expect draft.add(declaration("one-more")) fails :full(_)
 }

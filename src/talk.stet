@@ -8,7 +8,8 @@ import ./protocol
 import ./refusal { Refusal }
 import ./session { Session }
 
-const max_line_size = 1_024
+const max_login_size = 1_024
+const max_line_size = 1 << 19  // A whole story fits in one STATE.
 
 pub const options: listener.Options = listener.Options {
   idle_timeout: 1h,  // A writer may think for a long time between two statements.
@@ -48,7 +49,7 @@ pub fn handle_connection(edit connection: listener.Connection, tokens: config.To
 // protocol.
 fn sign_in(edit connection: listener.Connection, tokens: config.Tokens) -> Text? {
   connection.mark_idle()
-  line = connection.read_line(max_line_size).utf8_lossy()
+  line = connection.read_line(max_login_size).utf8_lossy()
   (command, rest) = line.trim().cut(' ')
   token = (rest else "").trim()
   if not command.equals_no_case_ascii("LOGIN") or token.is_empty() {
@@ -72,7 +73,7 @@ fn sign_in(edit connection: listener.Connection, tokens: config.Tokens) -> Text?
 pub fn send_goodbye(socket: net.Conn, reason: listener.EndReason) {
   match reason {
     :full => _ = Net.write(socket, "ERR busy try again later\n")
-    :too_long => _ = Net.write(socket, "ERR syntax a line may have {max_line_size} bytes\n")
+    :too_long => _ = Net.write(socket, "ERR syntax that line is too long\n")
     :draining | :idle | :stopped(_) | :closed | :aborted => {}
   }
 }
