@@ -1,8 +1,18 @@
 // Finds the accepted stories that a draft would constrain. That's when it rules out some way of
 // dating the events that a story declares or mentions. The ways that remain are described exactly
 // by those events' dates and the gaps between them, so one of those has to narrow.
+//
+// Searching from every event would take minutes in a large world. Three facts spare most of them:
+// - A chain of limits can only leave a story and come back to it at events that it shares with
+//   another story or the draft. So if any of its gaps narrows, one between two of those does.
+// - The new chain passes through the draft. So it also narrows the gap from its first event to the
+//   accepted event at which it last leaves the draft, which is called its crossing here.
+// - It has to be tighter than every old chain, such as those through events that have already been
+//   searched from, which are called landmarks.
 import ./network { Direction, Network }
 import ./world { World, epoch }
+
+const max_landmarks = 32  // More would save some searches, and take more memory.
 
 // One example of what a story would lose.
 pub type Narrowing = dates(event: Size) | gap(first: Size, second: Size)
@@ -10,49 +20,38 @@ pub type Narrowing = dates(event: Size) | gap(first: Size, second: Size)
 // Returns an item for each accepted story. The draft is the last of the world's entries.
 pub fn narrowings(combined: World) -> List<Narrowing?> {
   draft = combined.entries.size - 1
-  accepted_limits = combined.limits_before(draft)
   events = List.filled_by(combined.entries.size, at => combined.events_of(at))
-
-  latest = Reach.of(combined.network, accepted_limits, epoch, :forward)
-  earliest = Reach.of(combined.network, accepted_limits, epoch, :backward)
-  var found = events[..draft].map(own => {
-    event = try own.first_where(it => latest.narrows(it) or earliest.narrows(it))
-    some(Narrowing.dates(event))
-  })
-
-  // Searching from every event would take too long in a large world. But a chain of limits can only
-  // leave a story and come back to it at events that it shares with another story or the draft. So
-  // if any of its gaps narrows, one between two of those does.
   users = users_of(events, combined.catalog.event_names.size)
   shared = events.map(own => own.filter(event => users[event].size > 1))
-  for first in suspects(combined.network, accepted_limits, shared[draft], latest, earliest) {
-    undecided = users[first].filter(story => {
-      story != draft and found[story] is none and shared[story].size > 1
-    })
+  graph = Graph { solved: combined.network, accepted_limits: combined.limits_before(draft) }
 
-    if users[first].size == 1 or undecided.is_empty() { continue }
+  dates = graph.survey(epoch)
+  var findings = Findings {
+    by_story: events[..draft].map(own => dates.narrowed_date(own)),
+    is_surveyed: List.filled(users.size, false),
+    landmarks: [dates.landmark()],
+  }
 
-    reach = Reach.of(combined.network, accepted_limits, first, :forward)
-    for story in undecided {
-      second = shared[story].first_where(it => reach.narrows(it)) else continue
-      found[story] = Narrowing.gap(first, second)
+  for event in shared[draft] {
+    if findings.by_story.all(found => found is not none) { break }
+    crossing = graph.survey(event)
+    for story in 0..draft {
+      for first in shared[story] {
+        if not crossing.backward.narrows(first) { continue }
+        for second in shared[story] {
+          if findings.by_story[story] is not none { break }
+          if not findings.is_in_doubt(first, second, crossing) { continue }
+
+          // Either end would settle it, but the one nearer the draft tends to be in more doubts.
+          end = if crossing.width(first) <= crossing.width(second) { first } else { second }
+          findings.record(end, graph.survey(end), users[end].filter(it => it != draft), shared)
+        }
+      }
     }
   }
 
-  found
+  findings.by_story
 }
-
-// How far each event can be from one event in one direction, without the draft and with it.
-data Reach { accepted: List<Int?>, drafted: List<Int?> }
-
-fn Reach.of(solved: Network, accepted_limits: Size, source: Size, direction: Direction) -> Reach {
-  Reach {
-    accepted: solved.furthest(source, direction, accepted_limits),
-    drafted: solved.furthest(source, direction, solved.limits.size),
-  }
-}
-
-fn Reach.narrows(self, event: Size) -> Bool { @drafted[event] != @accepted[event] }
 
 // For each event, the positions of the stories that declare or mention it.
 fn users_of(events: [List<Size>], event_count: Size) -> List<List<Size>> {
@@ -64,26 +63,73 @@ fn users_of(events: [List<Size>], event_count: Size) -> List<List<Size>> {
   users
 }
 
-// The events from which a gap might narrow though no date does. The new chain of limits passes
-// through the draft, so it narrows the gap to one of the accepted events that the draft mentions.
-// It also beats the chain through the epoch, or else the dates alone would account for it.
-fn suspects(
-  solved: Network,
-  accepted_limits: Size,
-  mentioned: [Size],
-  latest: Reach,
-  earliest: Reach,
-) -> List<Size> {
-  var is_suspect = List.filled(solved.days.size, false)
-  for target in mentioned {
-    reach = Reach.of(solved, accepted_limits, target, :backward)
-    for event, most in reach.drafted {
-      by_dates = total(earliest.drafted[event], latest.drafted[target])
-      if reach.narrows(event) and most != by_dates { is_suspect[event] = true }
-    }
+// ## What's known so far
+
+// An event has been surveyed once all of its gaps within a story have been compared.
+data Findings { by_story: List<Narrowing?>, is_surveyed: List<Bool>, landmarks: List<Landmark> }
+
+// How far each event can be before and after one event, without the draft.
+data Landmark { backward: List<Int?>, forward: List<Int?> }
+
+// Whether the chain between two events through a crossing might be tighter than any old one.
+fn Findings.is_in_doubt(self, first: Size, second: Size, crossing: Survey) -> Bool {
+  if first == second or @is_surveyed[first] or @is_surveyed[second] { return false }
+  chain =
+    total(crossing.backward.drafted[first], crossing.forward.drafted[second]) else return false
+  not @landmarks.any(it => {
+    total(it.backward[first], it.forward[second]) is some(known) and known <= chain
+  })
+}
+
+// `stories` are the accepted ones that use the event that was surveyed.
+fn Findings.record(edit self, event: Size, survey: Survey, stories: [Size], shared: [List<Size>]) {
+  for story in stories {
+    if @by_story[story] is not none { continue }
+    other = shared[story].first_where(it => survey.narrows(it)) else continue
+    @by_story[story] = Narrowing.gap(min(event, other), max(event, other))
   }
 
-  List.filled_by(is_suspect.size, event => Size(event)).filter(event => is_suspect[event])
+  @is_surveyed[event] = true
+  if @landmarks.size < max_landmarks { @landmarks.push(survey.landmark()) }
+}
+
+// ## Searching with and without the draft
+
+// The network's first limits are the accepted stories', and the rest are the draft's.
+data Graph { solved: read Network, accepted_limits: Size }
+
+// How far each event can be from one event in one direction, without the draft and with it.
+data Reach { accepted: List<Int?>, drafted: List<Int?> }
+
+data Survey { backward: Reach, forward: Reach }
+
+fn Graph.reach(self, source: Size, direction: Direction) -> Reach {
+  Reach {
+    accepted: @solved.furthest(source, direction, @accepted_limits),
+    drafted: @solved.furthest(source, direction, @solved.limits.size),
+  }
+}
+
+fn Graph.survey(self, source: Size) -> Survey {
+  Survey { backward: @reach(source, :backward), forward: @reach(source, :forward) }
+}
+
+fn Reach.narrows(self, event: Size) -> Bool { @drafted[event] != @accepted[event] }
+
+fn Survey.narrows(self, event: Size) -> Bool { @backward.narrows(event) or @forward.narrows(event) }
+
+// This is for the epoch's survey.
+fn Survey.narrowed_date(self, events: [Size]) -> Narrowing? {
+  Narrowing.dates(try events.first_where(event => @narrows(event)))
+}
+
+// How loosely an event is tied to the one that was surveyed.
+fn Survey.width(self, event: Size) -> Int {
+  total(@backward.drafted[event], @forward.drafted[event]) else Int.max_value()
+}
+
+fn Survey.landmark(self) -> Landmark {
+  Landmark { backward: @backward.accepted, forward: @forward.accepted }
 }
 
 fn total(first: Int?, second: Int?) -> Int? { (try first) + (try second) }

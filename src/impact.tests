@@ -30,7 +30,7 @@ test "narrower dates spread to the stories that depend on them, and to no others
 }
 
 test "a story with no dates is constrained when its events are put in order" {
-  expect losses([("a", "event x; event y"), ("d", "a/x before a/y")]) == ["gap a/y a/x"]
+  expect losses([("a", "event x; event y"), ("d", "a/x before a/y")]) == ["gap a/x a/y"]
 }
 
 test "a gap can narrow through stories that lose nothing themselves" {
@@ -39,7 +39,7 @@ test "a gap can narrow through stories that lose nothing themselves" {
     ("b", "event p; p after a/x"),
     ("c", "event q; q before a/y"),
     ("d", "b/p before c/q"),
-  ]) == ["gap a/y a/x", "nothing", "nothing"]
+  ]) == ["gap a/x a/y", "nothing", "nothing"]
 }
 
 // Each story declares two events, and adds the random statements about any so far that fit.

@@ -309,6 +309,6 @@ test "a writer learns whose stories their draft would constrain" {
     expect send("bo", "STATE meeting after 2243") == "OK 7"
     expect send("bo", "STATE myths/flood before myths/comet") == "OK 8"
     expect send("bo", "CONSTRAINS")
-      == listing(["founding ann dates founding/coronation", "myths bo gap myths/comet myths/flood"])
+      == listing(["founding ann dates founding/coronation", "myths bo gap myths/flood myths/comet"])
   })
 }
