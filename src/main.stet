@@ -9,6 +9,7 @@ import tasks
 import server/config
 import server/listener
 import server/saved_state
+import ./names
 import ./state { database }
 import ./talk
 
@@ -34,6 +35,11 @@ fn main() {
   system.private_file_modes()  // so that this machine's other users can't read the drafts
   options = cli.read<Options>("continuity")
   tokens = config.tokens_from_env("WRITERS")
+  if tokens.names().any(writer => names.parse_name(writer) is none) {
+    // A writer's name is one field of a reply.
+    fail config.exit_error(2, "each name in WRITERS has to be a lower-case word, such as ann-lee")
+  }
+
   with saved_state.Store = database.open() {
     database.upkeep().run(() => run_listener(options.listen, tokens))
   }

@@ -66,6 +66,15 @@ test "a writer's slip keeps the connection open, and QUIT or an endless line clo
   })
 }
 
+test "the server doesn't start if a writer's name would break the replies" {
+  with_server(() => {
+    send_sigterm()
+    since = checkpoint()
+    start(["WRITERS=ann lee:{token_of("ann")}"])
+    expect since.exit_codes() == [2]
+  })
+}
+
 test "a shutdown doesn't wait for an idle writer" {
   with_server(() => {
     since = checkpoint()
