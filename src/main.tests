@@ -75,6 +75,18 @@ test "the server doesn't start if a writer's name would break the replies" {
   })
 }
 
+test "HELP lists the commands, and sentences that can be read" {
+  with_server(() => {
+    help = send("ann", "HELP")
+    expect help.contains("\nORDER event event\n")
+    examples = help.lines().filter(line => line.starts_with("STATE ") and not line.has('['))
+    expect examples.size == 14
+
+    expect send("ann", "OPEN s") == "OK new"
+    for example in examples { expect not send("ann", example).starts_with("ERR syntax") }
+  })
+}
+
 test "a shutdown doesn't wait for an idle writer" {
   with_server(() => {
     since = checkpoint()

@@ -27,6 +27,7 @@ pub type Request =
   | query(Query)
   | fetch(cursor: Int, size: PageSize)
   | close(cursor: Int)
+  | help
   | quit
 
 table Command | arguments: Str {
@@ -46,10 +47,16 @@ table Command | arguments: Str {
   constrains  | ""
   fetch       | "cursor [1-1000]"
   close       | "cursor"
+  help        | ""
   quit        | ""
 }
 
 fn Command.usage(self) -> Text { "{@name.upper_ascii()} {@arguments}".trim_end() }
+
+// Each command's form, and then an example of each kind of sentence.
+pub fn help() -> List<Text> {
+  Command.all.map(command => command.usage()) + statements.examples.map(it => "STATE {it}")
+}
 
 // A name with no story in front belongs to the open draft.
 pub fn parse(line: [u8], open_draft: Name?) -> Request {
@@ -81,6 +88,7 @@ pub fn parse(line: [u8], open_draft: Name?) -> Request {
     (:fetch, [word, count]) if number(word) is some(id) and page_size(count) is some(size) =>
       :fetch(id, size)
     (:close, [word]) if number(word) is some(id) => :close(id)
+    (:help, []) => :help
     (:quit, []) => :quit
     else => fail Refusal.usage(command.usage())
   }

@@ -27,10 +27,10 @@ pub type Refusal =
 // After ERR comes a word that a client can act on, and then an explanation for the writer.
 pub fn Refusal.reply(self) -> Text {
   match self {
-    :unknown_command => "ERR syntax there is no such command"
+    :unknown_command => "ERR syntax there is no such command, and HELP lists them"
     :usage(form) => "ERR syntax write {form}"
     :bad_name => "ERR syntax a name is up to 48 of a-z, 0-9 and -, and starts with a letter"
-    :bad_sentence => "ERR syntax there is no such sentence"
+    :bad_sentence => "ERR syntax there is no such sentence, and HELP has examples"
     :bad_date => "ERR syntax a date is like 2241, 2241-03 or 2241-03-15, and there are no leap days"
     :bad_length => "ERR syntax a length is like 3 to 5 years, at least 2 weeks or 10 days"
     :backwards_range => "ERR syntax that range ends before it starts"

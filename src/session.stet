@@ -53,6 +53,7 @@ pub fn Session.respond(edit self, request: Request) -> Text {
       @cursors.close(id)
       "OK"
     }
+    :help => @cursors.start(protocol.help()).reply()
     :quit => "OK bye"
   }
 }

@@ -26,6 +26,23 @@ pub fn Statement.refers_to(self, thing: Str) -> Bool {
 
 const some_time: Gap = Gap { least: 1, most: none }
 
+pub const examples: List<Text> = [
+  "event meeting",
+  "period voyage",
+  "character ada",
+  "meeting in 2241",
+  "meeting on 2241-03-15",
+  "meeting between 2240 and 2245-06",
+  "meeting after 2240",
+  "meeting before founding/coronation",
+  "meeting 2 weeks to 1 year after voyage.start",
+  "meeting at least 20 years after ada.birth",
+  "meeting with voyage.end",
+  "meeting during ada",
+  "voyage lasts 3 to 5 years",
+  "ada lives at most 90 years",
+]
+
 // A statement, with the words that it was stated in.
 pub data Sentence { text: Text, statement: Statement }
 
