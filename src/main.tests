@@ -1,6 +1,6 @@
 // These tests run the real main on a simulated network, disk and clock.
 import tasks
-import server/scenarios { checkpoint, power_loss, send_sigterm, start, write_bytes }
+import server/scenarios { checkpoint, power_loss, send_sigterm, set_disk_fault, start, write_bytes }
 
 with scenarios
 
@@ -127,6 +127,36 @@ test "a statement that contradicts the draft is refused, until its opponent is r
   })
 }
 
+test "statements that reach one draft at once are checked against each other" {
+  with_server(() => {
+    write_draft("ann", "exile", "event a; event b")
+    sign_in("laptop", "ann")
+    expect send("laptop", "OPEN exile") == "OK resumed"
+    requests = [("ann", "STATE a before b"), ("laptop", "STATE b before a")]
+    replies = simulate(only: [], () => tasks.map(requests, it => send(it.0, it.1))).sorted()
+    expect replies[0].starts_with("CONFLICT 2\n") and replies[1] == "OK 3"
+    expect send("ann", "SHOW").starts_with("ROWS 3 END\n")
+  })
+}
+
+test "a statement that can't be saved isn't confirmed or seen, and reads go on" {
+  with_server(() => {
+    write_draft("ann", "exile", "event a")
+    set_disk_fault(:full)
+    expect send("ann", "STATE a in 2241") == "ERR down nothing was saved"
+    sign_in("later", "ann")
+    expect send("later", "SHOW exile") == listing(["exile#1 event a"])
+
+    set_disk_fault(:ok)
+    expect send("later", "OPEN exile") == "OK resumed"
+    expect send("later", "STATE a in 2250") == "OK 2"
+    power_loss()
+    start([])
+    sign_in("last", "ann")
+    expect send("last", "SHOW exile") == listing(["exile#1 event a", "exile#2 a in 2250"])
+  })
+}
+
 test "several sentences in one STATE are added together or not at all" {
   with_server(() => {
     write_draft("ann", "exile", "event a")
@@ -154,7 +184,9 @@ test "a connection can't reach a draft whose name has passed to another writer" 
     expect send("laptop", "DISCARD") == "OK"
     write_draft("bo", "exile", "event secret")
 
-    for request in ["STATE event b", "RETRACT 1", "DISCARD"] {
+    for request in [
+      "STATE event b", "RETRACT 1", "DISCARD", "SUBMIT", "DATES *", "WHEN secret", "CONSTRAINS",
+    ] {
       expect send("ann", request) == "ERR no-draft you have no draft open"
     }
   })
