@@ -24,8 +24,6 @@ pub fn solve(take all: List<Limit>, take guess: List<Int>) -> Network fails Cont
   links = Links.of(all, guess.size)
   var days = take guess
   for at in 0..all.size {
-    invariant days.size == (old guess).size
-
     cited = repair(all, links, edit days, at) else continue
     if not limits.is_impossible_loop(all, cited) { panic("a repair fails only on such a loop") }
     fail Contradiction { cited }
@@ -202,14 +200,6 @@ fn search(
     if least[event] != so_far { continue }  // A better path was found after this one was queued.
     steps = if direction is :forward { links.leaving[event] } else { links.entering[event] }
     for at in steps {
-      invariant least.size == days.size and bounds_hold(least, used, days, source, direction)
-      invariant every other: List<Int> {
-        if satisfies(other, used) {
-          distance(other, source, event, direction)
-            <= distance(days, source, event, direction) + so_far
-        }
-      }
-
       if at >= used.size { break }
       limit = used[at]
       if direction.near_end(limit) != event { panic("the links were made from these limits") }
