@@ -14,3 +14,21 @@
 5. The lists of who could be alive, and of whose stories I'd constrain, miss nobody and name nobody wrongly.
 6. What the server has confirmed is never lost, and an accepted story never changes.
 7. Nobody else can read, change or submit my draft.
+
+## Other rules
+- A writer may have 50 drafts, a story 1,000 statements, and the accepted stories 50,000 in all. A draft that would pass that total can still be written and questioned, but not submitted.
+- A line may have 512 KiB, or 1 KiB before LOGIN, and a sentence 300 bytes. A year or a length in years can be at most 999,999.
+- The calendar has no ends. A date that's worked out may be later than that, or before the year 0, and then it has a minus sign.
+- Lengths can't be in months, since those differ. "At most 3 days before" includes the same day, and never means after.
+- Commands can be in any case. Sentences, names and the writers' names in WRITERS are in lower case.
+- A draft reserves its name, so other writers can tell that the name is in use.
+- Stating what the draft already says adds nothing, and replies with the existing number. So a STATE can be sent again after a lost reply.
+- A statement's number is never reused. A refused statement is cited by the number that it would have had.
+- A declaration can't be retracted while another statement uses it. An empty draft can't be submitted.
+- A refusal cites one contradiction, though there may be more.
+- A story that's accepted can contradict someone's draft. Until they retract enough of it, STATE, SUBMIT and each question about dates reply with the contradiction.
+- A refused OPEN, a SUBMIT that succeeds and a DISCARD each leave no draft open. A refused STATE doesn't stop the commands behind it, so wait for its reply before sending SUBMIT.
+- SHOW can name any of the writer's drafts, but DATES only the open one.
+- DATES is in order of earliest date and then of name, SHOW of number, and the other lists of name.
+- A connection keeps eight cursors, and a ninth closes the one that was used longest ago. A cursor also closes after its last row, or with its connection.
+- The server closes a connection after a failed LOGIN, a line that's too long, `ERR down` or an hour of silence. `ERR down` says whether the change may have been saved.
