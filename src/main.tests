@@ -1,6 +1,8 @@
 // These tests run the real main on a simulated network, disk and clock.
 import tasks
-import server/scenarios { checkpoint, power_loss, send_sigterm, set_disk_fault, start, write_bytes }
+import server/scenarios {
+  checkpoint, close, power_loss, send_sigterm, set_disk_fault, start, wait, write_bytes,
+}
 
 with scenarios
 
@@ -72,6 +74,17 @@ test "the server doesn't start if a writer's name would break the replies" {
     since = checkpoint()
     start(["WRITERS=ann lee:{token_of("ann")}"])
     expect since.exit_codes() == [2]
+  })
+}
+
+test "a line that's cut off by a lost connection isn't run" {
+  with_server(() => {
+    write_draft("ann", "exile", "event a")
+    _ = write_bytes("ann", "STATE a in 22", 1s)
+    close("ann")
+    wait(1s)
+    sign_in("later", "ann")
+    expect send("later", "SHOW exile") == listing(["exile#1 event a"])
   })
 }
 

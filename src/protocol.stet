@@ -60,7 +60,7 @@ pub fn help() -> List<Text> {
 
 // A name with no story in front belongs to the open draft.
 pub fn parse(line: [u8], open_draft: Name?) -> Request {
-  text = line.utf8() else fail Refusal.unknown_command
+  text = line.utf8_lossy()
   words = text.words().list()
   first = words.first() else fail Refusal.unknown_command
   command = Command.from_name(first.lower_ascii()) else fail Refusal.unknown_command

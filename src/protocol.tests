@@ -2,6 +2,7 @@ expect parse(each("OPEN exile", "  open\texile "), none) == :open("exile")
 expect parse(each("OPEN", "OPEN Exile", "OPEN my exile"), none) == :open(none)
 expect parse(each("", "EAT pears"), none) fails :unknown_command
 expect parse([0xff], none) fails :unknown_command
+expect parse(concat(["OPEN caf", [0xe9]]), "exile") == :open(none)
 
 expect parse("STATE  event \t duel", "exile")
   == :state([Sentence { text: "event duel", statement: :declare(:event, "duel") }])
