@@ -35,7 +35,9 @@ pub fn State.new() -> State { State {} }
 pub State is saved_state.Stored {
   // This runs after every change, and nothing is saved if a rule is broken.
   fn rules(before: State, after: State, edit tx: saved_state.Tx) {
-    tx.guard_rule("an accepted story never changes", keeps_accepted(before, after))
+    kept_accepted = tx.keeps_rule("an accepted story never changes", keeps_accepted(before, after))
+    proved require kept_accepted
+
     tx.guard_rule("the accepted stories can all be true", stays_consistent(before, after))
   }
 }

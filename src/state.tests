@@ -25,28 +25,38 @@ test "the accepted stories have a quota of statements" {
   expect state.accept("one-more", "event a") fails :full(_)
 }
 
-test "the rules pass a story that moves an older one's events" {
-  var state = State()
-  state.accept("old", "event a; event b; a 10 days before b")
-  before = copy state
-  state.accept("new", "old/a in 2241; event c; c after old/b")
-  expect keeps_accepted(before, state) and stays_consistent(before, state)
+// ## The rules
+// No command breaks a rule, so only these tests would notice if one were weakened or taken out.
+
+// Ann has an accepted story and a draft. Returns the rule that stops an edit to that state.
+fn broken_rule(make_edit: fn(edit State) fails Refusal) -> Text? {
+  var before = State()
+  before.accept("old", "event a; event b; a in 2241; a before b")
+  before.drafts.insert("plan", story("plan", "event c"))
+
+  var after = copy before, tx = saved_state.fake_tx("", Moment.epoch())
+  make_edit(edit after) catch refusal { panic("the edit was refused: {refusal.reply()}") }
+  saved_state.run_rules(before, after, edit tx)
+  tx.broken_rule.map(it => "{it.text()}")
 }
 
-test "the rules stop a contradiction, a wrong witness and an edit to an accepted story" {
-  var before = State()
-  before.accept("old", "event a; a in 2241")
+test "the rules pass a story that moves an older one's events" {
+  expect broken_rule(state => state.accept("new", "old/b in 2250; event c; c after old/b")) is none
+}
 
-  var contradicted = copy before
-  contradicted.accepted.insert("new", story("new", "old/a in 2242"))
-  contradicted.witnesses.insert("new", Witness { days: [] })
-  expect not stays_consistent(before, contradicted)
+test "the rules stop a contradiction, and a wrong witness" {
+  expect broken_rule(state => {
+    state.accepted.insert("new", story("new", "old/a in 2242"))
+    state.witnesses.insert("new", Witness { days: [] })
+  }) == "the accepted stories can all be true"
 
-  var moved = copy before
-  moved.witnesses.put("old", Witness { days: [0] })
-  expect not stays_consistent(before, moved)
+  expect broken_rule(state => state.witnesses.put("old", Witness { days: [0, 1] }))
+    == "the accepted stories can all be true"
+}
 
-  var edited = copy before
-  edited.accepted.put("old", story("old", "event a"))
-  expect not keeps_accepted(before, edited)
+test "the rules stop any edit to an accepted story" {
+  rule = "an accepted story never changes"
+  expect broken_rule(state => state.accepted.remove("old")) == rule
+  expect broken_rule(state => state.accepted.put("old", story("old", "event a; event b"))) == rule
+  expect broken_rule(state => { _ = state.accepted.update("old", it => it.writer = "bo") }) == rule
 }
