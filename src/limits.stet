@@ -5,6 +5,10 @@
 // come first.
 pub data Limit { from: Size, to: Size, most: Int }
 
+// For claims about every assignment, or some assignment. Its days have no limit, as the calendar
+// has no ends.
+pub spec data Assignment { days: [Int] }
+
 pub spec fn holds(limit: Limit, days: [Int]) -> Bool {
   limit.from < days.size
     and limit.to < days.size
@@ -17,8 +21,8 @@ pub spec fn satisfies(days: [Int], limits: [Limit]) -> Bool {
 
 // No assignment satisfies all of the limits at the cited positions.
 pub spec fn contradict(limits: [Limit], cited: [Size]) -> Bool {
-  (every at in cited { at < limits.size }) and every days: List<Int> {
-    not (every at in cited { holds(limits[at], days) })
+  (every at in cited { at < limits.size }) and every other: Assignment {
+    not (every at in cited { holds(limits[at], other.days) })
   }
 }
 
@@ -40,7 +44,8 @@ pub fn is_impossible_loop(limits: [Limit], cited: [Size]) -> Bool {
   start = limits[cited[0]].from
   var reached = start, total = 0
   for at in cited {
-    invariant every days: List<Int> {
+    invariant every other: Assignment {
+      days = other.days
       if every i in 0..cited.size { holds(limits[cited[i]], days) } {
         start < days.size and reached < days.size and days[reached] - days[start] <= total
       }

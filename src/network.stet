@@ -2,12 +2,15 @@
 // another limits how far apart those can be, so the tightest limit is a shortest path. Edges can be
 // negative, but their slack under a valid assignment isn't, which lets Dijkstra's algorithm find
 // it.
+part proofs/network
+
 import ./gaps { Gap, Order, allows, order_of }
-import ./limits { Limit, contradict, satisfies }
+import ./limits { Assignment, Limit, contradict, satisfies }
 
 // Limits, and an assignment that shows that they can all be met.
 pub type Network { pub readonly limits: List<Limit>, pub readonly days: List<Int>, links: Links }
   claim satisfies(@days, @limits)
+  claim @links.cover(@limits)
 
 // The positions of limits that can't all be met.
 pub data Contradiction { cited: List<Size> }
@@ -24,19 +27,22 @@ pub fn solve(take all: List<Limit>, take guess: List<Int>) -> Network fails Cont
   links = Links.of(all, guess.size)
   var days = take guess
   for at in 0..all.size {
+    invariant satisfies(days, all[..at])
+
     cited = repair(all, links, edit days, at) else continue
     if not limits.is_impossible_loop(all, cited) { panic("a repair fails only on such a loop") }
     fail Contradiction { cited }
   }
 
-  if not limits.are_met(all, days) { panic("a repair keeps the earlier limits") }
   Network { limits: all, days, links }
 }
 
 // Given days that meet the limits before `at`, moves events until they meet that one too. If they
 // can't, it returns the loop of limits that's in the way.
 fn repair(all: [Limit], links: Links, edit days: List<Int>, at: Size) -> List<Size>? {
+  proved require at < all.size and satisfies(days, all[..at]) and links.cover(all)
   claim days.size == (old days).size
+  claim if result is none { satisfies(days, all[..at + 1]) }
 
   limit = all[at]
   shortfall = -slack(limit, days)
@@ -58,6 +64,12 @@ fn repair(all: [Limit], links: Links, edit days: List<Int>, at: Size) -> List<Si
   }
 
   for event, room in found.slack {
+    invariant days.size == (old days).size
+    invariant every i, day in old days {
+      push = if i < event { shortfall - (found.slack[i] else shortfall) } else { 0 }
+      days[i] == day - direction.signed(push)
+    }
+
     push = shortfall - (room else continue)
     days[event] += if direction is :forward { -push } else { push }
   }
@@ -72,9 +84,16 @@ pub fn Network.gaps_from(self, source: Size) -> List<Gap> {
   claim result.size == @days.size
 
   // No assignment that meets the limits puts an event outside its gap.
-  claim every other: List<Int> {
-    if other.size == @days.size and satisfies(other, @limits) {
-      every event, gap in result { allows(gap, other[event] - other[source]) }
+  claim every other: Assignment {
+    if satisfies(other.days, @limits) {
+      every event, gap in result { allows(gap, distance(other.days, source, event, :forward)) }
+    }
+  }
+
+  // Some assignment puts it at each distance that's inside.
+  claim every event, gap in result {
+    every days: Int {
+      if allows(gap, days) { can_be_apart(@limits, source, event, days) }
     }
   }
 
@@ -88,9 +107,9 @@ pub fn Network.gaps_from(self, source: Size) -> List<Gap> {
 // How many days the second event can be after the first, and their order if it's certain.
 pub fn Network.compare(self, first: Size, second: Size) -> (Gap, Order?) {
   // An order is certain only if every assignment that meets the limits has it.
-  claim every other: List<Int> {
-    if result.1 is some(order) and other.size == @days.size and satisfies(other, @limits) {
-      order_of(other[second] - other[first]) == order
+  claim every other: Assignment {
+    if result.1 is some(order) and satisfies(other.days, @limits) {
+      order_of(distance(other.days, first, second, :forward)) == order
     }
   }
 
@@ -102,30 +121,51 @@ pub fn Network.compare(self, first: Size, second: Size) -> (Gap, Order?) {
 // none where there's no limit. Only the first `count` limits apply.
 pub fn Network.furthest(self, source: Size, direction: Direction, count: Size) -> List<Int?> {
   claim result.size == @days.size
-  claim every other: List<Int> {
-    if other.size == @days.size and satisfies(other, @limits[..count]) {
+  claim every other: Assignment {
+    if satisfies(other.days, @limits[..count]) {
       every event, most in result {
-        if most is some(days) { distance(other, source, event, direction) <= days }
+        if most is some(days) { distance(other.days, source, event, direction) <= days }
+      }
+    }
+  }
+
+  // An event can be anywhere from where it is now to that far.
+  claim every event, most in result {
+    every days: Int {
+      away = direction.signed(days)
+      if distance(@days, source, event, direction) <= away <= (most else away) {
+        can_be_apart(@limits[..count], source, event, days)
       }
     }
   }
 
   found = search(@limits[..count], @links, @days, source, direction, none)
+  proof can_stretch(found.slack, @limits[..count], @days, source, direction)
   List.filled_by(@days.size, event => {
     ahead = @days[event] - @days[source]
     found.slack[event].map(room => if direction is :forward { room + ahead } else { room - ahead })
   })
 }
 
-spec fn distance(days: [Int], source: Int, event: Int, direction: Direction) -> Int {
-  ahead = (days.get(event) else 0) - (days.get(source) else 0)
-  if direction is :forward { ahead } else { -ahead }
+pub spec fn distance(days: [Int], source: Int, event: Int, direction: Direction) -> Int {
+  direction.signed((days.get(event) else 0) - (days.get(source) else 0))
+}
+
+// Some assignment that meets the limits puts the second event exactly `days` after the first.
+pub spec fn can_be_apart(limits: [Limit], first: Int, second: Int, days: Int) -> Bool {
+  any other: Assignment {
+    satisfies(other.days, limits) and distance(other.days, first, second, :forward) == days
+  }
 }
 
 // ## Searching
 
 // A forward search follows each limit from its `from` to its `to`.
 pub type Direction = forward | backward
+
+pub spec fn Direction.signed(self, days: Int) -> Int {
+  if self is :forward { days } else { -days }
+}
 
 fn Direction.near_end(self, limit: Limit) -> Size {
   if self is :forward { limit.from } else { limit.to }
@@ -138,10 +178,44 @@ fn Direction.far_end(self, limit: Limit) -> Size {
 // For each event, the positions of the limits that leave it and that enter it, in rising order.
 data Links { leaving: List<List<Size>>, entering: List<List<Size>> }
 
+// Each limit is listed at both of its events. A search stops at the first position that it may not
+// use, so it relies on their order too.
+spec fn Links.cover(self, used: [Limit]) -> Bool {
+  every at, limit in used {
+    lists(@leaving, limit.from, at) and lists(@entering, limit.to, at)
+  }
+    and are_rising(@leaving)
+    and are_rising(@entering)
+}
+
+spec fn lists(by_event: [List<Size>], event: Int, at: Int) -> Bool {
+  0 <= event < by_event.size and any step in by_event[event] { step == at }
+}
+
+spec fn are_rising(by_event: [List<Size>]) -> Bool {
+  every steps in by_event {
+    every j in 0..steps.size {
+      every i in 0..j { steps[i] < steps[j] }
+    }
+  }
+}
+
 fn Links.of(all: [Limit], event_count: Size) -> Links {
+  claim result.cover(all)
+
   var leaving = List.filled(event_count, List<Size>())
   var entering = List.filled(event_count, List<Size>())
   for at, limit in all {
+    invariant every i in 0..at { lists(leaving, all[i].from, i) }
+    invariant every i in 0..at { lists(entering, all[i].to, i) }
+    invariant are_rising(leaving) and every steps in leaving {
+      every step in steps { step < at }
+    }
+
+    invariant are_rising(entering) and every steps in entering {
+      every step in steps { step < at }
+    }
+
     leaving[limit.from].push(at)
     entering[limit.to].push(at)
   }
@@ -164,15 +238,37 @@ spec fn bounds_hold(
   source: Int,
   direction: Direction,
 ) -> Bool {
-  every other: List<Int> {
-    if satisfies(other, used) {
+  every other: Assignment {
+    if satisfies(other.days, used) {
       every event, room in least {
         if room is some(spare) {
-          distance(other, source, event, direction)
+          distance(other.days, source, event, direction)
             <= distance(days, source, event, direction) + spare
         }
       }
     }
+  }
+}
+
+// Following this limit wouldn't find a path with less slack than the ones that are known.
+spec fn is_followed(
+  limit: Limit,
+  least: [Int?],
+  days: [Int],
+  direction: Direction,
+  radius: Int?,
+) -> Bool {
+  (near, far) = if direction is :forward { (limit.from, limit.to) } else { (limit.to, limit.from) }
+  so_far = (least.get(near) else none) else return true
+  to_beat = (least.get(far) else none) else radius
+  to_beat is some(known)
+    and known <= so_far + limit.most - distance(days, limit.from, limit.to, :forward)
+}
+
+// No event is nearer than the source, or as far as the radius.
+spec fn starts_at(least: [Int?], source: Int, radius: Int?) -> Bool {
+  0 <= source < least.size and least[source] == 0 and every room in least {
+    if room is some(spare) { 0 <= spare < (radius else spare + 1) }
   }
 }
 
@@ -187,8 +283,11 @@ fn search(
   direction: Direction,
   radius: Int?,
 ) -> Found {
+  proved require satisfies(days, used) and links.cover(used) and (radius else 1) > 0
   claim result.slack.size == days.size
   claim bounds_hold(result.slack, used, days, source, direction)
+  claim starts_at(result.slack, source, radius)
+  claim every limit in used { is_followed(limit, result.slack, days, direction, radius) }
 
   var least = List.filled<Int?>(days.size, none), via = List.filled<Size?>(days.size, none)
   var queue = Heap<(Int, Size)>()
@@ -196,10 +295,23 @@ fn search(
   queue.push((0, source), is_nearer)
   while queue.pop(is_nearer) is some((so_far, event)) {
     invariant least.size == days.size and bounds_hold(least, used, days, source, direction)
+    invariant starts_at(least, source, radius)
+    invariant every limit in used {
+      is_followed(limit, least, days, direction, radius)
+        or is_queued(direction.near_end(limit), least, queue.items())
+    }
 
     if least[event] != so_far { continue }  // A better path was found after this one was queued.
     steps = if direction is :forward { links.leaving[event] } else { links.entering[event] }
-    for at in steps {
+    for done, at in steps {
+      invariant least.size == days.size and bounds_hold(least, used, days, source, direction)
+      invariant starts_at(least, source, radius) and least[event] == so_far
+      invariant every i, limit in used {
+        is_followed(limit, least, days, direction, radius)
+          or is_queued(direction.near_end(limit), least, queue.items())
+          or any j in done..steps.size { steps[j] == i }
+      }
+
       if at >= used.size { break }
       limit = used[at]
       if direction.near_end(limit) != event { panic("the links were made from these limits") }
@@ -213,6 +325,10 @@ fn search(
   }
 
   Found { slack: least, via }
+}
+
+spec fn is_queued(event: Size, least: [Int?], queued: [(Int, Size)]) -> Bool {
+  (least.get(event) else none) is some(so_far) and queued.has((so_far, event))
 }
 
 fn is_nearer(a: (Int, Size), b: (Int, Size)) -> Bool { a.0 < b.0 }

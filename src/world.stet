@@ -1,7 +1,7 @@
 // Puts stories together: it numbers their events, reduces their statements to limits, and solves
 // those.
 import ./gaps { Gap, allows }
-import ./limits { Limit, satisfies }
+import ./limits { Assignment, Limit, satisfies }
 import ./names { Kind, Name }
 import ./network { Network }
 import ./refusal { Refusal }
@@ -73,7 +73,8 @@ fn Catalog.limits_of(self, story: Name, statement: Statement) -> List<Limit> {
 
 fn keep_apart(earlier: Size, later: Size, gap: Gap) -> List<Limit> {
   // The limits are met exactly when the two events' days are as far apart as the gap allows.
-  claim every days: List<Int> {
+  claim every other: Assignment {
+    days = other.days
     if earlier < days.size and later < days.size {
       satisfies(days, result) == allows(gap, days[later] - days[earlier])
     }
