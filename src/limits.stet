@@ -26,16 +26,6 @@ pub spec fn contradict(limits: [Limit], cited: [Size]) -> Bool {
   }
 }
 
-pub fn are_met(limits: [Limit], days: [Int]) -> Bool {
-  claim result == satisfies(days, limits)
-
-  limits.all(limit => {
-    limit.from < days.size
-      and limit.to < days.size
-      and days[limit.to] - days[limit.from] <= limit.most
-  })
-}
-
 // Checks that the cited limits lead from an event back to itself, and put it before itself.
 pub fn is_impossible_loop(limits: [Limit], cited: [Size]) -> Bool {
   claim if result { contradict(limits, cited) }

@@ -5,10 +5,6 @@ const triangle: List<Limit> = [
   Limit { from: 2, to: 0, most: -3 },
 ]
 
-expect are_met(triangle[..2], [10, 15, 13])
-expect not are_met(triangle[..2], [10, 15, 14])
-expect not are_met(triangle[..2], [10, 15])
-
 test "only a closed loop that loses a day is a contradiction" {
   expect is_impossible_loop(triangle, [0, 1, 2])
   expect not is_impossible_loop(triangle, [0, 1, 3])

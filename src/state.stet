@@ -5,6 +5,7 @@ import ./names { Name }
 import ./refusal { Refusal }
 import ./statements { Sentence }
 import ./stories { Story }
+import ./witnesses
 import ./world { Entry, World }
 
 const max_drafts_per_writer = 50
@@ -49,7 +50,7 @@ fn keeps_accepted(before: State, after: State) -> Bool {
 fn stays_consistent(before: State, after: State) -> Bool {
   is_untouched = after.accepted.all_changes(before.accepted, (_, _, _) => false)
     and after.witnesses.all_changes(before.witnesses, (_, _, _) => false)
-  is_untouched or world.fit_their_days(after.accepted_entries())
+  is_untouched or witnesses.fit_their_stories(after.accepted_entries())
 }
 
 // ## Reading

@@ -115,12 +115,6 @@ fn lay_out(entries: [Entry]) -> Layout {
   Layout { catalog, guess, limits: all, sources }
 }
 
-// Whether the days that come with the stories satisfy every statement. This doesn't use the solver.
-pub fn fit_their_days(entries: [Entry]) -> Bool {
-  layout = lay_out(entries) catch _ { return false }
-  limits.are_met(layout.limits, layout.guess)
-}
-
 // Stories that don't contradict each other.
 pub type World {
   pub readonly entries: List<Entry>,

@@ -1,0 +1,48 @@
+// What statements mean, in terms of named events and their days. The claims about refusals, answers
+// and the accepted stories all rest on this, and it knows nothing of limits or of the solver.
+import ./gaps { allows }
+import ./names { Kind, Name }
+import ./statements { Statement }
+import ./stories { Story }
+import ./world { Entry }
+
+// One way that history could go. It gives every event a day, and says which names are periods and
+// which are characters. The days are kept in a list because a Map's would have only 64 bits.
+pub spec data Timeline { positions: Map<Text, Size>, days: [Int], kinds: SpecMap<Text, Kind> }
+
+pub spec fn Timeline.day(self, event: [u8]) -> Int {
+  if @positions.get(event) is some(at) { @days.get(at) else 0 } else { 0 }
+}
+
+pub spec fn Timeline.first_day(self, span: [u8], kind: Kind) -> Int {
+  @day(span + kind.first_suffix)
+}
+
+pub spec fn Timeline.last_day(self, span: [u8], kind: Kind) -> Int { @day(span + kind.last_suffix) }
+
+// Whether a statement of the given story is true.
+pub spec fn Timeline.bears_out(self, story: Name, statement: Statement) -> Bool {
+  match statement {
+    :declare(:event, _) => true
+    :declare(kind, name) => {
+      span = "{story}/{name}"
+      @kinds.get(span) == kind and @first_day(span, kind) <= @last_day(span, kind)
+    }
+    :dated(event, gap) => allows(gap, @day(event))
+    :apart(earlier, later, gap) => allows(gap, @day(later) - @day(earlier))
+    :during(event, span) => @kinds.get(span) is some(kind)
+      and @first_day(span, kind) <= @day(event) <= @last_day(span, kind)
+  }
+}
+
+pub spec fn Timeline.fits_story(self, name: Name, story: Story) -> Bool {
+  every line in story.lines { @bears_out(name, line.statement) }
+}
+
+pub spec fn Timeline.fits(self, entries: [Entry]) -> Bool {
+  every entry in entries { @fits_story(entry.name, entry.story) }
+}
+
+pub spec fn can_all_be_true(entries: [Entry]) -> Bool {
+  any timeline: Timeline { timeline.fits(entries) }
+}
