@@ -46,3 +46,25 @@ pub spec fn Timeline.fits(self, entries: [Entry]) -> Bool {
 pub spec fn can_all_be_true(entries: [Entry]) -> Bool {
   any timeline: Timeline { timeline.fits(entries) }
 }
+
+// One of the stories declares this full name, as this kind.
+pub spec fn declares(entries: [Entry], thing: [u8], kind: Kind) -> Bool {
+  any entry in entries {
+    any line in entry.story.lines {
+      line.statement is :declare(declared, name)
+        and declared == kind
+        and thing == "{entry.name}/{name}"
+    }
+  }
+}
+
+// It takes each period and each character for what the stories declare it to be.
+pub spec fn Timeline.has_kinds_of(self, entries: [Entry]) -> Bool {
+  every entry in entries {
+    every line in entry.story.lines {
+      if line.statement is :declare(kind, name) and kind is not :event {
+        @kinds.get("{entry.name}/{name}") == kind
+      }
+    }
+  }
+}

@@ -1,12 +1,15 @@
 // Puts stories together: it numbers their events, reduces their statements to limits, and solves
 // those.
+part catalog, proofs/world
+
 import ./gaps { Gap, allows }
-import ./limits { Assignment, Limit, satisfies }
+import ./limits { Assignment, Limit, contradict, holds, satisfies }
 import ./names { Kind, Name }
 import ./network { Network }
 import ./refusal { Refusal }
 import ./statements { Statement }
-import ./stories { Story }
+import ./stories { Line, Story }
+import ./timelines { Timeline, can_all_be_true, declares }
 
 // Event 0 is the calendar's epoch, so a date is just a gap from that.
 pub const epoch = 0
@@ -14,105 +17,53 @@ pub const epoch = 0
 // A story, and a guess at the days of the events that it declares, in order. A draft has no guess.
 pub data Entry { name: Name, story: Story, days: List<Int> = [] }
 
-// A period or a character, and the numbers of its two events.
-pub data Span { kind: Kind, first: Size, last: Size }
-
-// What the stories declare, by full name.
-pub type Catalog {
-  pub readonly event_names: List<Text> = ["epoch"],
-  pub readonly spans: Map<Text, Span> = Map(),
-  event_numbers: Map<Text, Size> = Map(),
-  story_starts: List<Size> = [],  // The number of each story's first event.
-}
-
-pub fn Catalog.event(self, name: Str) -> Size {
-  @event_numbers.get(name) else fail Refusal.no_event(name)
-}
-
-fn Catalog.span(self, name: Str) -> Span { @spans.get(name) else fail Refusal.no_span(name) }
-
-// The events that the story at this position declares.
-pub fn Catalog.declared_by(self, entry: Size) -> List<Size> {
-  first = @story_starts[entry]
-  end = @story_starts.get(entry + 1) else @event_names.size
-  List.filled_by(end - first, at => first + at)
-}
-
-fn Catalog.declare(edit self, kind: Kind, name: Str) {
-  if @event_numbers.has(name) or @spans.has(name) { fail Refusal.declared_twice(name) }
-  first = @add_event("{name}{kind.first_suffix}")
-  if kind is :event { return }
-  @spans[name] = Span { kind, first, last: @add_event("{name}{kind.last_suffix}") }
-}
-
-fn Catalog.add_event(edit self, name: Str) -> Size {
-  number = @event_names.size
-  @event_names.push(name)
-  @event_numbers[name] = number
-  number
-}
-
-const no_earlier: Gap = Gap { least: 0, most: none }
-
-// What a statement of the given story demands.
-fn Catalog.limits_of(self, story: Name, statement: Statement) -> List<Limit> {
-  match statement {
-    :declare(:event, _) => []
-    :declare(_, name) => {
-      span = @span("{story}/{name}")
-      keep_apart(span.first, span.last, no_earlier)
-    }
-    :dated(event, gap) => keep_apart(epoch, @event(event), gap)
-    :apart(earlier, later, gap) => keep_apart(@event(earlier), @event(later), gap)
-    :during(event, name) => {
-      (inside, span) = (@event(event), @span(name))
-      keep_apart(span.first, inside, no_earlier) + keep_apart(inside, span.last, no_earlier)
-    }
-  }
-}
-
-fn keep_apart(earlier: Size, later: Size, gap: Gap) -> List<Limit> {
-  // The limits are met exactly when the two events' days are as far apart as the gap allows.
-  claim every other: Assignment {
-    days = other.days
-    if earlier < days.size and later < days.size {
-      satisfies(days, result) == allows(gap, days[later] - days[earlier])
-    }
-  }
-
-  var made = List<Limit>()
-  if gap.least is some(least) { made.push(Limit { from: later, to: earlier, most: -least }) }
-  if gap.most is some(most) { made.push(Limit { from: earlier, to: later, most }) }
-  made
-}
-
 // Where a limit came from, as the positions of an entry and of one of its lines.
 data Source { entry: Size, line: Size }
 
-// Stories as limits, which haven't been solved yet. `guess` has a day for each event.
-data Layout { catalog: Catalog, guess: List<Int>, limits: List<Limit>, sources: List<Source> }
+spec fn Source.is_in(self, entries: [Entry]) -> Bool {
+  @entry < entries.size and @line < entries[@entry].story.lines.size
+}
 
-fn lay_out(entries: [Entry]) -> Layout {
-  var catalog = Catalog {}, guess: List<Int> = [0]
-  for entry in entries {
-    catalog.story_starts.push(catalog.event_names.size)
-    for line in entry.story.lines {
-      if line.statement is :declare(kind, name) { catalog.declare(kind, "{entry.name}/{name}") }
-    }
+spec fn Source.is_true(self, entries: [Entry], timeline: Timeline) -> Bool {
+  @is_in(entries)
+    and timeline.bears_out(entries[@entry].name, entries[@entry].story.lines[@line].statement)
+}
 
-    guess.extend(entry.days)
-    guess.grow_to(catalog.event_names.size, 0)
+// Returns the limits that the stories demand, and the source of each.
+fn Catalog.lay_out(self, entries: [Entry]) -> (List<Limit>, List<Source>) {
+  proved require @has_spans_of(entries)
+  claim if succeeds {
+    @traces(entries, result.0, result.1) and @enforces_all(result.0, entries)
   }
 
   var all = List<Limit>(), sources = List<Source>()
   for at, entry in entries {
+    invariant @traces(entries, all, sources) and @enforces_all(all, entries[..at])
+
     for line_at, line in entry.story.lines {
-      all.append(catalog.limits_of(entry.name, line.statement))
+      invariant @traces(entries, all, sources) and @enforces_all(all, entries[..at])
+      invariant every done in entry.story.lines[..line_at] {
+        @enforces(all, entry.name, done.statement)
+      }
+
+      all.append(@limits_of(entry.name, line.statement))
       sources.grow_to(all.size, Source { entry: at, line: line_at })
     }
   }
 
-  Layout { catalog, guess, limits: all, sources }
+  (all, sources)
+}
+
+// A day for each event, for the solver to start from.
+fn Catalog.guess(self, entries: [Entry]) -> List<Int> {
+  claim result.size == @event_names.size
+
+  var days = List.filled(@event_names.size, 0)
+  for at, entry in entries {
+    for offset, day in entry.days { days[@story_starts[at] + offset] = day }
+  }
+
+  days
 }
 
 // Stories that don't contradict each other.
@@ -122,16 +73,53 @@ pub type World {
   pub readonly network: Network,
   sources: List<Source>,
 }
+  claim @network.days.size == @catalog.event_names.size and @catalog.has_spans_of(@entries)
+  // The limits say just what the statements do.
+  claim @catalog.traces(@entries, @network.limits, @sources)
+  claim @catalog.enforces_all(@network.limits, @entries)
 
 pub fn World.of(take entries: List<Entry>) -> World {
-  Layout { catalog, guess, limits: all, sources } = lay_out(entries)
-  solved = network.solve(all, guess) catch found {
-    var cited = found.cited.sorted().map(at => sources[at])
-    cited.dedup()
-    fail Refusal.contradiction(cited.map(source => citation(entries[source.entry], source.line)))
+  claim if succeeds {
+    identical(result.entries, old entries) and can_all_be_true(old entries)
   }
 
+  // Each citation quotes one of the stories' lines, and those lines can't all be true.
+  claim if fails :contradiction(citations) {
+    any cited: List<Source> {
+      citations.size == cited.size
+        and every at, source in cited { source.is_quoted(old entries, citations[at]) }
+        and cannot_all_be_true(old entries, cited)
+    }
+  }
+
+  catalog = Catalog.of(entries)
+  (all, sources) = catalog.lay_out(entries)
+  spec laid_out = all
+  solved = network.solve(all, catalog.guess(entries)) catch found {
+    spec blamed = found.cited
+    var cited = found.cited.sorted().map(at => sources[at])
+    cited.dedup()
+    proof blames_the_statements(catalog, entries, laid_out, sources, blamed, cited)
+    fail Refusal.contradiction(cited.map(source => source.citation(entries)))
+  }
+
+  proof has_a_timeline(catalog, entries, solved.limits, Assignment { days: solved.days })
   World { entries, catalog, network: solved, sources }
+}
+
+spec fn Source.is_quoted(self, entries: [Entry], text: Str) -> Bool {
+  if not @is_in(entries) { return false }
+  (story, line) = (entries[@entry].name, entries[@entry].story.lines[@line])
+  text == "{story}#{line.number} {line.text}"
+}
+
+// A refusal needn't cite a declaration just for saying that a name is a period or a character.
+spec fn cannot_all_be_true(entries: [Entry], cited: [Source]) -> Bool {
+  every timeline: Timeline {
+    if timeline.has_kinds_of(entries) {
+      any source in cited { not source.is_true(entries, timeline) }
+    }
+  }
 }
 
 // One possible day for each event that the story at this position declares.
@@ -157,4 +145,9 @@ pub fn World.events_of(self, entry: Size) -> List<Size> {
   events
 }
 
-fn citation(entry: Entry, line: Size) -> Text { entry.story.lines[line].citation(entry.name) }
+fn Source.citation(self, entries: [Entry]) -> Text {
+  claim @is_quoted(entries, result)
+
+  entry = entries[@entry]
+  entry.story.lines[@line].citation(entry.name)
+}
