@@ -1,10 +1,11 @@
 // The saved data, and the ways in which it can change.
 import server/saved_state
 import server/store
-import ./names { Name }
+import ./names { Kind, Name }
 import ./refusal { Refusal }
 import ./statements { Sentence }
 import ./stories { Story }
+import ./timelines { Timeline }
 import ./witnesses
 import ./world { Entry, World }
 
@@ -40,7 +41,33 @@ pub State is saved_state.Stored {
     proved require kept_accepted
 
     tx.guard_rule("the accepted stories can all be true", stays_consistent(before, after))
+
+    // This proof doesn't rely on the check above, which also covers the witnesses.
+    if not tx.skips_proof {
+      proved require if before.is_consistent() { after.is_consistent() }
+    }
   }
+}
+
+// Some timeline makes every statement of every accepted story true.
+spec fn State.is_consistent(self) -> Bool {
+  any timeline: Timeline { @is_borne_out_by(timeline) }
+}
+
+spec fn State.is_borne_out_by(self, timeline: Timeline) -> Bool {
+  every name: Name {
+    if @accepted.row(name) is some(story) { timeline.fits_story(name, story) }
+  }
+}
+
+pub proof fn a_new_world_is_consistent() {
+  claim State {}.is_consistent()
+
+  prove State {}.is_borne_out_by(Timeline {
+    positions: Map(),
+    days: [],
+    kinds: SpecMap<Text, Kind>(),
+  })
 }
 
 fn keeps_accepted(before: State, after: State) -> Bool {
@@ -75,7 +102,17 @@ pub fn State.readable_story(self, writer: Str, name: Name) -> Story {
   @draft(writer, name) catch _ { fail Refusal.no_story(name) }
 }
 
+// The entries begin with the accepted stories, in order of name.
+spec fn State.heads(self, entries: [Entry]) -> Bool {
+  rows = @accepted.entries()
+  rows.size <= entries.size and every at, row in rows {
+    entries[at].name == row.0 and identical(entries[at].story, row.1)
+  }
+}
+
 pub fn State.accepted_entries(self) -> List<Entry> {
+  claim @heads(result) and result.size == @accepted.entries().size
+
   @accepted.all().to_list().map(((name, story)) => {
     witness = @witnesses.get(name) else panic("a story is accepted along with its witness")
     Entry { name, story, days: witness.days }
@@ -84,6 +121,16 @@ pub fn State.accepted_entries(self) -> List<Entry> {
 
 // The accepted stories, along with the writer's draft if one is named.
 pub fn State.world(self, writer: Str, draft_name: Name?) -> World {
+  claim if succeeds { @heads(result.entries) }
+  claim if succeeds {
+    extra = result.entries[@accepted.entries().size..]
+    match draft_name {
+      none => extra.size == 0
+      some(name) =>
+        extra.size == 1 and extra[0].name == name and @drafts.row(name) == extra[0].story
+    }
+  }
+
   name = draft_name else return World.of(@accepted_entries())
   @world_with(name, @draft(writer, name))
 }
@@ -130,6 +177,8 @@ pub fn State.retract(edit self, writer: Str, name: Name, number: Int) {
 
 // The draft is solved again here, since stories may have been accepted after its last statement.
 pub fn State.submit(edit self, writer: Str, name: Name) {
+  claim if succeeds { @is_consistent() }
+
   draft = @draft(writer, name)
   if draft.lines.is_empty() { fail Refusal.empty_draft }
   combined = @world_with(name, draft)
