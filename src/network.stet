@@ -4,7 +4,7 @@
 // it.
 part proofs/network
 
-import ./gaps { Gap, Order, allows, order_of }
+import ./gaps { Gap, allows }
 import ./limits { Assignment, Limit, contradict, satisfies }
 
 // Limits, and an assignment that shows that they can all be met.
@@ -93,7 +93,7 @@ pub fn Network.gaps_from(self, source: Size) -> List<Gap> {
   // Some assignment puts it at each distance that's inside.
   claim every event, gap in result {
     every days: Int {
-      if allows(gap, days) { can_be_apart(@limits, source, event, days) }
+      if allows(gap, days) { can_be_apart(@limits, @days.size, source, event, days) }
     }
   }
 
@@ -102,19 +102,6 @@ pub fn Network.gaps_from(self, source: Size) -> List<Gap> {
   List.filled_by(@days.size, event => {
     Gap { least: earliest[event].map(days => -days), most: latest[event] }
   })
-}
-
-// How many days the second event can be after the first, and their order if it's certain.
-pub fn Network.compare(self, first: Size, second: Size) -> (Gap, Order?) {
-  // An order is certain only if every assignment that meets the limits has it.
-  claim every other: Assignment {
-    if result.1 is some(order) and satisfies(other.days, @limits) {
-      order_of(distance(other.days, first, second, :forward)) == order
-    }
-  }
-
-  gap = @gaps_from(first)[second]
-  (gap, gap.certain_order())
 }
 
 // For each event, the most days that it can be after `source`, or going backward, before it. It's
@@ -134,7 +121,7 @@ pub fn Network.furthest(self, source: Size, direction: Direction, count: Size) -
     every days: Int {
       away = direction.signed(days)
       if distance(@days, source, event, direction) <= away <= (most else away) {
-        can_be_apart(@limits[..count], source, event, days)
+        can_be_apart(@limits[..count], @days.size, source, event, days)
       }
     }
   }
@@ -152,9 +139,17 @@ pub spec fn distance(days: [Int], source: Int, event: Int, direction: Direction)
 }
 
 // Some assignment that meets the limits puts the second event exactly `days` after the first.
-pub spec fn can_be_apart(limits: [Limit], first: Int, second: Int, days: Int) -> Bool {
+pub spec fn can_be_apart(
+  limits: [Limit],
+  event_count: Int,
+  first: Int,
+  second: Int,
+  days: Int,
+) -> Bool {
   any other: Assignment {
-    satisfies(other.days, limits) and distance(other.days, first, second, :forward) == days
+    other.days.size == event_count
+      and satisfies(other.days, limits)
+      and distance(other.days, first, second, :forward) == days
   }
 }
 

@@ -82,10 +82,3 @@ test "the gaps are the tightest that the limits imply" (
 
   expect network.furthest(source, :forward, all.size / 2) == tightest(all[..all.size / 2])[source]
 }
-
-test "an order is certain only if the same day is ruled out too" {
-  network = solve(limits_of([(1, 0, 0), (2, 1, -1)]), [0, 0, 0])
-  expect network.compare(0, 1) == (Gap { least: 0, most: none }, none)
-  expect network.compare(0, 2) == (Gap { least: 1, most: none }, some(Order.before))
-  expect network.compare(2, 0) == (Gap { least: none, most: -1 }, some(Order.after))
-}

@@ -29,7 +29,7 @@ pub fn answer(state: State, asker: Asker, query: Query) -> Answer {
       name = asker.story_name(wanted)
       :rows(state.readable_story(asker.writer, name).lines.map(line => line.citation(name)))
     }
-    :when(event) => :line(when(asker.world(state), event))
+    :when(event) => :line(date_range(asker.world(state).when(event)))
     :dates(wanted) => :rows(story_dates(asker.world(state), asker.story_name(wanted)))
     :all_dates => :rows(all_dates(asker.world(state)))
     :order(first, second) => :line(order(asker.world(state), first, second))
@@ -64,10 +64,6 @@ fn alive(combined: World, scene: Str) -> List<Text> {
 
 // ## Dates and orders
 
-fn when(combined: World, event: Str) -> Text {
-  date_range(combined.network.gaps_from(epoch)[combined.catalog.event(event)])
-}
-
 fn story_dates(combined: World, story: Name) -> List<Text> {
   at = combined.entries.find_where(entry => entry.name == story) else fail Refusal.no_story(story)
   dates(combined, combined.events_of(at))
@@ -79,16 +75,13 @@ fn all_dates(combined: World) -> List<Text> {
 
 // The rows are in order of earliest date, and then of name.
 fn dates(combined: World, events: [Size]) -> List<Text> {
-  since_epoch = combined.network.gaps_from(epoch)
-  event_names = combined.catalog.event_names
-  events
-    .sorted_by(event => (since_epoch[event].least else Int.min_value(), event_names[event][..]))
-    .map(event => "{event_names[event]} {date_range(since_epoch[event])}")
+  var rows = combined.dates(events)
+  rows.sort_by(row => (row.1.least else Int.min_value(), row.0[..]))
+  rows.map(row => "{row.0} {date_range(row.1)}")
 }
 
 fn order(combined: World, first: Str, second: Str) -> Text {
-  (gap, certain) =
-    combined.network.compare(combined.catalog.event(first), combined.catalog.event(second))
+  (gap, certain) = combined.compare(first, second)
   if certain is some(only) { return "certain {only.word} {day_range(gap)}" }
   possible = Order.all.filter(it => gap.allows_order(it)).map(it => it.word)
   "uncertain {possible.join(",")} {day_range(gap)}"

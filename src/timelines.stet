@@ -1,6 +1,6 @@
 // What statements mean, in terms of named events and their days. The claims about refusals, answers
 // and the accepted stories all rest on this, and it knows nothing of limits or of the solver.
-import ./gaps { allows }
+import ./gaps { Gap, Order, allows, order_of }
 import ./names { Kind, Name }
 import ./statements { Statement }
 import ./stories { Story }
@@ -45,6 +45,44 @@ pub spec fn Timeline.fits(self, entries: [Entry]) -> Bool {
 
 pub spec fn can_all_be_true(entries: [Entry]) -> Bool {
   any timeline: Timeline { timeline.fits(entries) }
+}
+
+// The range has every day that the event can be on, and no other.
+pub spec fn are_the_dates_of(entries: [Entry], event: [u8], range: Gap) -> Bool {
+  misses_none = every timeline: Timeline {
+    if timeline.fits(entries) { allows(range, timeline.day(event)) }
+  }
+
+  misses_none and every day: Int {
+    if allows(range, day) {
+      any timeline: Timeline { timeline.fits(entries) and timeline.day(event) == day }
+    }
+  }
+}
+
+pub spec fn Timeline.days_between(self, first: [u8], second: [u8]) -> Int {
+  @day(second) - @day(first)
+}
+
+// The gap has every number of days that the second event can be after the first, and no other.
+pub spec fn is_the_gap_between(entries: [Entry], first: [u8], second: [u8], gap: Gap) -> Bool {
+  misses_none = every timeline: Timeline {
+    if timeline.fits(entries) { allows(gap, timeline.days_between(first, second)) }
+  }
+
+  misses_none and every days: Int {
+    if allows(gap, days) {
+      any timeline: Timeline {
+        timeline.fits(entries) and timeline.days_between(first, second) == days
+      }
+    }
+  }
+}
+
+pub spec fn can_be_in_order(entries: [Entry], first: [u8], second: [u8], order: Order) -> Bool {
+  any timeline: Timeline {
+    timeline.fits(entries) and order_of(timeline.days_between(first, second)) == order
+  }
 }
 
 // One of the stories declares this full name, as this kind.

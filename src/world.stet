@@ -1,15 +1,17 @@
 // Puts stories together: it numbers their events, reduces their statements to limits, and solves
 // those.
-part catalog, proofs/world
+part catalog, possibilities, proofs/world
 
-import ./gaps { Gap, allows }
+import ./gaps { Gap, Order, allows }
 import ./limits { Assignment, Limit, contradict, holds, satisfies }
 import ./names { Kind, Name }
-import ./network { Network }
+import ./network { Network, can_be_apart, distance }
 import ./refusal { Refusal }
 import ./statements { Statement }
 import ./stories { Line, Story }
-import ./timelines { Timeline, can_all_be_true, declares }
+import ./timelines {
+  Timeline, are_the_dates_of, can_all_be_true, can_be_in_order, declares, is_the_gap_between,
+}
 
 // Event 0 is the calendar's epoch, so a date is just a gap from that.
 pub const epoch = 0
@@ -74,6 +76,7 @@ pub type World {
   sources: List<Source>,
 }
   claim @network.days.size == @catalog.event_names.size and @catalog.has_spans_of(@entries)
+  claim can_all_be_true(@entries)
   // The limits say just what the statements do.
   claim @catalog.traces(@entries, @network.limits, @sources)
   claim @catalog.enforces_all(@network.limits, @entries)

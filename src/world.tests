@@ -38,3 +38,10 @@ test "a name has to be declared once, and used as what it is" {
     "exile/a"
   )
 }
+
+test "an order is certain only if the same day is ruled out too" {
+  combined = World.of([entry("s", "period p; event a; a after p.end")])
+  expect combined.compare("s/p.start", "s/p.end") == (Gap { least: 0, most: none }, none)
+  expect combined.compare("s/p.start", "s/a") == (Gap { least: 1, most: none }, some(Order.before))
+  expect combined.compare("s/a", "s/p.start") == (Gap { least: none, most: -1 }, some(Order.after))
+}

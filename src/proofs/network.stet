@@ -21,7 +21,7 @@ proof fn can_stretch(least: [Int?], used: [Limit], days: [Int], source: Int, dir
   claim every event, room in least {
     every wanted: Int {
       cap = direction.signed(wanted) - distance(days, source, event, direction)
-      if 0 <= cap <= (room else cap) { can_be_apart(used, source, event, wanted) }
+      if 0 <= cap <= (room else cap) { can_be_apart(used, days.size, source, event, wanted) }
     }
   } by {
     cap = direction.signed(wanted) - distance(days, source, event, direction)

@@ -74,3 +74,45 @@ proof fn blames_the_statements(
     has_days(catalog, entries, timeline)
   }
 }
+
+proof fn meets_the_limits(combined: World, timeline: Timeline) {
+  require timeline.fits(combined.entries)
+
+  spec days = combined.catalog.days_in(timeline).days
+  claim satisfies(days, combined.network.limits) and days.size == combined.catalog.event_names.size
+  claim every event, day in days { day == combined.day_in(timeline, event) }
+
+  has_days(combined.catalog, combined.entries, timeline)
+}
+
+proof fn can_happen(combined: World, first: Int, second: Int, days: Int) {
+  require 0 <= first < combined.network.days.size, 0 <= second < combined.network.days.size
+  require can_be_apart(combined.network.limits, combined.network.days.size, first, second, days)
+  claim any timeline: Timeline {
+    timeline.fits(combined.entries)
+      and combined.day_in(timeline, second) - combined.day_in(timeline, first) == days
+  }
+
+  prove every other: Assignment {
+    if other.days.size == combined.network.days.size
+        and satisfies(other.days, combined.network.limits) {
+      timeline = combined.catalog.timeline_of(other.days)
+      timeline.fits(combined.entries)
+        and combined.day_in(timeline, second) - combined.day_in(timeline, first)
+          == distance(other.days, first, second, :forward)
+    }
+  } by {
+    has_a_timeline(combined.catalog, combined.entries, combined.network.limits, other)
+  }
+}
+
+proof fn has_its_orders(entries: [Entry], first: Str, second: Str, gap: Gap) {
+  require can_all_be_true(entries), is_the_gap_between(entries, first, second, gap)
+  claim gap.allows_order(:before) == can_be_in_order(entries, first, second, :before)
+  claim gap.allows_order(:same_day) == can_be_in_order(entries, first, second, :same_day)
+  claim gap.allows_order(:after) == can_be_in_order(entries, first, second, :after)
+
+  prove if gap.allows_order(:before) { allows(gap, max(gap.least else 1, 1)) }
+  prove if gap.allows_order(:same_day) { allows(gap, 0) }
+  prove if gap.allows_order(:after) { allows(gap, min(gap.most else -1, -1)) }
+}
