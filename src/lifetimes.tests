@@ -1,10 +1,9 @@
 import ./samples { story }
-import ./world { Entry }
 
 fn ada_at_scene(sentences: Str) -> Presence? {
   draft = story("s", "character ada; period war; event scene; {sentences}")
   combined = World.of([Entry { name: "s", story: draft }])
-  alive = alive_at(combined, combined.catalog.event("s/scene"))
+  alive = alive_at(combined, "s/scene")
   expect alive.all(row => row.0 == "s/ada")
   alive.first()?.1
 }

@@ -58,8 +58,7 @@ fn constrained(combined: World) -> List<Text> {
 }
 
 fn alive(combined: World, scene: Str) -> List<Text> {
-  lifetimes.alive_at(combined, combined.catalog.event(scene))
-    .map(((name, presence)) => { "{name} {presence.name}" })
+  lifetimes.alive_at(combined, scene).map(((name, presence)) => { "{name} {presence.name}" })
 }
 
 // ## Dates and orders
