@@ -205,6 +205,56 @@ test "a connection can't reach a draft whose name has passed to another writer" 
   })
 }
 
+// Every command, aimed at the draft `exile` and at the names in it.
+fn prying() -> List<Text> {
+  var questions: List<Text> = [
+    "STORIES", "DRAFTS", "SHOW", "SHOW exile", "DATES", "DATES *", "DATES exile", "CONSTRAINS",
+    "FETCH 1", "CLOSE 1", "HELP",
+  ]
+
+  var changes: List<Text> = ["RETRACT 4", "STATE event plot", "STATE founding/vote in 2250"]
+  for name in ["exile/plot", "exile/spy", "exile/spy.birth", "plot", "founding/vote"] {
+    questions.extend(["WHEN {name}", "ALIVE {name}", "ORDER founding/vote {name}"])
+    for sentence in ["{name} in 2260", "plot before {name}", "plot during {name}"] {
+      changes.push("STATE {sentence}")
+    }
+  }
+
+  changes.push("STATE exile/spy lives 3 years")
+  everything = questions + changes + questions + ["SUBMIT", "DISCARD", "LEAVE"]
+  everything + ["OPEN exile"] + everything + ["OPEN mine"] + everything + questions
+}
+
+// What Bo is told while Ann's draft has these sentences. One of his connections had a draft of the
+// same name open before she took it.
+fn replies_to_bo(secret: [Text]) -> List<Text> {
+  var replies = List<Text>()
+  with_server(() => {
+    publish("ann", "founding", "event vote")
+    sign_in("stale", "bo")
+    expect send("stale", "OPEN exile") == "OK new" and send("bo", "OPEN exile") == "OK resumed"
+    expect send("bo", "DISCARD") == "OK" and send("ann", "OPEN exile") == "OK new"
+    if not secret.is_empty() {
+      expect send("ann", "STATE {secret.join(";")}").starts_with("OK 1")
+    }
+
+    shown = send("ann", "SHOW")
+    for request in prying() { replies.push("{request}: {send("stale", request)}") }
+    expect send("ann", "SHOW").lines()[1..] == shown.lines()[1..]
+  })
+
+  replies
+}
+
+test "nothing that a writer is told depends on what's in another's draft" {
+  set_time_limit(120s)
+  plot: List<Text> = ["event plot", "character spy", "founding/vote in 2241", "plot during spy"]
+  filler = List.filled_by(each(0, 20, 996), at => "event e{at}")
+  (with_nothing, with_secret) = (replies_to_bo([]), replies_to_bo(plot + filler))
+  expect with_nothing.has("SUBMIT: OK accepted") and with_secret.size == with_nothing.size
+  for at, reply in with_secret { expect reply == with_nothing[at] }
+}
+
 // ## Accepting stories
 
 test "others can build on a story once it's accepted, and then it can't change" {

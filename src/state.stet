@@ -1,7 +1,11 @@
 // The saved data, and the ways in which it can change.
+part privacy
+
 import server/saved_state
 import server/store
 import ./names { Kind, Name }
+import ./protocol { Query, Request }
+import ./queries { Answer, Asker }
 import ./refusal { Refusal }
 import ./statements { Sentence }
 import ./stories { Story }
@@ -93,6 +97,9 @@ fn State.draft(self, writer: Str, name: Name) -> Story {
 }
 
 pub fn State.draft_names(self, writer: Str) -> List<Name> {
+  claim every name: Name { result.has(name) == (@drafts.row(name)?.writer == writer) }
+  claim result.strictly_sorted((a, b) => a < b)
+
   @drafts.all_with_key(it => it.writer, writer).keys()
 }
 
@@ -113,8 +120,16 @@ spec fn State.heads(self, entries: [Entry]) -> Bool {
 pub fn State.accepted_entries(self) -> List<Entry> {
   claim @heads(result) and result.size == @accepted.entries().size
 
-  @accepted.all().to_list().map(((name, story)) => {
-    witness = @witnesses.get(name) else panic("a story is accepted along with its witness")
+  entries_of(@accepted, @witnesses)
+}
+
+// This and `record_days` aren't given the drafts, which is what lets privacy.stet be proved.
+fn entries_of(
+  accepted: store.Table<Name, Story>,
+  saved: store.Table<Name, Witness>,
+) -> List<Entry> {
+  accepted.all().to_list().map(((name, story)) => {
+    witness = saved.get(name) else panic("a story is accepted along with its witness")
     Entry { name, story, days: witness.days }
   })
 }
@@ -162,8 +177,7 @@ pub fn State.open_draft(edit self, writer: Str, name: Name) -> Bool {
 // numbers.
 pub fn State.add(edit self, writer: Str, name: Name, sentences: [Sentence]) -> List<Int> {
   var draft = @draft(writer, name)
-  var numbers = List<Int>()
-  for sentence in sentences { numbers.push(draft.add(sentence)) }
+  numbers = draft.add_all(sentences)
   _ = @world_with(name, draft)
   @drafts.put(name, draft)
   numbers
@@ -186,13 +200,16 @@ pub fn State.submit(edit self, writer: Str, name: Name) {
     fail Refusal.full("the accepted stories may have {max_accepted_statements} statements in all")
   }
 
-  for at, entry in combined.entries {
-    witness = Witness { days: combined.days_of(at) }
-    if @witnesses.get(entry.name) != witness { @witnesses.put(entry.name, witness) }
-  }
-
+  record_days(edit @witnesses, combined)
   @accepted.insert(name, draft)
   @drafts.remove(name)
+}
+
+fn record_days(edit saved: store.Table<Name, Witness>, combined: World) {
+  for at, entry in combined.entries {
+    witness = Witness { days: combined.days_of(at) }
+    if saved.get(entry.name) != witness { saved.put(entry.name, witness) }
+  }
 }
 
 pub fn State.discard(edit self, writer: Str, name: Name) {

@@ -31,6 +31,12 @@ pub fn Story.add(edit self, sentence: Sentence) -> Int {
   line.number
 }
 
+pub fn Story.add_all(edit self, sentences: [Sentence]) -> List<Int> {
+  var numbers = List<Int>()
+  for sentence in sentences { numbers.push(@add(sentence)) }
+  numbers
+}
+
 // `name` is the story's own.
 pub fn Story.retract(edit self, name: Name, number: Int) {
   at = @lines.find_where(line => line.number == number) else fail Refusal.no_statement(number)
