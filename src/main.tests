@@ -170,6 +170,39 @@ test "a statement that can't be saved isn't confirmed or seen, and reads go on" 
   })
 }
 
+// This runs many times, with a crash, a power loss or a failing disk at each step in turn.
+test "whatever fails, a change to a draft is made whole or not at all, and a confirmed one is kept" {
+  (request, name, changed) = each(
+    (
+      "STATE event b; a before b",
+      "exile",
+      listing(["exile#1 event a", "exile#2 event b", "exile#3 a before b"]),
+    ),
+    ("RETRACT 1", "exile", listing([])),
+    ("DISCARD", "exile", "ERR missing there is no story exile"),
+    ("OPEN siege", "siege", listing([])),
+  )
+
+  with_server(() => {
+    write_draft("ann", "exile", "event a")
+    unchanged = send("ann", "SHOW {name}")
+    reply = simulate(() => send("ann", request))
+    power_loss()
+    start([])
+
+    sign_in("later", "ann")
+    shown = send("later", "SHOW {name}")
+    if reply.starts_with("OK") {
+      expect shown == changed
+    } else if reply == "ERR down nothing was saved" {
+      expect shown == unchanged
+    } else {
+      expect reply == "" or reply == "ERR down it may have been saved"
+      expect shown == changed or shown == unchanged
+    }
+  })
+}
+
 test "several sentences in one STATE are added together or not at all" {
   with_server(() => {
     write_draft("ann", "exile", "event a")

@@ -50,6 +50,13 @@ pub State is saved_state.Stored {
     if not tx.skips_proof {
       proved require if before.is_consistent() { after.is_consistent() }
     }
+
+    kept_writers = tx.keeps_rule("a draft stays its writer's", keeps_writers(before, after))
+    proved require kept_writers
+
+    kept_words =
+      tx.keeps_rule("a story is accepted as it was drafted", accepts_drafts(before, after))
+    proved require kept_words
   }
 }
 
@@ -82,6 +89,16 @@ fn stays_consistent(before: State, after: State) -> Bool {
   is_untouched = after.accepted.all_changes(before.accepted, (_, _, _) => false)
     and after.witnesses.all_changes(before.witnesses, (_, _, _) => false)
   is_untouched or witnesses.fit_their_stories(after.accepted_entries())
+}
+
+fn keeps_writers(before: State, after: State) -> Bool {
+  after.drafts.all_changes(before.drafts, (_, earlier, later) => {
+    earlier is none or later is none or earlier?.writer == later?.writer
+  })
+}
+
+fn accepts_drafts(before: State, after: State) -> Bool {
+  after.accepted.all_changes(before.accepted, (name, _, story) => story == before.drafts.get(name))
 }
 
 // ## Reading
@@ -157,8 +174,18 @@ fn State.world_with(self, name: Name, draft: Story) -> World {
 
 // ## Changing
 
+spec fn State.keeps_other_drafts(self, before: State, name: Name) -> Bool {
+  every other: Name {
+    other == name or identical(@drafts.row(other), before.drafts.row(other))
+  }
+}
+
 // Starts a draft, unless the writer already has one of that name. Returns true if it's new.
 pub fn State.open_draft(edit self, writer: Str, name: Name) -> Bool {
+  claim @keeps_other_drafts(old self, name)
+  claim if succeeds { @drafts.row(name)?.writer == writer }
+  claim if (old @drafts).row(name) is some(draft) { @drafts.row(name) == draft }
+
   if @accepted.has(name) { fail Refusal.already_accepted(name) }
   if @drafts.get(name) is some(draft) {
     if draft.writer != writer { fail Refusal.story_name_taken(name) }
@@ -176,6 +203,13 @@ pub fn State.open_draft(edit self, writer: Str, name: Name) -> Bool {
 // Adds all of the sentences to a draft if everything can still be true, or else none. Returns their
 // numbers.
 pub fn State.add(edit self, writer: Str, name: Name, sentences: [Sentence]) -> List<Int> {
+  claim @keeps_other_drafts(old self, name)
+  claim if succeeds {
+    (old @drafts).row(name) is some(earlier)
+      and @drafts.row(name) is some(later)
+      and later.extends(earlier, sentences, result)
+  }
+
   var draft = @draft(writer, name)
   numbers = draft.add_all(sentences)
   _ = @world_with(name, draft)
@@ -184,6 +218,13 @@ pub fn State.add(edit self, writer: Str, name: Name, sentences: [Sentence]) -> L
 }
 
 pub fn State.retract(edit self, writer: Str, name: Name, number: Int) {
+  claim @keeps_other_drafts(old self, name)
+  claim if succeeds {
+    (old @drafts).row(name) is some(earlier)
+      and @drafts.row(name) is some(later)
+      and later.omits(earlier, number)
+  }
+
   var draft = @draft(writer, name)
   draft.retract(name, number)
   @drafts.put(name, draft)
@@ -191,6 +232,11 @@ pub fn State.retract(edit self, writer: Str, name: Name, number: Int) {
 
 // The draft is solved again here, since stories may have been accepted after its last statement.
 pub fn State.submit(edit self, writer: Str, name: Name) {
+  claim @keeps_other_drafts(old self, name)
+  claim if succeeds {
+    @accepted.row(name) is some(story) and (old @drafts).row(name) == story
+  }
+
   claim if succeeds { @is_consistent() }
 
   draft = @draft(writer, name)
@@ -213,6 +259,8 @@ fn record_days(edit saved: store.Table<Name, Witness>, combined: World) {
 }
 
 pub fn State.discard(edit self, writer: Str, name: Name) {
+  claim @keeps_other_drafts(old self, name)
+
   _ = @draft(writer, name)
   @drafts.remove(name)
 }

@@ -32,7 +32,7 @@ test "the accepted stories have a quota of statements" {
 fn broken_rule(make_edit: fn(edit State) fails Refusal) -> Text? {
   var before = State()
   before.accept("old", "event a; event b; a in 2241; a before b")
-  before.drafts.insert("plan", story("plan", "event c"))
+  before.drafts.insert("plan", story("plan", "old/b in 2250; event c; c after old/b"))
 
   var after = copy before, tx = saved_state.fake_tx("", Moment.epoch())
   make_edit(edit after) catch refusal { panic("the edit was refused: {refusal.reply()}") }
@@ -41,7 +41,7 @@ fn broken_rule(make_edit: fn(edit State) fails Refusal) -> Text? {
 }
 
 test "the rules pass a story that moves an older one's events" {
-  expect broken_rule(state => state.accept("new", "old/b in 2250; event c; c after old/b")) is none
+  expect broken_rule(state => state.submit("ann", "plan")) is none
 }
 
 test "the rules stop a contradiction, and a wrong witness" {
@@ -59,4 +59,14 @@ test "the rules stop any edit to an accepted story" {
   expect broken_rule(state => state.accepted.remove("old")) == rule
   expect broken_rule(state => state.accepted.put("old", story("old", "event a; event b"))) == rule
   expect broken_rule(state => { _ = state.accepted.update("old", it => it.writer = "bo") }) == rule
+}
+
+test "the rules stop a draft from changing hands, or being accepted with other words" {
+  expect broken_rule(state => { _ = state.drafts.update("plan", it => it.writer = "bo") })
+    == "a draft stays its writer's"
+
+  expect broken_rule(state => {
+    state.accepted.insert("plan", story("plan", "event c"))
+    state.witnesses.insert("plan", Witness { days: [0] })
+  }) == "a story is accepted as it was drafted"
 }

@@ -17,6 +17,25 @@ pub data Story {
 
 pub fn Line.citation(self, story: Name) -> Text { "{story}#{@number} {@text}" }
 
+pub spec fn Story.says(self, number: Int, statement: Statement) -> Bool {
+  any line in @lines { line.number == number and line.statement == statement }
+}
+
+// It has the earlier story's lines, and under each of the numbers, the sentence that goes with it.
+pub spec fn Story.extends(self, earlier: Story, sentences: [Sentence], numbers: [Int]) -> Bool {
+  @writer == earlier.writer
+    and earlier.lines.is_prefix_of(@lines)
+    and numbers.size == sentences.size
+    and every at, sentence in sentences { @says(numbers[at], sentence.statement) }
+}
+
+// It's the earlier story, without one line of this number.
+pub spec fn Story.omits(self, earlier: Story, number: Int) -> Bool {
+  @writer == earlier.writer and any at, line in earlier.lines {
+    line.number == number and @lines == earlier.lines.without(at)
+  }
+}
+
 // Returns the statement's number. If the story already says the same thing, it's left as it is.
 pub fn Story.add(edit self, sentence: Sentence) -> Int {
   Sentence { text, statement } = sentence
@@ -32,8 +51,15 @@ pub fn Story.add(edit self, sentence: Sentence) -> Int {
 }
 
 pub fn Story.add_all(edit self, sentences: [Sentence]) -> List<Int> {
+  claim if succeeds { @extends(old self, sentences, result) }
+
   var numbers = List<Int>()
-  for sentence in sentences { numbers.push(@add(sentence)) }
+  for at, sentence in sentences {
+    invariant @extends(old self, sentences[..at], numbers)
+
+    numbers.push(@add(sentence))
+  }
+
   numbers
 }
 
