@@ -3,6 +3,7 @@ import tasks
 import server/scenarios {
   checkpoint, close, power_loss, send_sigterm, set_disk_fault, start, wait, write_bytes,
 }
+import ./model { Model }
 
 with scenarios
 
@@ -460,4 +461,55 @@ test "a writer learns whose stories their draft would constrain" {
     expect send("bo", "CONSTRAINS")
       == listing(["founding ann dates founding/coronation", "myths bo gap myths/flood myths/comet"])
   })
+}
+
+// ## Against a model
+
+test "two writers' random sessions get the replies that the model expects, across a power failure" {
+  set_time_limit(120s)
+  var seen = Set<Text>()
+  for seed in 0..40 {
+    var plain = Model(seed)
+    with_server(() => {
+      for turn in 0..160 {
+        if turn == 100 {
+          power_loss()
+          start([])
+          plain.restart()
+          for writer in ["ann", "bo"] { sign_in("{writer}-again", writer) }
+        }
+
+        writer = if turn % 2 == 0 { "ann" } else { "bo" }
+        connection = if turn < 100 { "{writer}" } else { "{writer}-again" }
+        plain.take_turn(writer, request => send(connection, request))
+      }
+    })
+
+    seen.add_all(plain.seen)
+  }
+
+  // The sessions have to reach each of these, or the test says less than it seems to.
+  expect seen == Set.of<Text>([
+    "STATE conflicts",
+    "SUBMIT conflicts",
+    "a question conflicts",
+    "RETRACT mends a draft",
+    "STATE names a hidden event",
+    "dates fixed fixed",
+    "dates fixed open",
+    "dates open fixed",
+    "dates open open",
+    "certain before",
+    "certain same-day",
+    "certain after",
+    "uncertain before,same-day",
+    "uncertain same-day,after",
+    "uncertain before,same-day,after",
+    "certainly alive",
+    "possibly alive",
+    "not alive",
+    "constrains dates",
+    "constrains gap",
+    "constrains nothing",
+  ])
 }
