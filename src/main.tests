@@ -463,6 +463,52 @@ test "a writer learns whose stories their draft would constrain" {
   })
 }
 
+// ## Long replies
+
+test "a long contradiction is cited in full, by each command that meets it" {
+  size = each(9, 150, 499)
+  events = List.filled_by(size + 1, at => "event e{at}")
+  links = List.filled_by(size, at => "e{at} before e{at + 1}")
+  chain = List.filled_by(size, at => "chain#{size + 2 + at} {links[at]}")
+  (ends, back) = ("chain/e0 with base/first", "chain/e{size} before base/first")
+
+  with_server(() => {
+    publish("ann", "base", "event first")
+    expect send("ann", "OPEN chain") == "OK new"
+    expect send("ann", "STATE {(events + links).join(";")}").starts_with("OK 1 2 ")
+    expect send("ann", "SUBMIT") == "OK accepted"
+    write_draft("bo", "late", back)
+    publish("ann", "tie", ends)
+
+    cited = chain + ["tie#1 {ends}", "late#1 {back}"]
+    for request in ["STATE event x", "SUBMIT", "WHEN base/first"] {
+      expect send("bo", request) == "CONFLICT {size + 2}\n{cited.join("\n")}"
+    }
+  })
+}
+
+// The rows of all of a list's pages.
+fn all_rows(connection: Str, request: Str) -> List<Text> {
+  var reply = send(connection, request), rows = List<Text>()
+  loop {
+    lines = reply.lines()
+    rows.extend(lines[1..].map(line => "{line}"))
+    cursor = lines[0].cut_text(" MORE ").1 else return rows
+    reply = send(connection, "FETCH {cursor}")
+  }
+}
+
+test "ALIVE and CONSTRAINS miss nobody when they take several pages" {
+  stories = List.filled_by(120, at => "s{at.zero_pad(3)}")
+  with_server(() => {
+    for story in stories { publish("ann", story, "character c") }
+    scenes = stories.map(story => "scene during {story}/c")
+    write_draft("bo", "crowd", "event scene; scene in 2241; {scenes.join(";")}")
+    expect all_rows("bo", "ALIVE scene") == stories.map(story => "{story}/c certainly")
+    expect all_rows("bo", "CONSTRAINS") == stories.map(story => "{story} ann dates {story}/c.birth")
+  })
+}
+
 // ## Against a model
 
 test "two writers' random sessions get the replies that the model expects, across a power failure" {

@@ -71,23 +71,30 @@ fn every_assignment() -> List<List<Int>> {
   })
 }
 
-// The server's state, and beside it the statements so far and the assignments that they leave.
+// The server's state, and beside it the statements so far, by citation, and the assignments that
+// they leave.
 type Trial { state: State, facts: Map<Text, Fact>, possible: List<List<Int>> }
 
 // Expects a statement to be refused exactly when no assignment would be left.
 fn Trial.say(edit self, story: Name, fact: Fact, all: [List<Int>]) {
   left = @possible.filter(days => fact.is_true(days))
   text = fact.sentence()
+  own = @facts.keys().filter(citation => citation.starts_with("{story}#"))
+  var known = copy @facts
+  if not own.any(citation => citation.cut(' ').1 == text) {
+    known["{story}#{own.size + 1} {text}"] = fact
+  }
+
   _ = @state.add("ann", story, statements.parse_all(text, story)) catch refusal {
     :contradiction(citations) = refusal else panic("{refusal.reply()}")
-    cited = citations.map(it => @facts.get(it.cut(' ').1 else "") else fact)
+    cited = citations.map(it => known.get(it) else panic("nobody has stated {it}"))
     expect left.is_empty() and not all.any(days => cited.all(it => it.is_true(days)))
     return
   }
 
   expect not left.is_empty()
   @possible = left
-  @facts[text] = fact
+  @facts = known
 }
 
 fn Trial.ask(self, request: Str) -> Answer {
