@@ -65,10 +65,6 @@ fn Catalog.of(entries: [Entry]) -> Catalog {
 
     catalog.story_starts.push(catalog.event_names.size)
     for line_at, line in entry.story.lines {
-      invariant every name, span in catalog.spans {
-        span.kind is not :event and declares(entries, name, span.kind)
-      }
-
       invariant every done in entries[..at] {
         every line in done.story.lines { catalog.has_declared(done.name, line.statement) }
       }

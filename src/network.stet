@@ -27,7 +27,7 @@ pub fn solve(take all: List<Limit>, take guess: List<Int>) -> Network fails Cont
   links = Links.of(all, guess.size)
   var days = take guess
   for at in 0..all.size {
-    invariant satisfies(days, all[..at])
+    invariant satisfies(days, all[..at])  // Each repair keeps the earlier limits.
 
     cited = repair(all, links, edit days, at) else continue
     if not limits.is_impossible_loop(all, cited) { panic("a repair fails only on such a loop") }
@@ -64,7 +64,6 @@ fn repair(all: [Limit], links: Links, edit days: List<Int>, at: Size) -> List<Si
   }
 
   for event, room in found.slack {
-    invariant days.size == (old days).size
     invariant every i, day in old days {
       push = if i < event { shortfall - (found.slack[i] else shortfall) } else { 0 }
       days[i] == day - direction.signed(push)
@@ -201,8 +200,6 @@ fn Links.of(all: [Limit], event_count: Size) -> Links {
   var leaving = List.filled(event_count, List<Size>())
   var entering = List.filled(event_count, List<Size>())
   for at, limit in all {
-    invariant every i in 0..at { lists(leaving, all[i].from, i) }
-    invariant every i in 0..at { lists(entering, all[i].to, i) }
     invariant are_rising(leaving) and every steps in leaving {
       every step in steps { step < at }
     }
@@ -289,8 +286,9 @@ fn search(
   least[source] = 0
   queue.push((0, source), is_nearer)
   while queue.pop(is_nearer) is some((so_far, event)) {
-    invariant least.size == days.size and bounds_hold(least, used, days, source, direction)
     invariant starts_at(least, source, radius)
+
+    // So when the queue is empty, every limit has been followed.
     invariant every limit in used {
       is_followed(limit, least, days, direction, radius)
         or is_queued(direction.near_end(limit), least, queue.items())
@@ -299,7 +297,6 @@ fn search(
     if least[event] != so_far { continue }  // A better path was found after this one was queued.
     steps = if direction is :forward { links.leaving[event] } else { links.entering[event] }
     for done, at in steps {
-      invariant least.size == days.size and bounds_hold(least, used, days, source, direction)
       invariant starts_at(least, source, radius) and least[event] == so_far
       invariant every i, limit in used {
         is_followed(limit, least, days, direction, radius)

@@ -54,11 +54,7 @@ pub fn Story.add_all(edit self, sentences: [Sentence]) -> List<Int> {
   claim if succeeds { @extends(old self, sentences, result) }
 
   var numbers = List<Int>()
-  for at, sentence in sentences {
-    invariant @extends(old self, sentences[..at], numbers)
-
-    numbers.push(@add(sentence))
-  }
+  for sentence in sentences { numbers.push(@add(sentence)) }
 
   numbers
 }

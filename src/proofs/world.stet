@@ -93,6 +93,7 @@ proof fn can_happen(combined: World, first: Int, second: Int, days: Int) {
       and combined.day_in(timeline, second) - combined.day_in(timeline, first) == days
   }
 
+  // Whichever assignment has that distance can be read as a timeline.
   prove every other: Assignment {
     if other.days.size == combined.network.days.size
         and satisfies(other.days, combined.network.limits) {
@@ -112,6 +113,7 @@ proof fn has_its_orders(entries: [Entry], first: Str, second: Str, gap: Gap) {
   claim gap.allows_order(:same_day) == can_be_in_order(entries, first, second, :same_day)
   claim gap.allows_order(:after) == can_be_in_order(entries, first, second, :after)
 
+  // For each order, a distance at which to look for a timeline that has it.
   prove if gap.allows_order(:before) { allows(gap, max(gap.least else 1, 1)) }
   prove if gap.allows_order(:same_day) { allows(gap, 0) }
   prove if gap.allows_order(:after) { allows(gap, min(gap.most else -1, -1)) }
