@@ -42,19 +42,17 @@ pub fn World.gaps_from(self, source: Size) -> List<Gap> {
 pub fn World.when(self, event: Str) -> Gap {
   claim if succeeds { are_the_dates_of(@entries, event, result) }
 
-  @gaps_from(epoch)[@catalog.event(event)]
+  @dates()[@catalog.event(event)]
 }
 
-// The name and the dates of each of these events.
-pub fn World.dates(self, events: [Size]) -> List<(Text, Gap)> {
-  require events.all(event => event != epoch)
-  claim result.size == events.size
-  claim every at, row in result {
-    @catalog.event_names.get(events[at]) == row.0 and are_the_dates_of(@entries, row.0, row.1)
+// The dates of every event, by its number.
+pub fn World.dates(self) -> List<Gap> {
+  claim result.size == @catalog.event_names.size
+  claim every event, name in @catalog.event_names {
+    event == epoch or are_the_dates_of(@entries, name, result[event])
   }
 
-  since_epoch = @gaps_from(epoch)
-  events.map(event => (@catalog.event_names[event], since_epoch[event]))
+  @gaps_from(epoch)
 }
 
 // How many days the second event can be after the first, and their order if it's certain.

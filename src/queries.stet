@@ -74,9 +74,11 @@ fn all_dates(combined: World) -> List<Text> {
 
 // The rows are in order of earliest date, and then of name.
 fn dates(combined: World, events: [Size]) -> List<Text> {
-  var rows = combined.dates(events)
-  rows.sort_by(row => (row.1.least else Int.min_value(), row.0[..]))
-  rows.map(row => "{row.0} {date_range(row.1)}")
+  since_epoch = combined.dates()
+  event_names = combined.catalog.event_names
+  events
+    .sorted_by(event => (since_epoch[event].least else Int.min_value(), event_names[event][..]))
+    .map(event => "{event_names[event]} {date_range(since_epoch[event])}")
 }
 
 fn order(combined: World, first: Str, second: Str) -> Text {
