@@ -260,6 +260,7 @@ fn record_days(edit saved: store.Table<Name, Witness>, combined: World) {
 
 pub fn State.discard(edit self, writer: Str, name: Name) {
   claim @keeps_other_drafts(old self, name)
+  claim if succeeds { @drafts.row(name) is none }
 
   _ = @draft(writer, name)
   @drafts.remove(name)
