@@ -93,28 +93,44 @@ Questions are about the accepted stories together with your open draft, if there
 NOTES.md has the quotas and the finer rules.
 
 ## What's proved
-The server reduces statements to limits of the form "b is at most n days after a". The first two points are about those limits.
-- An order is called certain only if every assignment of days that meets the limits has that order.
-- No possible day is outside an event's earliest and latest dates, and no possible distance is outside the gap between two events.
-- A range of days between two events becomes limits that allow exactly that range.
-- Given a character's gaps from a scene, the test behind ALIVE never leaves out someone who could be alive, and never says "certainly" of someone who might not be.
+A *timeline* gives every event a day. src/timelines.stet says when a statement is true of one, and the claims rest on that. The numbers here are those of the rules in NOTES.md.
 
-**Checked on every call,** by checks that are proved right: the solver's assignment meets every limit, and the limits that it blames can't all be met. If either check failed, the connection would end with no answer and nothing saved.
+**Proved:**
+- **The accepted stories (1).** A new world has a timeline that makes them all true, and no change takes that away.
+- **Orders (3).** ORDER finds just the orders that some timeline has, and calls one certain exactly when it's the only one.
+- **Dates (4).** An event's range has every day that it's on in some timeline, and no other. So does the gap between two events. That includes open ends.
+- **Who could be alive (5).** ALIVE finds just the characters who are alive at the scene in some timeline, and says "certainly" of just those who are in all of them.
+- **What a question is about (3 to 5).** The world that's built for it has all of the accepted stories, the asker's open draft and nothing else.
+- **Changes (6).** No change alters or removes an accepted story, and a story is accepted just as it was drafted. STATE keeps a draft's lines and has each statement under the number that it returns, RETRACT removes only its line, and reopening a draft leaves it as it was. No command changes any draft but its own.
+- **Privacy (7).** No command edits, removes or submits another writer's draft, and a draft never changes hands. What's in it makes no difference to any answer or refusal that others get, or to what their commands save. Its name isn't secret, since OPEN says that it's taken.
 
-**Checked at every change,** before anything is saved: the accepted stories come with days that meet all of their limits, and no accepted story is altered.
+**Checked on every call:** that a refusal's statements can't all be true (2). The solver's loop of limits goes through a check that's proved right, and if it failed, the connection would end with no answer and nothing saved. From there it's proved that each citation quotes a line of the stories, and that no timeline makes all of those lines true. That takes each period and character to be what it's declared as, whether or not the declaration is cited.
+
+**Checked at every change,** before anything is saved: the days that are kept with the accepted stories make all of their statements true. That check shares no code with the solver or its limits, and is proved to pass only stories that can all be true. The rules that an accepted story never changes, that it's accepted as it was drafted and that a draft never changes hands are checked there too.
+
+**Where the proofs stop:**
+- They begin with statements that have been read, and end with answers and citations that haven't been written as replies. They don't cover which events DATES lists, or the order of rows.
+- They don't say that a valid request is accepted, or that a call ends without a panic.
+- They take the store's word for its tables, and say nothing of the disk.
+- The proofs of privacy cover `queries.answer` and the five changes that src/privacy.stet lists. They trust sign-in and the session to pass the real writer and to send only those results, and say nothing of timing.
 
 **Only tested:**
-- Against a model that tries every assignment in small worlds: that the limits are made from the right events, a refusal cites the statements behind its limits, both ends of a date range can be reached, every certain order is called certain, and ALIVE and CONSTRAINS are exact.
-- With examples: reading sentences and dates, writing replies, cursors, and that drafts are private.
-- With simulated races, crashes and disk faults: that two writers can't get contradictory stories accepted, and that what's confirmed is kept.
+- Whose stories a draft would constrain (5), against both models below, and against comparing every gap.
+- Whole sessions of two writers on the running server, against a model that predicts each reply or checks its citations and examples. It has every form of sentence, open ends, RETRACT, drafts that have been overtaken, and a power failure. So it covers reading sentences, writing replies, and accepting what's valid.
+- Refusals and answers in worlds of four days, against a model that tries every assignment.
+- That a writer who aims each command at another's draft gets the same replies, whether it's empty or has up to 1,000 statements.
+- With simulated races, crashes and disk faults: that each kind of change is kept once it's confirmed (6), and that two writers can't get contradictory stories accepted at once.
+- With examples: sign-in, bad syntax, quotas, cursors, long contradictions and lists, and that each check before a save stops a bad change.
 
 ## Speed
 In a full world of 50,000 statements, most commands take 10 to 100 ms. Two cases take longer. CONSTRAINS took 30 s for a draft of 1,000 statements among 2,500 tangled stories, while other writers carried on. And a draft of 1,000 statements that each move the whole world took 3 s a command, during which its STATE held up other writers' changes.
 
 ## The code
 - **main, talk, protocol, session:** the listener, one connection, its requests, and carrying them out.
-- **state, stories:** what's saved, and the rules for changing it.
+- **state, stories, witnesses:** what's saved, the rules for changing it, and the check of its days.
 - **names, calendar, statements, refusal:** the words that writers send and get back.
-- **world:** turns stories into limits. **limits, network, gaps:** solve those.
-- **queries, lifetimes, impact, cursors:** the answers.
+- **world, catalog:** turn stories into limits. **limits, network, gaps:** solve those.
+- **queries, possibilities, lifetimes, impact, cursors:** the answers.
+- **timelines, privacy, proofs/:** what statements mean, the proofs about drafts, and lemmas. None of it runs.
+- model.tests and facts.tests are the model that main.tests runs against the server.
 - test/full_world.py and slow/many_stories.sh run the built server at full size.
