@@ -101,7 +101,7 @@ A *timeline* gives every event a day. src/timelines.stet says when a statement i
 - **Dates (4).** An event's range has every day that it's on in some timeline, and no other. So does the gap between two events. That includes open ends.
 - **Who could be alive (5).** ALIVE finds just the characters who are alive at the scene in some timeline, and says "certainly" of just those who are in all of them.
 - **What a question is about (3 to 5).** The world that's built for it has all of the accepted stories, the asker's open draft and nothing else.
-- **Changes (6).** No change alters or removes an accepted story, and a story is accepted just as it was drafted. STATE keeps a draft's lines and has each statement under the number that it returns, RETRACT removes only its line, and reopening a draft leaves it as it was. No command changes any draft but its own.
+- **Changes (6).** No change alters or removes an accepted story, and a story is accepted just as it was drafted. STATE keeps a draft's lines and has each statement under the number that it returns, RETRACT removes only its line, and reopening a draft leaves it as it was. No command changes any draft but the one that it's about.
 - **Privacy (7).** No command edits, removes or submits another writer's draft, and a draft never changes hands. What's in it makes no difference to any answer or refusal that others get, or to what their commands save. Its name isn't secret, since OPEN says that it's taken.
 
 **Checked on every call:** that a refusal's statements can't all be true (2). The solver's loop of limits goes through a check that's proved right, and if it failed, the connection would end with no answer and nothing saved. From there it's proved that each citation quotes a line of the stories, and that no timeline makes all of those lines true. That takes each period and character to be what it's declared as, whether or not the declaration is cited.
