@@ -89,6 +89,15 @@ test "a line that's cut off by a lost connection isn't run" {
   })
 }
 
+test "a reply doesn't wait for a slow command that was sent behind it" {
+  with_server(() => {
+    expect send("ann", "OPEN exile") == "OK new"
+    set_disk_fault(:slow(2s))
+    expect send("ann", "STATE event a\nSTATE event b") == "OK 1"
+    expect write_bytes("ann", "", 10s).bytes() == "OK 2\n"
+  })
+}
+
 test "HELP lists the commands, and sentences that can be read" {
   with_server(() => {
     help = send("ann", "HELP")
