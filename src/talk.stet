@@ -30,6 +30,7 @@ pub fn handle_connection(edit connection: listener.Connection, tokens: config.To
       continue
     }
 
+    connection.flush()  // Earlier replies may have been held back, and this request may be slow.
     reply = session.respond(request) catch e {
       match e {
         Refusal(refusal) => refusal.reply()
