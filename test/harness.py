@@ -1,0 +1,56 @@
+"""What the scripts share. PROGRAM is the built server, and PORT a free port."""
+import os
+import socket
+import subprocess
+import time
+
+MONTHS = [31, 28, 31, 30, 31, 30, 31, 31, 30, 31, 30, 31]
+
+
+def token(writer):
+    return f"{writer}-0123456789abcdef"
+
+
+def start_server(data="data"):
+    writers = ",".join(f"{name}:{token(name)}" for name in ["ann", "bo"])
+    server = subprocess.Popen(
+        [os.environ["PROGRAM"], "--listen", f"127.0.0.1:{os.environ['PORT']}"],
+        env={**os.environ, "WRITERS": writers, "DATA": data},
+        stdout=subprocess.PIPE,
+    )
+    assert server.stdout.readline().startswith(b"listening on")
+    return server
+
+
+class Client:
+    def __init__(self, writer):
+        self.socket = socket.create_connection(("127.0.0.1", int(os.environ["PORT"])), 600)
+        self.lines = self.socket.makefile("r")
+        self.ok(f"LOGIN {token(writer)}")
+
+    def ask(self, request):
+        """Returns the words of the reply's first line, and the rows of all its pages."""
+        self.socket.sendall(f"{request}\n".encode())
+        head = self.lines.readline().split()
+        count = int(head[1]) if head[0] in ("ROWS", "CONFLICT") else 0
+        rows = [self.lines.readline().split() for _ in range(count)]
+        if head[0] == "ROWS" and head[2] == "MORE":
+            rows += self.ask(f"FETCH {head[3]} 1000")[1]
+        return head, rows
+
+    def ok(self, request):
+        head, rows = self.ask(request)
+        assert head[0] in ("OK", "ROWS"), (request[:60], head)
+        return rows if head[0] == "ROWS" else head[1:]
+
+
+def timed(label, work):
+    began = time.monotonic()
+    result = work()
+    print(f"{time.monotonic() - began:8.3f} s  {label}", flush=True)
+    return result
+
+
+def day_of(date):
+    year, month, day = map(int, date.rsplit("-", 2))
+    return year * 365 + sum(MONTHS[: month - 1]) + day - 1
