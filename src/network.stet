@@ -2,10 +2,17 @@
 // another limits how far apart those can be, so the tightest limit is a shortest path. Edges can be
 // negative, but their slack under a valid assignment isn't, which lets Dijkstra's algorithm find
 // it.
-part proofs/network
+part sweep, proofs/network
 
 import ./gaps { Gap, allows }
 import ./limits { Assignment, Limit, contradict, satisfies }
+
+// Repairs are the quickest way to meet a few broken limits, and disturb the fewest events. So a
+// sweep is tried only once they have made this many moves for each event.
+const moves_before_sweep = 2
+
+// A sweep can be far slower than repairs on some worlds, so it gets this many steps for each limit.
+const max_sweep_steps = 100
 
 // Limits, and an assignment that shows that they can all be met.
 pub type Network { pub readonly limits: List<Limit>, pub readonly days: List<Int>, links: Links }
@@ -25,21 +32,54 @@ pub fn solve(take all: List<Limit>, take guess: List<Int>) -> Network fails Cont
   claim if fails Contradiction(found) { contradict(old all, found.cited) }
 
   links = Links.of(all, guess.size)
-  var days = take guess
+  var days = take guess, moves = 0, has_swept = false
   for at in 0..all.size {
     invariant satisfies(days, all[..at])  // Each repair keeps the earlier limits.
 
-    cited = repair(all, links, edit days, at) else continue
-    if not limits.is_impossible_loop(all, cited) { panic("a repair fails only on such a loop") }
-    fail Contradiction { cited }
+    if not has_swept and moves > moves_before_sweep * days.size {
+      has_swept = true
+      if solve_together(all, links, days) is some(swept) {
+        return Network { limits: all, days: swept, links }
+      }
+    }
+
+    if repair(all, links, edit days, edit moves, at) is some(cited) { fail checked(all, cited) }
   }
 
   Network { limits: all, days, links }
 }
 
+// Checks what a sweep proposes. Returns none if it gave up.
+fn solve_together(all: [Limit], links: Links, days: [Int]) -> List<Int>? fails Contradiction {
+  claim if succeeds and result is some(swept) { swept.size == days.size and satisfies(swept, all) }
+  claim if fails Contradiction(found) { contradict(all, found.cited) }
+
+  match try propose(all, links, copy days, max_sweep_steps * all.size) {
+    :impossible_loop(cited) => fail checked(all, cited)
+    :days(swept) => {
+      are_met = swept.size == days.size and all.all(limit => slack(limit, swept) >= 0)
+      if not are_met { panic("a sweep ends only when every limit is met") }
+      swept
+    }
+  }
+}
+
+fn checked(all: [Limit], take cited: List<Size>) -> Contradiction {
+  claim contradict(all, result.cited)
+
+  if not limits.is_impossible_loop(all, cited) { panic("only such a loop can be in the way") }
+  Contradiction { cited }
+}
+
 // Given days that meet the limits before `at`, moves events until they meet that one too. If they
-// can't, it returns the loop of limits that's in the way.
-fn repair(all: [Limit], links: Links, edit days: List<Int>, at: Size) -> List<Size>? {
+// can't, it returns the loop of limits that's in the way. It counts each event that it moves.
+fn repair(
+  all: [Limit],
+  links: Links,
+  edit days: List<Int>,
+  edit moves: Int,
+  at: Size,
+) -> List<Size>? {
   proved require at < all.size and satisfies(days, all[..at]) and links.cover(all)
   claim days.size == (old days).size
   claim if result is none { satisfies(days, all[..at + 1]) }
@@ -71,6 +111,7 @@ fn repair(all: [Limit], links: Links, edit days: List<Int>, at: Size) -> List<Si
 
     push = shortfall - (room else continue)
     days[event] += if direction is :forward { -push } else { push }
+    moves += 1
   }
 
   none

@@ -48,6 +48,31 @@ test "limits are solved if they can be, and otherwise each one that's cited is n
   expect is_possible(all)
 }
 
+// `solve` seldom needs a sweep for so few events, so this calls it directly.
+test "a sweep meets the limits if they can be met, and otherwise finds a loop" (
+  drawn: List<(Event, Event, Length)>,
+  guess: [Length; event_count],
+) {
+  var kept = List<Limit>()
+  for limit in limits_of(drawn) {
+    all = kept + [limit]
+    swept = solve_together(all, Links.of(all, event_count), guess.map(day => Int(day))) catch _ {
+      expect not is_possible(all)
+      continue
+    }
+
+    expect swept is some(days) and all.all(it => days[it.to] - days[it.from] <= it.most)
+    kept.push(limit)
+  }
+}
+
+test "a sweep gives up when it runs out of steps" {
+  all = limits_of([(1, 0, -1), (2, 1, -1), (3, 2, -1)])
+  links = Links.of(all, 4)
+  expect propose(all, links, [0, 0, 0, 0], 1) is none
+  expect propose(all, links, [0, 0, 0, 0], 100) == some(Proposal.days([-3, -2, -1, 0]))
+}
+
 test "a new event is moved to fit the old ones" {
   all = limits_of([(1, 0, -4), (2, 1, -4), (0, 3, -1)])
   expect solve(all, [0, 4, 0, 0]).days == [0, 4, 8, -1]
