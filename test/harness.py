@@ -43,6 +43,18 @@ class Client:
         assert head[0] in ("OK", "ROWS"), (request[:60], head)
         return rows if head[0] == "ROWS" else head[1:]
 
+    def publish(self, name, sentences):
+        self.ok(f"OPEN {name}")
+        self.ok("STATE " + "; ".join(sentences))
+        self.ok("SUBMIT")
+
+    def seconds(self, request, expected):
+        """Times a request, whose reply has to begin with the expected words."""
+        began = time.monotonic()
+        head, _ = self.ask(request)
+        assert head[: len(expected)] == expected, (request[:60], head[:5])
+        return time.monotonic() - began
+
 
 def timed(label, work):
     began = time.monotonic()

@@ -6,7 +6,6 @@ a slow machine too.
 """
 import random
 import statistics
-import time
 
 from harness import Client, day_of, start_server
 
@@ -15,12 +14,6 @@ PERIODS = 499  # in each story
 LAST = PERIODS - 1
 YEAR = 365
 rng = random.Random(1)
-
-
-def publish(client, name, sentences):
-    client.ok(f"OPEN {name}")
-    client.ok("STATE " + "; ".join(sentences))
-    client.ok("SUBMIT")
 
 
 # Each world has an undated chronicle, with half of the other stories before it and half after.
@@ -74,18 +67,11 @@ ORDERS = {
 }
 
 
-def seconds(client, request, expected):
-    began = time.monotonic()
-    head, _ = client.ask(request)
-    assert head[: len(expected)] == expected, (request[:60], head[:5])
-    return time.monotonic() - began
-
-
 def slowdown(client, sentences, least_days):
     """How many times longer than usual the slowest command on this draft takes."""
     first, last = "chronicle/p0.start", f"chronicle/p{LAST}.end"
     question = f"ORDER {first} {last}"
-    usual = statistics.median(seconds(client, question, ["OK"]) for _ in range(3))
+    usual = statistics.median(client.seconds(question, ["OK"]) for _ in range(3))
     client.ok("OPEN draft")
     commands = [
         ("STATE " + "; ".join(sentences), ["OK"]),
@@ -94,7 +80,7 @@ def slowdown(client, sentences, least_days):
     ]
 
     # A second try keeps a pause of the machine from counting.
-    took = max(min(seconds(client, *command) for _ in range(2)) for command in commands)
+    took = max(min(client.seconds(*command) for _ in range(2)) for command in commands)
     client.ok("DISCARD")
     return took / usual
 
@@ -103,9 +89,9 @@ def check(world):
     server = start_server(world.__name__)
     try:
         client = Client("ann")
-        publish(client, "chronicle", DECLARED + IN_ORDER)
+        client.publish("chronicle", DECLARED + IN_ORDER)
         for number in range(48):
-            publish(client, f"s{number}", DECLARED + world(number, number % 2 == 1))
+            client.publish(f"s{number}", DECLARED + world(number, number % 2 == 1))
 
         for draft, least_days in DRAFTS:
             for order, positions in ORDERS.items():
