@@ -1,5 +1,5 @@
 #!/usr/bin/env python3
-"""Times CONSTRAINS for a short draft, in a world where every event is shared between stories.
+"""Times CONSTRAINS for short drafts, in worlds where every event is shared between stories.
 
 It may take as long as three plain questions for each story, which holds on a slow machine too.
 """
@@ -7,28 +7,52 @@ import statistics
 
 from harness import Client, start_server
 
-STORIES = 200
-SCENES = 33
+# The number of stories, the number of scenes in each, and the gap from one scene to the next.
+WORLDS = [(200, 33, "10 days"), (300, 20, "1 to 3 weeks"), (150, 60, "10 to 12 days")]
 
 
-def retelling(number):
-    """Its scenes are ten days apart, and each is loosely tied to one in the previous story."""
-    sentences = [f"event e{at}" for at in range(SCENES)]
-    sentences += [f"e{at + 1} 10 days after e{at}" for at in range(SCENES - 1)]
+def retelling(number, scenes, gap):
+    """Each scene is loosely tied to one in the previous story."""
+    sentences = [f"event e{at}" for at in range(scenes)]
+    sentences += [f"e{at + 1} {gap} after e{at}" for at in range(scenes - 1)]
     if number > 0:
-        sentences += [f"e{at} at most 1 year after s{number - 1:03}/e{at}" for at in range(SCENES)]
+        sentences += [f"e{at} at most 1 year after s{number - 1:03}/e{at}" for at in range(scenes)]
     return sentences
 
 
-server = start_server()
-try:
-    client = Client("ann")
-    for number in range(STORIES):
-        client.publish(f"s{number:03}", retelling(number))
-    client.ok("OPEN draft")
-    client.ok(f"STATE s{STORIES - 1:03}/e0 at most 3 years after s000/e0")
-    usual = statistics.median(client.seconds("WHEN s000/e0", ["OK"]) for _ in range(5))
-    took = client.seconds("CONSTRAINS", ["ROWS", "0"])
-    assert took < 3 * STORIES * usual, f"{took:.2f} s, against a usual {usual:.3f} s"
-finally:
-    server.kill()
+def drafts(stories):
+    """Each draft's sentences, and the stories that it constrains."""
+    last, middle = stories - 1, stories // 2
+    across = f"s{last:03}/e0 at most 3 years after s000/e0"
+    yield [across], []
+    yield [f"s{middle + 9:03}/e3 at least 2 years after s{middle:03}/e3"], []
+    yield [f"s{at + 5:03}/e0 at most 2 years after s{at:03}/e0" for at in range(0, last - 5, 10)], []
+    yield [across, f"s{last:03}/e0 at most 300 days after s{last - 1:03}/e0"], [f"s{last:03}"]
+
+
+def check(stories, scenes, gap):
+    server = start_server(f"world-{stories}")
+    try:
+        client = Client("ann")
+        for number in range(stories):
+            client.publish(f"s{number:03}", retelling(number, scenes, gap))
+
+        for number, (sentences, constrained) in enumerate(drafts(stories)):
+            client.ok(f"OPEN draft-{number}")
+            client.ok("STATE " + "; ".join(sentences))
+            assert [row[0] for row in client.ok("CONSTRAINS")] == constrained, sentences
+            usual = statistics.median(client.seconds("WHEN s000/e0", ["OK"]) for _ in range(5))
+
+            # A second try keeps a pause of the machine from counting.
+            times = min(client.seconds("CONSTRAINS", ["ROWS"]) for _ in range(2)) / usual
+            label = f"{stories} stories, draft {number}"
+            print(f"{times:6.0f} times as long  {label}", flush=True)
+            if times > 3 * stories:
+                yield label
+    finally:
+        server.kill()
+        server.wait()
+
+
+too_slow = [label for world in WORLDS for label in check(*world)]
+assert not too_slow, too_slow
