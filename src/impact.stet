@@ -12,13 +12,12 @@
 import ./network { Direction, Network }
 import ./world { World, epoch }
 
-const max_landmarks = 32  // More would save some searches, and take more memory.
-
 // One example of what a story would lose.
 pub type Narrowing = dates(event: Size) | gap(first: Size, second: Size)
 
-// Returns an item for each accepted story. The draft is the last of the world's entries.
-pub fn narrowings(combined: World) -> List<Narrowing?> {
+// Returns an item for each accepted story. The draft is the last of the world's entries. More
+// landmarks would save some searches, and take more memory.
+pub fn narrowings(combined: World, max_landmarks: Size = 32) -> List<Narrowing?> {
   draft = combined.entries.size - 1
   events = List.filled_by(combined.entries.size, at => combined.events_of(at))
   users = users_of(events, combined.catalog.event_names.size)
@@ -30,6 +29,7 @@ pub fn narrowings(combined: World) -> List<Narrowing?> {
     by_story: events[..draft].map(own => dates.narrowed_date(own)),
     is_surveyed: List.filled(users.size, false),
     landmarks: [dates.landmark()],
+    max_landmarks,
   }
 
   for event in shared[draft] {
@@ -39,7 +39,7 @@ pub fn narrowings(combined: World) -> List<Narrowing?> {
       for first in shared[story] {
         if not crossing.backward.narrows(first) { continue }
         for second in shared[story] {
-          if findings.by_story[story] is not none { break }
+          if findings.by_story[story] is not none or findings.is_surveyed[first] { break }
           if not findings.is_in_doubt(first, second, crossing) { continue }
 
           // Either end would settle it, but the one nearer the draft tends to be in more doubts.
@@ -66,19 +66,28 @@ fn users_of(events: [List<Size>], event_count: Size) -> List<List<Size>> {
 // ## What's known so far
 
 // An event has been surveyed once all of its gaps within a story have been compared.
-data Findings { by_story: List<Narrowing?>, is_surveyed: List<Bool>, landmarks: List<Landmark> }
+data Findings {
+  by_story: List<Narrowing?>,
+  is_surveyed: List<Bool>,
+  landmarks: List<Landmark>,  // The one that was found or useful most recently comes first.
+  max_landmarks: Size,
+}
 
 // How far each event can be before and after one event, without the draft.
 data Landmark { backward: List<Int?>, forward: List<Int?> }
 
 // Whether the chain between two events through a crossing might be tighter than any old one.
-fn Findings.is_in_doubt(self, first: Size, second: Size, crossing: Survey) -> Bool {
+fn Findings.is_in_doubt(edit self, first: Size, second: Size, crossing: Survey) -> Bool {
   if first == second or @is_surveyed[first] or @is_surveyed[second] { return false }
   chain =
     total(crossing.backward.drafted[first], crossing.forward.drafted[second]) else return false
-  not @landmarks.any(it => {
+  useful = @landmarks.find_where(it => {
     total(it.backward[first], it.forward[second]) is some(known) and known <= chain
-  })
+  }) else return true
+
+  // It will probably serve for the story's next pair too.
+  if useful > 0 { @landmarks.insert(0, @landmarks.remove(useful)) }
+  false
 }
 
 // `stories` are the accepted ones that use the event that was surveyed.
@@ -90,7 +99,8 @@ fn Findings.record(edit self, event: Size, survey: Survey, stories: [Size], shar
   }
 
   @is_surveyed[event] = true
-  if @landmarks.size < max_landmarks { @landmarks.push(survey.landmark()) }
+  @landmarks.insert(0, survey.landmark())
+  @landmarks.truncate(@max_landmarks)
 }
 
 // ## Searching with and without the draft

@@ -70,12 +70,13 @@ fn random_world(seed: Int) -> World {
 }
 
 test "the shortcuts find just what comparing every gap in two separate worlds does" {
+  max_landmarks: Size = each(0, 1, 2, 32)
   for seed in 0..1_000 {
     combined = random_world(seed)
     accepted = World.of(copy combined.entries[..5])
     before = List.filled_by(11, event => accepted.network.gaps_from(event))
     after = List.filled_by(11, event => combined.network.gaps_from(event))
-    for at, found in narrowings(combined) {
+    for at, found in narrowings(combined, max_landmarks) {
       own = accepted.events_of(at)
       match found {
         some(:dates(event)) => expect own.has(event) and before[epoch][event] != after[epoch][event]
