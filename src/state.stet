@@ -185,6 +185,9 @@ pub fn State.open_draft(edit self, writer: Str, name: Name) -> Bool {
   claim @keeps_other_drafts(old self, name)
   claim if succeeds { @drafts.row(name)?.writer == writer }
   claim if (old @drafts).row(name) is some(draft) { @drafts.row(name) == draft }
+  claim if succeeds and (old @drafts).row(name) is none {
+    @drafts.row(name) is some(draft) and draft.lines.is_empty()
+  }
 
   if @accepted.has(name) { fail Refusal.already_accepted(name) }
   if @drafts.get(name) is some(draft) {
@@ -237,7 +240,7 @@ pub fn State.submit(edit self, writer: Str, name: Name) {
     @accepted.row(name) is some(story) and (old @drafts).row(name) == story
   }
 
-  claim if succeeds { @is_consistent() }
+  claim if succeeds { @is_consistent() and @drafts.row(name) is none }
 
   draft = @draft(writer, name)
   if draft.lines.is_empty() { fail Refusal.empty_draft }

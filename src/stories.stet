@@ -22,18 +22,30 @@ pub spec fn Story.says(self, number: Int, statement: Statement) -> Bool {
 }
 
 // It has the earlier story's lines, and under each of the numbers, the sentence that goes with it.
+// Each new line has a new number, and the words and meaning of one of the sentences.
 pub spec fn Story.extends(self, earlier: Story, sentences: [Sentence], numbers: [Int]) -> Bool {
   @writer == earlier.writer
     and earlier.lines.is_prefix_of(@lines)
     and numbers.size == sentences.size
     and every at, sentence in sentences { @says(numbers[at], sentence.statement) }
+    and earlier.last_number <= @last_number
+    and every at in earlier.lines.size..@lines.size {
+      earlier.last_number < @lines[at].number <= @last_number
+        and any sentence in sentences { @lines[at].records(sentence) }
+    }
+}
+
+spec fn Line.records(self, sentence: Sentence) -> Bool {
+  @text == sentence.text and @statement == sentence.statement
 }
 
 // It's the earlier story, without one line of this number.
 pub spec fn Story.omits(self, earlier: Story, number: Int) -> Bool {
-  @writer == earlier.writer and any at, line in earlier.lines {
-    line.number == number and @lines == earlier.lines.without(at)
-  }
+  @writer == earlier.writer
+    and @last_number == earlier.last_number
+    and any at, line in earlier.lines {
+      line.number == number and @lines == earlier.lines.without(at)
+    }
 }
 
 // Returns the statement's number. If the story already says the same thing, it's left as it is.
