@@ -5,6 +5,9 @@
 - **Can an accepted story be withdrawn?** The spec doesn't say, and later stories may rest on it, so it can't.
 - **How long is a year?** With leap days, "three years" is no fixed number of days. The invented calendar has none, so every year has 365.
 - **When does a draft constrain a story?** Here, when it rules out some way of dating the events that the story declares or mentions. A new link between two stories that leaves each of them, taken alone, as free as it was constrains neither.
+- **Should a refused STATE stop a SUBMIT that was sent behind it?** It doesn't, so a writer who pipes in a file can get a story accepted for good without the refused line. SUBMIT could instead have to give the number of statements that the writer expects.
+- **May one writer use up the world's quota?** The 50,000 statements are shared, so one writer can fill it in five seconds, and then nobody can ever submit again. Each could instead have a share, or an editor could withdraw a story.
+- **How much of the server may one writer use?** Nothing limits a writer's connections, the time of a CONSTRAINS or the size of their cursors (README.md, Speed). With 1 GB of memory, four connections with the largest cursors left no room for another's DATES *. A limit would also refuse some honest requests.
 
 ## Rules that must always hold
 1. The accepted stories never contradict each other: some assignment of whole days satisfies every statement.
@@ -28,7 +31,8 @@
 - A refusal cites one contradiction, though there may be more.
 - A story that's accepted can contradict someone's draft. Until they retract enough of it, STATE, SUBMIT and each question about dates reply with the contradiction.
 - A refused OPEN, a SUBMIT that succeeds and a DISCARD each leave no draft open. A refused STATE doesn't stop the commands behind it, so wait for its reply before sending SUBMIT.
+- If another connection submits or discards the open draft, changes and questions about dates reply `ERR no-draft`, until LEAVE or OPEN.
 - SHOW can name any of the writer's drafts, but DATES only the open one.
 - DATES is in order of earliest date and then of name, SHOW of number, and the other lists of name.
 - A connection keeps eight cursors, and a ninth closes the one that was used longest ago. A cursor also closes after its last row, or with its connection.
-- The server closes a connection after a failed LOGIN, a line that's too long, `ERR down` or an hour of silence. `ERR down` says whether the change may have been saved.
+- The server closes a connection after a failed LOGIN, a line that's too long or takes over 30 s to arrive, `ERR down` or an hour of silence. `ERR down` says whether the change may have been saved.

@@ -100,17 +100,20 @@ A *timeline* gives every event a day. src/timelines.stet says when a statement i
 - **Orders (3).** ORDER finds just the orders that some timeline has, and calls one certain exactly when it's the only one.
 - **Dates (4).** An event's range has every day that it's on in some timeline, and no other. So does the gap between two events. That includes open ends.
 - **Who could be alive (5).** ALIVE finds just the characters who are alive at the scene in some timeline, and says "certainly" of just those who are in all of them.
-- **What a question is about (3 to 5).** The world that's built for it has all of the accepted stories, the asker's open draft and nothing else.
-- **Changes (6).** No change alters or removes an accepted story, and a story is accepted just as it was drafted. STATE keeps a draft's lines and has each statement under the number that it returns, RETRACT removes only its line, and reopening a draft leaves it as it was. No command changes any draft but the one that it's about.
+- **What a question is about (3 to 5).** The world that's built for a draft has all of the accepted stories, that draft and nothing else.
+- **Changes (6).** No change alters or removes an accepted story, and a story is accepted just as it was drafted. STATE keeps a draft's lines, has each statement under the number that it returns, and adds only the sentences that it's given, with their words. RETRACT removes only its line. A new draft is empty, and reopening one leaves it as it was. No command changes any draft but the one that it's about.
 - **Privacy (7).** No command edits, removes or submits another writer's draft, and a draft never changes hands. What's in it makes no difference to any answer or refusal that others get, or to what their commands save. Its name isn't secret, since OPEN says that it's taken.
 
 **Checked on every call:** that a refusal's statements can't all be true (2). The solver's loop of limits goes through a check that's proved right, and if it failed, the connection would end with no answer and nothing saved. From there it's proved that each citation quotes a line of the stories, and that no timeline makes all of those lines true. That takes each period and character to be what it's declared as, whether or not the declaration is cited.
+
+When a draft moves much of the world, an unproved search proposes the days that the answers start from. They're checked against every limit in the same way, so rules 1 and 3 to 5 then rest on that check.
 
 **Checked at every change,** before anything is saved: the days that are kept with the accepted stories make all of their statements true. That check shares no code with the solver or its limits, and is proved to pass only stories that can all be true. The rules that an accepted story never changes, that it's accepted as it was drafted and that a draft never changes hands are checked there too.
 
 **Where the proofs stop:**
 - They begin with statements that have been read, and end with answers and citations that haven't been written as replies. They don't cover which events DATES lists, or the order of rows.
-- They don't say that a valid request is accepted, or that a call ends without a panic.
+- That each command hands the open draft and the events that it names to the proved code is only tested.
+- They don't say that a valid request is accepted, that STATE refuses a contradiction before SUBMIT does, or that a call ends without a panic.
 - They take the store's word for its tables, and say nothing of the disk.
 - The proofs of privacy cover `queries.answer` and the five changes that src/privacy.stet lists. They trust sign-in and the session to pass the real writer and to send only those results, and say nothing of timing.
 
@@ -123,14 +126,17 @@ A *timeline* gives every event a day. src/timelines.stet says when a statement i
 - With examples: sign-in, bad syntax, quotas, cursors, long contradictions and lists, and that each check before a save stops a bad change.
 
 ## Speed
-In a full world of 50,000 statements, most commands take 10 to 100 ms. Two cases take longer. CONSTRAINS took 30 s for a draft of 1,000 statements among 2,500 tangled stories, while other writers carried on. And a draft of 1,000 statements that each move the whole world took 3 s a command, during which its STATE held up other writers' changes.
+In a full world of 50,000 statements, most commands take 10 to 100 ms. These cost more:
+- **CONSTRAINS,** for a draft that mentions hundreds of accepted events, took 5 to 30 s, and 100 s where 49 long stories retell each other scene by scene. Other writers carry on, but it runs to its end even if the asker hangs up.
+- **A draft that moves much of the world** is usually as quick as any other. The slowest that was found, 999 gaps across a tangled world, took 1.3 s a command, and its STATE held up other writers' changes for that long.
+- **Cursors** keep their rows in memory. The server allows 16 MiB for a connection, but eight lists of 100,000 events with the longest names took 130 MB.
 
 ## The code
 - **main, talk, protocol, session:** the listener, one connection, its requests, and carrying them out.
 - **state, stories, witnesses:** what's saved, the rules for changing it, and the check of its days.
 - **names, calendar, statements, refusal:** the words that writers send and get back.
-- **world, catalog:** turn stories into limits. **limits, network, gaps:** solve those.
+- **world, catalog:** turn stories into limits. **limits, network, sweep, gaps:** solve those.
 - **queries, possibilities, lifetimes, impact, cursors:** the answers.
 - **timelines, privacy, proofs/:** what statements mean, the proofs about drafts, and lemmas. None of it runs.
 - model.tests and facts.tests are the model that main.tests runs against the server.
-- test/full_world.py and slow/many_stories.sh run the built server at full size.
+- test/full_world.py and slow/many_stories.sh run the built server at full size. test/heavy_drafts.py and test/many_links.py limit the time that hard drafts take.

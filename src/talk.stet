@@ -16,7 +16,7 @@ pub const options: listener.Options = listener.Options {
   request_read_timeout: 30s,
   shutdown_timeout: 4s,
   files_per_connection: 0,
-  memory_per_connection: 16 << 20,  // Eight long cursors take about this in a full world.
+  memory_per_connection: 16 << 20,  // Eight long cursors take about this in an ordinary full world.
 }
 
 pub fn handle_connection(edit connection: listener.Connection, tokens: config.Tokens) {
