@@ -358,6 +358,88 @@ test "whatever fails, a story is accepted whole or stays a draft, and a confirme
   })
 }
 
+// ## Slips
+
+const incomplete =
+  "ERR incomplete a line was refused, so check the draft with SHOW and then write SUBMIT anyway"
+
+test "a story that's sent all at once with a slip isn't accepted, until its writer insists" {
+  with_server(() => {
+    story = """
+      OPEN founding
+      STATE character ada; ada.birth in 2200
+      STATE ada lives 60 to 80 yeras
+      SUBMIT
+      """
+    bad_length = "ERR syntax a length is like 3 to 5 years, at least 2 weeks or 10 days"
+    expect send("ann", story) == "OK new\nOK 1 2\n{bad_length}\n{incomplete}"
+    expect send("ann", "STORIES") == listing([])
+
+    expect send("ann", "STATE ada lives 60 to 80 years") == "OK 3"
+    expect send("ann", "SUBMIT") == incomplete
+    expect send("ann", "submit ANYWAY") == "OK accepted"
+    expect send("ann", "WHEN founding/ada.death") == "OK 2260-01-01 2280-12-31"
+  })
+}
+
+test "a contradiction is a slip, until the draft is opened again" {
+  with_server(() => {
+    publish("ann", "founding", "character ada; ada.birth in 2200")
+    write_draft("ann", "exile", "event duel; duel in 2241")
+    expect send("ann", "STATE duel before founding/ada.birth").starts_with("CONFLICT 3\n")
+    expect send("ann", "SUBMIT") == incomplete
+    expect send("ann", "OPEN exile") == "OK resumed"
+    expect send("ann", "SUBMIT") == "OK accepted"
+  })
+}
+
+test "a misspelled OPEN doesn't publish the previous draft, and the slip is just that connection's" {
+  with_server(() => {
+    write_draft("ann", "old", "event secret")
+    expect send("ann", "OPNE fresh") == "ERR syntax there is no such command, and HELP lists them"
+    expect send("ann", "STATE event y") == "OK 2"
+    expect send("ann", "SUBMIT") == incomplete
+    expect send("bo", "SHOW old") == "ERR missing there is no story old"
+
+    sign_in("laptop", "ann")
+    expect send("laptop", "OPEN old") == "OK resumed"
+    expect send("laptop", "SUBMIT") == "OK accepted"
+    expect send("ann", "SUBMIT") == "ERR no-draft you have no draft open"
+  })
+}
+
+test "a blank line, or a refused question, FETCH or SUBMIT, isn't a slip" {
+  with_server(() => {
+    write_draft("ann", "asks", "event x")
+    for line in ["", "WHEN nobody", "ORDER x", "FETCH 9", "SUBMIT now"] {
+      expect send("ann", line).starts_with("ERR ")
+    }
+
+    expect send("ann", "SUBMIT") == "OK accepted"
+  })
+}
+
+test "a refused RETRACT or DISCARD is a slip" {
+  with_server(() => {
+    write_draft("ann", "trim", "event x; x in 2241")
+    expect send("ann", "RETRACT 1") == "ERR in-use it is needed by trim#2 x in 2241"
+    expect send("ann", "SUBMIT") == incomplete
+
+    write_draft("ann", "kept", "event x")
+    expect send("ann", "DISCARD kept") == "ERR syntax write DISCARD"
+    expect send("ann", "SUBMIT") == incomplete
+  })
+}
+
+test "a slip is reported before an empty draft" {
+  with_server(() => {
+    expect send("ann", "OPEN blank") == "OK new"
+    expect send("ann", "STATE event X").starts_with("ERR syntax ")
+    expect send("ann", "SUBMIT") == incomplete
+    expect send("ann", "SUBMIT anyway") == "ERR empty the draft has no statements"
+  })
+}
+
 // ## Lists
 
 test "a writer can read the accepted stories and their own drafts, and no other draft" {
