@@ -1,9 +1,11 @@
 // These tests run the real main on a simulated network, disk and clock.
+import random
 import tasks
 import server/scenarios {
   checkpoint, close, power_loss, send_sigterm, set_disk_fault, start, wait, write_bytes,
 }
 import ./model { Model }
+import ./slips
 
 with scenarios
 
@@ -440,6 +442,29 @@ test "a slip is reported before an empty draft" {
   })
 }
 
+test "a plain SUBMIT is refused just when there has been a slip, however the lines arrive" {
+  set_time_limit(120s)
+  var seen = Set<Text>()
+  for seed in 0..40 {
+    var rng = random.new(seed), output = List<u8>()
+    lines = List.filled_by(300, at => slips.random_line(edit rng, at))
+    input = concat([lines.join("\n"), "\n"])
+    with_server(() => {
+      // The pieces end anywhere in a line, and the largest has the whole session.
+      for piece in input.chunks([7, 60, 900, input.size][seed % 4]) {
+        output.extend(write_bytes("ann", piece, 1s).bytes())
+      }
+
+      text = output.utf8_lossy()
+      replies = text.lines().filter(it => it.cut(' ').0 is "OK" | "ROWS" | "CONFLICT" | "ERR")
+      seen.add_all(slips.judge(lines, replies))
+      expect all_rows("bo", "STORIES").size == replies.count(it => it == "OK accepted")
+    })
+  }
+
+  expect seen == slips.all_there_is_to_see()
+}
+
 // ## Lists
 
 test "a writer can read the accepted stories and their own drafts, and no other draft" {
@@ -629,6 +654,7 @@ test "two writers' random sessions get the replies that the model expects, acros
   expect seen == Set.of<Text>([
     "STATE conflicts",
     "SUBMIT conflicts",
+    "SUBMIT follows a slip",
     "a question conflicts",
     "RETRACT mends a draft",
     "STATE names a hidden event",

@@ -14,6 +14,7 @@ pub type Model {
   rng: random.Rng,
   tales: Map<Text, Tale> = Map(),
   open_drafts: Map<Text, Text> = Map(),  // by writer
+  slipped: Set<Text> = Set(),  // the drafts with a refused change since they were last opened
   pub readonly seen: Set<Text> = Set(),
 }
 
@@ -99,6 +100,7 @@ fn Model.open(edit self, writer: Str, send: fn(Str) -> Text) {
   }
 
   @open_drafts[writer] = name
+  _ = @slipped.swap_remove(name)
 }
 
 fn Model.state(edit self, name: Str, send: fn(Str) -> Text) {
@@ -131,11 +133,13 @@ fn Model.state(edit self, name: Str, send: fn(Str) -> Text) {
   if mentioned_in(draft.lines).first_where(event => not declared.has(event)) is some(hidden) {
     expect reply == "ERR missing there is no event {hidden}"
     @seen.add("STATE names a hidden event")
+    @slipped.add(name)
   } else if is_possible(bounds_of(lines)) {
     expect reply == "OK {numbers.join(" ")}"
     @tales[name] = draft
   } else {
     @check_conflict("STATE", reply, lines)
+    @slipped.add(name)
   }
 }
 
@@ -145,6 +149,7 @@ fn Model.retract(edit self, name: Str, send: fn(Str) -> Text) {
   reply = send("RETRACT {number}")
   at = lines.find_where(line => line.number == number) else {
     expect reply == "ERR missing the draft has no statement {number}"
+    @slipped.add(name)
     return
   }
 
@@ -154,6 +159,7 @@ fn Model.retract(edit self, name: Str, send: fn(Str) -> Text) {
 
   if user is some(line) {
     expect reply == "ERR in-use it is needed by {line.citation()}"
+    @slipped.add(name)
     return
   }
 
@@ -166,7 +172,13 @@ fn Model.retract(edit self, name: Str, send: fn(Str) -> Text) {
 }
 
 fn Model.submit(edit self, writer: Str, name: Str, send: fn(Str) -> Text) {
-  reply = send("SUBMIT")
+  var reply = send("SUBMIT")
+  if @slipped.has(name) {
+    expect reply.starts_with("ERR incomplete ")
+    @seen.add("SUBMIT follows a slip")
+    reply = send("SUBMIT anyway")
+  }
+
   lines = @lines_with(name)
   if @tales[name].lines.is_empty() {
     expect reply == "ERR empty the draft has no statements"

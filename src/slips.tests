@@ -1,0 +1,85 @@
+// Makes up a careless writer's lines, and judges each SUBMIT among them by the replies that came
+// before it. main.tests sends them to the real server.
+import random
+import ./facts { pick }
+
+// The commands whose refusal isn't a slip.
+const harmless: List<Text> = [
+  "submit", "fetch", "close", "help", "when", "dates", "order", "alive", "constrains", "stories",
+  "drafts", "show",
+]
+
+const others: List<Text> = [
+  "open", "state", "retract", "discard", "leave", "quit", "login", "opne", "wehn", "submit;", "é",
+]
+
+const arguments: List<Text> = [
+  "",
+  "1",
+  "9",
+  "x",
+  "X",
+  "x y z",
+  "anyway",
+  "anyway now",
+  "event x; x before x",
+  "event x; x in",
+]
+
+// Drafts are named after `at`, so that one is often opened again, and there's soon a new one.
+pub fn random_line(edit rng: random.Rng, at: Int) -> Text {
+  line = match rng.below(100) {
+    0..=19 => "open s{at / 8}"
+    20..=34 => "state event x; x after 2200"
+    35..=54 => "submit"
+    55..=57 => "submit anyway"
+    58..=61 => ""
+    62..=84 => "{pick(edit rng, harmless)} {pick(edit rng, arguments)}"
+    else => "{pick(edit rng, others)} {pick(edit rng, arguments)}"
+  }
+
+  if line == "quit " { return "quit now" }  // The session has to go on.
+  (command, rest) = line.cut(' ')
+  if rng.below(2) == 0 { line } else { " {command.upper_ascii()}\t{rest else ""} \r" }
+}
+
+// `replies` has the first line of each reply. Returns what it saw, so that a test can tell what it
+// has covered: each command that was refused, if that alone decided a plain SUBMIT.
+pub fn judge(lines: [Text], replies: [Str]) -> Set<Text> {
+  expect replies.size == lines.size
+  var is_open = false, refused = List<Text>(), seen = Set<Text>()
+  for at, line in lines {
+    (request, reply) = (line.lower_ascii().words().list().join(" "), replies[at])
+    command = request.cut(' ').0
+    has_slip = refused.any(it => it != "" and not harmless.has(it))
+    if request == "submit" or request == "submit anyway" {
+      if not is_open {
+        expect reply.starts_with("ERR no-draft ")
+      } else if has_slip and request == "submit" {
+        expect reply.starts_with("ERR incomplete ") and reply.contains("SUBMIT anyway")
+      } else {
+        expect reply == "OK accepted" or reply.starts_with("ERR empty ")
+      }
+
+      if is_open and request == "submit" and refused.size == 1 { seen.add(refused[0]) }
+    } else {
+      expect reply != "OK accepted" and not reply.starts_with("ERR incomplete ")
+    }
+
+    if command == "open" {
+      is_open = reply.starts_with("OK")
+      refused.clear()
+    } else if reply.starts_with("ERR ") or reply.starts_with("CONFLICT ") {
+      refused.push(command)
+    } else if command is "submit" | "discard" | "leave" {
+      is_open = false
+    }
+  }
+
+  seen
+}
+
+// A refused OPEN leaves no draft to submit.
+pub fn all_there_is_to_see() -> Set<Text> {
+  Set.of<Text>(harmless + others.filter(it => it != "open") + [""])
+}
