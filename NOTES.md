@@ -5,7 +5,6 @@
 - **Can an accepted story be withdrawn?** The spec doesn't say, and later stories may rest on it, so it can't.
 - **How long is a year?** With leap days, "three years" is no fixed number of days. The invented calendar has none, so every year has 365.
 - **When does a draft constrain a story?** Here, when it rules out some way of dating the events that the story declares or mentions. A new link between two stories that leaves each of them, taken alone, as free as it was constrains neither.
-- **Should a refused STATE stop a SUBMIT that was sent behind it?** It doesn't, so a writer who pipes in a file can get a story accepted for good without the refused line. SUBMIT could instead have to give the number of statements that the writer expects.
 - **May one writer use up the world's quota?** The 50,000 statements are shared, so one writer can fill it in five seconds, and then nobody can ever submit again. Each could instead have a share, or an editor could withdraw a story.
 - **How much of the server may one writer use?** Nothing limits a writer's connections, the time of a CONSTRAINS or the size of their cursors (README.md, Speed). With 1 GB of memory, four connections with the largest cursors left no room for another's DATES *. A limit would also refuse some honest requests.
 
@@ -17,6 +16,7 @@
 5. The lists of who could be alive, and of whose stories I'd constrain, miss nobody and name nobody wrongly.
 6. What the server has confirmed is never lost, and an accepted story never changes.
 7. Nobody else can read, change or submit my draft.
+8. A plain SUBMIT never accepts a draft after a slip, however the lines are timed or grouped. README.md says what a slip is.
 
 ## Other rules
 - A writer may have 50 drafts, a story 1,000 statements, and the accepted stories 50,000 in all. A draft that would pass that total can still be written and questioned, but not submitted.
@@ -30,7 +30,9 @@
 - A declaration can't be retracted while another statement uses it. An empty draft can't be submitted.
 - A refusal cites one contradiction, though there may be more.
 - A story that's accepted can contradict someone's draft. Until they retract enough of it, STATE, SUBMIT and each question about dates reply with the contradiction.
-- A refused OPEN, a SUBMIT that succeeds and a DISCARD each leave no draft open. A refused STATE doesn't stop the commands behind it, so wait for its reply before sending SUBMIT.
+- A refused OPEN, a SUBMIT that succeeds and a DISCARD each leave no draft open.
+- After a slip, a plain SUBMIT replies `ERR no-draft` if the draft is gone, and otherwise `ERR incomplete`, before any other refusal. Every other command behind a slip is carried out as usual.
+- A slip belongs to its connection, and isn't saved. Only that connection's next OPEN clears it, even of the same draft. A line that's refused while another connection has removed the open draft is a slip too, in case the draft is started again.
 - If another connection submits or discards the open draft, changes and questions about dates reply `ERR no-draft`, until LEAVE or OPEN.
 - SHOW can name any of the writer's drafts, but DATES only the open one.
 - DATES is in order of earliest date and then of name, SHOW of number, and the other lists of name.

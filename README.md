@@ -74,7 +74,7 @@ A name is up to 48 of `a-z`, `0-9` and `-`, and starts with a letter. It belongs
 | `OPEN story`, `LEAVE` | Starts or resumes a draft, or sets it aside. Drafts are saved, and private. |
 | `STATE sentence[; sentence...]` | Adds all of them or none, and replies with their numbers. |
 | `RETRACT number`, `DISCARD` | Removes a statement, or the whole draft. |
-| `SUBMIT` | Accepts the draft for good, if it still fits. |
+| `SUBMIT [anyway]` | Accepts the draft for good, if it still fits. After a slip, it needs `anyway`. |
 | `WHEN event` | `earliest latest` |
 | `DATES [story\|*]` | `event earliest latest`, for each event that the draft or a story declares or mentions, or for all. |
 | `ORDER a b` | `certain` and one of `before`, `same-day` and `after`, or `uncertain` and those that are possible. Then the least and most days from a to b. |
@@ -88,7 +88,9 @@ Questions are about the accepted stories together with your open draft, if there
 - `OK …`
 - `ROWS n END` or `ROWS n MORE cursor`, and then n rows. A list sends its first 100 at once, and its cursor holds the rest as they were when you asked.
 - `CONFLICT n`, and then n statements that can't all be true.
-- `ERR word explanation`. The word is `syntax`, `login`, `no-draft`, `missing`, `taken`, `accepted`, `in-use`, `empty`, `full`, `busy` or `down`.
+- `ERR word explanation`. The word is `syntax`, `login`, `no-draft`, `missing`, `taken`, `accepted`, `in-use`, `incomplete`, `empty`, `full`, `busy` or `down`.
+
+A *slip* is a line that's refused while a draft is open, including one that's no command. A blank line isn't a slip, and nor is a refused SUBMIT, FETCH, CLOSE, HELP or question (WHEN to SHOW above). From a slip until the connection's next OPEN, a plain `SUBMIT` replies `ERR incomplete`, saves nothing and leaves the draft open. So a story that's sent all at once isn't accepted with a line missing.
 
 NOTES.md has the quotas and the finer rules.
 
@@ -138,5 +140,5 @@ In a full world of 50,000 statements, most commands take 10 to 100 ms. These cos
 - **world, catalog:** turn stories into limits. **limits, network, sweep, gaps:** solve those.
 - **queries, possibilities, lifetimes, impact, cursors:** the answers.
 - **timelines, privacy, proofs/:** what statements mean, the proofs about drafts, and lemmas. None of it runs.
-- model.tests and facts.tests are the model that main.tests runs against the server.
+- model.tests, facts.tests and slips.tests are the models that main.tests runs against the server.
 - test/full_world.py and slow/many_stories.sh run the built server at full size. test/heavy_drafts.py and test/many_links.py limit the time that hard drafts take.

@@ -58,7 +58,7 @@ test "a stranger gets one reply, and nothing that they send is run" {
   })
 }
 
-test "a writer's slip keeps the connection open, and QUIT or an endless line closes it" {
+test "a bad line keeps the connection open, and QUIT or an endless line closes it" {
   with_server(() => {
     expect send("ann", "RETRACT") == "ERR syntax write RETRACT number"
     goodbye = write_bytes("ann", "quit\r\n", 1s)
@@ -103,7 +103,7 @@ test "a reply doesn't wait for a slow command that was sent behind it" {
 test "HELP lists the commands, and sentences that can be read" {
   with_server(() => {
     help = send("ann", "HELP")
-    expect help.contains("\nORDER event event\n")
+    expect help.contains("\nORDER event event\n") and help.contains("\nSUBMIT [anyway]\n")
     examples = help.lines().filter(line => line.starts_with("STATE ") and not line.has('['))
     expect examples.size == 14
 
@@ -243,7 +243,8 @@ test "a connection can't reach a draft whose name has passed to another writer" 
     write_draft("bo", "exile", "event secret")
 
     for request in [
-      "STATE event b", "RETRACT 1", "DISCARD", "SUBMIT", "DATES *", "WHEN secret", "CONSTRAINS",
+      "SUBMIT", "STATE event b", "RETRACT 1", "DISCARD", "SUBMIT", "SUBMIT anyway", "DATES *",
+      "WHEN secret", "CONSTRAINS",
     ] {
       expect send("ann", request) == "ERR no-draft you have no draft open"
     }
@@ -266,7 +267,7 @@ fn prying() -> List<Text> {
   }
 
   changes.push("STATE exile/spy lives 3 years")
-  everything = questions + changes + questions + ["SUBMIT", "DISCARD", "LEAVE"]
+  everything = questions + changes + questions + ["SUBMIT", "SUBMIT anyway", "DISCARD", "LEAVE"]
   everything + ["OPEN exile"] + everything + ["OPEN mine"] + everything + questions
 }
 
@@ -296,7 +297,7 @@ test "nothing that a writer is told depends on what's in another's draft" {
   plot: List<Text> = ["event plot", "character spy", "founding/vote in 2241", "plot during spy"]
   filler = List.filled_by(each(0, 20, 996), at => "event e{at}")
   (with_nothing, with_secret) = (replies_to_bo([]), replies_to_bo(plot + filler))
-  expect with_nothing.has("SUBMIT: OK accepted") and with_secret.size == with_nothing.size
+  expect with_nothing.has("SUBMIT anyway: OK accepted") and with_secret.size == with_nothing.size
   for at, reply in with_secret { expect reply == with_nothing[at] }
 }
 
@@ -439,6 +440,29 @@ test "a slip is reported before an empty draft" {
     expect send("ann", "STATE event X").starts_with("ERR syntax ")
     expect send("ann", "SUBMIT") == incomplete
     expect send("ann", "SUBMIT anyway") == "ERR empty the draft has no statements"
+  })
+}
+
+test "a slip is reported before a contradiction or a full disk" {
+  with_server(() => {
+    publish("ann", "founding", "event vote")
+    write_draft("bo", "late", "founding/vote in 2250")
+    expect send("bo", "STATE event").starts_with("ERR syntax ")
+    publish("ann", "early", "founding/vote in 2241")
+    set_disk_fault(:full)
+    expect send("ann", "OPEN next") == "ERR down nothing was saved"
+    expect send("bo", "SUBMIT") == incomplete
+  })
+}
+
+test "a line that's refused while the draft is gone is a slip, if the draft comes back" {
+  with_server(() => {
+    write_draft("ann", "exile", "event a")
+    sign_in("laptop", "ann")
+    expect send("laptop", "OPEN exile\nDISCARD") == "OK resumed\nOK"
+    expect send("ann", "STATE event b") == "ERR no-draft you have no draft open"
+    write_draft("laptop", "exile", "event a")
+    expect send("ann", "SUBMIT") == incomplete
   })
 }
 
@@ -597,7 +621,7 @@ test "a long contradiction is cited in full, by each command that meets it" {
     publish("ann", "tie", ends)
 
     cited = chain + ["tie#1 {ends}", "late#1 {back}"]
-    for request in ["STATE event x", "SUBMIT", "WHEN base/first"] {
+    for request in ["SUBMIT", "STATE event x", "SUBMIT anyway", "WHEN base/first"] {
       expect send("bo", request) == "CONFLICT {size + 2}\n{cited.join("\n")}"
     }
   })

@@ -47,7 +47,7 @@ fn carry_out(edit state: State, writer: Str, name: Name, request: Request) -> Re
     :open(_) => return :opened(state.open_draft(writer, name))
     :state(sentences) => return :stated(state.add(writer, name, sentences))
     :retract(number) => state.retract(writer, name, number)
-    :submit => state.submit(writer, name)
+    :submit | :submit_anyway => state.submit(writer, name)
     :discard => state.discard(writer, name)
     :leave | :query(_) | :fetch(_, _) | :close(_) | :help | :quit => {}
   }

@@ -22,6 +22,7 @@ pub type Request =
   | state(List<Sentence>)
   | retract(Int)
   | submit
+  | submit_anyway
   | discard
   | leave
   | query(Query)
@@ -30,25 +31,26 @@ pub type Request =
   | help
   | quit
 
-table Command | arguments: Str {
-  open        | "story"
-  state       | "sentence[; sentence...]"
-  retract     | "number"
-  submit      | ""
-  discard     | ""
-  leave       | ""
-  stories     | ""
-  drafts      | ""
-  show        | "[story]"
-  when        | "event"
-  dates       | "[story|*]"
-  order       | "event event"
-  alive       | "event"
-  constrains  | ""
-  fetch       | "cursor [1-1000]"
-  close       | "cursor"
-  help        | ""
-  quit        | ""
+// If a command that can slip is refused, the open draft may not be what its writer meant.
+table Command | arguments: Str            | can_slip: Bool {
+  open        | "story"                   | true
+  state       | "sentence[; sentence...]" | true
+  retract     | "number"                  | true
+  submit      | "[anyway]"                | false
+  discard     | ""                        | true
+  leave       | ""                        | true
+  stories     | ""                        | false
+  drafts      | ""                        | false
+  show        | "[story]"                 | false
+  when        | "event"                   | false
+  dates       | "[story|*]"               | false
+  order       | "event event"             | false
+  alive       | "event"                   | false
+  constrains  | ""                        | false
+  fetch       | "cursor [1-1000]"         | false
+  close       | "cursor"                  | false
+  help        | ""                        | false
+  quit        | ""                        | true
 }
 
 fn Command.usage(self) -> Text { "{@name.upper_ascii()} {@arguments}".trim_end() }
@@ -71,6 +73,7 @@ pub fn parse(line: [u8], open_draft: Name?) -> Request {
       :state(statements.parse_all(arguments.join(" "), open_draft else fail Refusal.no_draft))
     (:retract, [word]) if number(word) is some(line_number) => :retract(line_number)
     (:submit, []) => :submit
+    (:submit, [word]) if word.equals_no_case_ascii("anyway") => :submit_anyway
     (:discard, []) => :discard
     (:leave, []) => :leave
     (:stories, []) => :query(:stories)
@@ -92,6 +95,14 @@ pub fn parse(line: [u8], open_draft: Name?) -> Request {
     (:quit, []) => :quit
     else => fail Refusal.usage(command.usage())
   }
+}
+
+// Whether it's a slip if this line is refused. A line that's no command may be any one, misspelled.
+pub fn can_slip(line: [u8]) -> Bool {
+  text = line.utf8_lossy()
+  first = text.words().first() else return false
+  command = Command.from_name(first.lower_ascii()) else return true
+  command.can_slip
 }
 
 fn number(word: Str) -> Int? { calendar.number_between(word, 1, Int.max_value()) }

@@ -12,6 +12,7 @@ pub type Refusal =
   | no_draft
   | story_name_taken(Name)
   | already_accepted(Name)
+  | incomplete
   | empty_draft
   | declared_twice(Text)
   | no_story(Name)
@@ -37,6 +38,8 @@ pub fn Refusal.reply(self) -> Text {
     :no_draft => "ERR no-draft you have no draft open"
     :story_name_taken(name) => "ERR taken another story or draft is called {name}"
     :already_accepted(name) => "ERR accepted {name} has been accepted, and can't be changed"
+    :incomplete =>
+      "ERR incomplete a line was refused, so check the draft with SHOW and then write SUBMIT anyway"
     :empty_draft => "ERR empty the draft has no statements"
     :declared_twice(name) => "ERR taken {name} is already declared as something else"
     :no_story(name) => "ERR missing there is no story {name}"

@@ -11,6 +11,7 @@ import ./state { database }
 pub type Session {
   writer: Text,
   pub readonly open_draft: Name? = none,
+  has_slip: Bool = false,  // A line that may have been meant for the draft was refused since OPEN.
   cursors: Cursors = Cursors(),
 }
 
@@ -31,7 +32,12 @@ pub fn Session.respond(edit self, request: Request) -> Text {
       database.change(rules.no_caller(), (state, _) => state.retract(@writer, name, number))
       "OK"
     }
-    :submit => {
+    :submit if @has_slip => {
+      // Another connection may have submitted or discarded the draft, and that's reported first.
+      if not database.state().draft_names(@writer).has(@draft_name()) { fail Refusal.no_draft }
+      fail Refusal.incomplete
+    }
+    :submit | :submit_anyway => {
       name = @draft_name()
       database.change(rules.no_caller(), (state, _) => state.submit(@writer, name))
       @open_draft = none
@@ -58,11 +64,18 @@ pub fn Session.respond(edit self, request: Request) -> Text {
   }
 }
 
+// Returns the reply to a line that couldn't be read or carried out.
+pub fn Session.refuse(edit self, line: [u8], refusal: Refusal) -> Text {
+  if protocol.can_slip(line) { @has_slip = true }
+  refusal.reply()
+}
+
 fn Session.draft_name(self) -> Name { @open_draft else fail Refusal.no_draft }
 
 fn Session.open(edit self, wanted: Name?) -> Text {
   // If this is refused, commands that were sent behind it mustn't go to the previous draft.
   @open_draft = none
+  @has_slip = false
   name = wanted else fail Refusal.bad_name
   is_new = database.change(rules.no_caller(), (state, _) => state.open_draft(@writer, name))
   @open_draft = name

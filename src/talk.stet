@@ -26,14 +26,14 @@ pub fn handle_connection(edit connection: listener.Connection, tokens: config.To
     connection.mark_idle()  // A shutdown doesn't wait for a connection that is between requests.
     line = connection.read_line(max_line_size)
     request = protocol.parse(line, session.open_draft) catch refusal {
-      connection.send("{refusal.reply()}\n")
+      connection.send("{session.refuse(line, refusal)}\n")
       continue
     }
 
     connection.flush()  // Earlier replies may have been held back, and this request may be slow.
     reply = session.respond(request) catch e {
       match e {
-        Refusal(refusal) => refusal.reply()
+        Refusal(refusal) => session.refuse(line, refusal)
         error.Error(failure) => {
           Log.line("can't carry out a request: {failure}")
           outcome = if failure.had_no_effect() { "nothing was" } else { "it may have been" }
