@@ -11,7 +11,8 @@ import ./state { database }
 pub type Session {
   writer: Text,
   pub readonly open_draft: Name? = none,
-  has_slip: Bool = false,  // A line that may have been meant for the draft was refused since OPEN.
+  // A line that may have been meant for the draft was refused since OPEN.
+  pub readonly has_slip: Bool = false,
   cursors: Cursors = Cursors(),
 }
 
@@ -37,12 +38,7 @@ pub fn Session.respond(edit self, request: Request) -> Text {
       if not database.state().draft_names(@writer).has(@draft_name()) { fail Refusal.no_draft }
       fail Refusal.incomplete
     }
-    :submit | :submit_anyway => {
-      name = @draft_name()
-      database.change(rules.no_caller(), (state, _) => state.submit(@writer, name))
-      @open_draft = none
-      "OK accepted"
-    }
+    :submit | :submit_anyway => @submit()
     :discard => {
       name = @draft_name()
       database.change(rules.no_caller(), (state, _) => state.discard(@writer, name))
@@ -80,6 +76,13 @@ fn Session.open(edit self, wanted: Name?) -> Text {
   is_new = database.change(rules.no_caller(), (state, _) => state.open_draft(@writer, name))
   @open_draft = name
   if is_new { "OK new" } else { "OK resumed" }
+}
+
+fn Session.submit(edit self) -> Text {
+  name = @draft_name()
+  database.change(rules.no_caller(), (state, _) => state.submit(@writer, name))
+  @open_draft = none
+  "OK accepted"
 }
 
 // A query reads the saved state at one moment, and other writers are served while it runs.

@@ -7,6 +7,7 @@ import server/listener
 import ./protocol
 import ./refusal { Refusal }
 import ./session { Session }
+import ./state { State }
 
 const max_login_size = 1_024
 const max_line_size = 1 << 19  // A whole story fits in one STATE.
@@ -20,9 +21,18 @@ pub const options: listener.Options = listener.Options {
 }
 
 pub fn handle_connection(edit connection: listener.Connection, tokens: config.Tokens) {
+  // A plain SUBMIT never accepts a draft after a slip.
+  claim before Session.submit(_) { last protocol.parse returned :submit_anyway or has_no_slip() }
+
+  // No story is accepted, and no refusal is worded, in a way that the claim above wouldn't see.
+  claim never uses State.submit except [Session.submit]
+  claim never uses Refusal.reply except [Session.refuse]
+
   writer = sign_in(edit connection, tokens) else return
   var session = Session(writer)
   loop {
+    invariant session.has_slip or has_no_slip()
+
     connection.mark_idle()  // A shutdown doesn't wait for a connection that is between requests.
     line = connection.read_line(max_line_size)
     request = protocol.parse(line, session.open_draft) catch refusal {
@@ -45,6 +55,11 @@ pub fn handle_connection(edit connection: listener.Connection, tokens: config.To
     connection.send("{reply}\n")
     if request is :quit { return }
   }
+}
+
+// Each slip on this connection so far has been followed by an OPEN.
+spec fn has_no_slip() -> Bool {
+  after Session.refuse(_, line, _) returned _ { not protocol.can_slip(line) or Session.open called }
 }
 
 // Returns the writer's name. A stranger gets just one line, since they may be speaking some other
