@@ -28,12 +28,16 @@ class Client:
         self.lines = self.socket.makefile("r")
         self.ok(f"LOGIN {token(writer)}")
 
-    def ask(self, request):
-        """Returns the words of the reply's first line, and the rows of all its pages."""
+    def page(self, request):
+        """Returns the words of the reply's first line, and its rows. A cursor is left open."""
         self.socket.sendall(f"{request}\n".encode())
         head = self.lines.readline().split()
         count = int(head[1]) if head[0] in ("ROWS", "CONFLICT") else 0
-        rows = [self.lines.readline().split() for _ in range(count)]
+        return head, [self.lines.readline().split() for _ in range(count)]
+
+    def ask(self, request):
+        """The same, with the rows of all its pages."""
+        head, rows = self.page(request)
         if head[0] == "ROWS" and head[2] == "MORE":
             rows += self.ask(f"FETCH {head[3]} 1000")[1]
         return head, rows
