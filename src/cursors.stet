@@ -21,6 +21,8 @@ data Cursor { id: Int, rows: List<Text>, sent: Size }
 
 // One connection's cursors, with the one that was used longest ago first.
 pub type Cursors { open: List<Cursor> = [], last_id: Int = 0 }
+  // A cursor keeps the rows that it has sent, so those count too.
+  claim @open.size <= 1 or @open.sum(cursor => cursor.rows.size) <= 100_000
 
 pub fn Cursors.new() -> Cursors { Cursors {} }
 
