@@ -6,7 +6,7 @@
 - **How long is a year?** With leap days, "three years" is no fixed number of days. The invented calendar has none, so every year has 365.
 - **When does a draft constrain a story?** Here, when it rules out some way of dating the events that the story declares or mentions. A new link between two stories that leaves each of them, taken alone, as free as it was constrains neither.
 - **May one writer use up the world's quota?** The 50,000 statements are shared, so one writer can fill it in five seconds, and then nobody can ever submit again. Each could instead have a share, or an editor could withdraw a story.
-- **How much of the server may one writer use?** Nothing limits a writer's connections, the time of a CONSTRAINS or the size of their cursors (README.md, Speed). With 1 GB of memory, four connections with the largest cursors left no room for another's DATES *. A limit would also refuse some honest requests.
+- **How much of the server may one writer use?** Nothing limits a writer's connections, or the time of a CONSTRAINS (README.md, Speed). A limit would also refuse some honest requests.
 
 ## Rules that must always hold
 1. The accepted stories never contradict each other: some assignment of whole days satisfies every statement.
@@ -17,6 +17,7 @@
 6. What the server has confirmed is never lost, and an accepted story never changes.
 7. Nobody else can read, change or submit my draft.
 8. A plain SUBMIT never accepts a draft after a slip, however the lines are timed or grouped. README.md says what a slip is.
+9. A cursor that stays open gives every row of its list once, in order.
 
 ## Other rules
 - A writer may have 50 drafts, a story 1,000 statements, and the accepted stories 50,000 in all. A draft that would pass that total can still be written and questioned, but not submitted.
@@ -36,5 +37,6 @@
 - If another connection submits or discards the open draft, changes and questions about dates reply `ERR no-draft`, until LEAVE or OPEN.
 - SHOW can name any of the writer's drafts, but DATES only the open one.
 - DATES is in order of earliest date and then of name, SHOW of number, and the other lists of name.
-- A connection keeps eight cursors, and a ninth closes the one that was used longest ago. A cursor also closes after its last row, or with its connection.
+- A connection keeps up to eight cursors, whose lists may have 100,000 rows in all, fetched or not. A new cursor that would pass either limit closes the others, from the one that was used longest ago, until it fits or is alone. It's always kept itself, and a list that ends in its first reply closes nothing.
+- A cursor also closes after its last row, or with its connection.
 - The server closes a connection after a failed LOGIN, a line that's too long or takes over 30 s to arrive, `ERR down` or an hour of silence. `ERR down` says whether the change may have been saved.

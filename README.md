@@ -106,6 +106,7 @@ A *timeline* gives every event a day. src/timelines.stet says when a statement i
 - **Changes (6).** No change alters or removes an accepted story, and a story is accepted just as it was drafted. STATE keeps a draft's lines, has each statement under the number that it returns, and adds only the sentences that it's given, with their words. RETRACT removes only its line. A new draft is empty, and reopening one leaves it as it was. No command changes any draft but the one that it's about.
 - **Privacy (7).** No command edits, removes or submits another writer's draft, and a draft never changes hands. What's in it makes no difference to any answer or refusal that others get, or to what their commands save. Its name isn't secret, since OPEN says that it's taken.
 - **Slips (8).** Once a connection has had a slip, only `SUBMIT anyway` gets a draft accepted on it, until its next OPEN. Telling which lines are slips, and which say `SUBMIT anyway` or OPEN, is only tested.
+- **Cursors.** A connection never has more than eight, and unless there's just one, their lists have at most 100,000 rows in all.
 
 **Checked on every call:** that a refusal's statements can't all be true (2). The solver's loop of limits goes through a check that's proved right, and if it failed, the connection would end with no answer and nothing saved. From there it's proved that each citation quotes a line of the stories, and that no timeline makes all of those lines true. That takes each period and character to be what it's declared as, whether or not the declaration is cited.
 
@@ -124,6 +125,7 @@ When a draft moves much of the world, an unproved search proposes the days that 
 - Whose stories a draft would constrain (5), against both models below, and against comparing every gap.
 - Whole sessions of two writers on the running server, against a model that predicts each reply or checks its citations and examples. It has every form of sentence, open ends, RETRACT, drafts that have been overtaken, and a power failure. So it covers reading sentences, writing replies, and accepting what's valid.
 - Which lines are slips (8), and that SUBMIT replies `ERR incomplete` just when there has been one, in random sessions that arrive whole or in pieces.
+- Which cursors are closed, and that the rest give their rows in order (9), against a model with lists at and around the limit.
 - Refusals and answers in worlds of four days, against a model that tries every assignment.
 - That a writer who aims each command at another's draft gets the same replies, whether it's empty or has up to 1,000 statements.
 - With simulated races, crashes and disk faults: that each kind of change is kept once it's confirmed (6), and that two writers can't get contradictory stories accepted at once.
@@ -133,7 +135,7 @@ When a draft moves much of the world, an unproved search proposes the days that 
 In a full world of 50,000 statements, most commands take 10 to 100 ms. These cost more:
 - **CONSTRAINS,** for a draft that mentions hundreds of accepted events, took 5 to 30 s, and 100 s where 49 long stories retell each other scene by scene. Other writers carry on, but it runs to its end even if the asker hangs up.
 - **A draft that moves much of the world** is usually as quick as any other. The slowest that was found, 999 gaps across a tangled world, took 1.3 s a command, and its STATE held up other writers' changes for that long.
-- **Cursors** keep their rows in memory. The server allows 16 MiB for a connection, but eight lists of 100,000 events with the longest names took 130 MB.
+- **Cursors** keep their rows in memory, so a new one closes a connection's stalest if there would be over eight, or over 100,000 rows in all. That many rows of DATES, with the longest names, took 15 MB.
 
 ## The code
 - **main, talk, protocol, session:** the listener, one connection, its requests, and carrying them out.
@@ -143,4 +145,4 @@ In a full world of 50,000 statements, most commands take 10 to 100 ms. These cos
 - **queries, possibilities, lifetimes, impact, cursors:** the answers.
 - **timelines, privacy, proofs/:** what statements mean, the proofs about drafts, and lemmas. None of it runs.
 - model.tests, facts.tests and slips.tests are the models that main.tests runs against the server.
-- test/full_world.py and slow/many_stories.sh run the built server at full size. test/heavy_drafts.py and test/many_links.py limit the time that hard drafts take.
+- test/full_world.py, test/idle_cursors.py and slow/many_stories.sh run the built server at full size. test/heavy_drafts.py and test/many_links.py limit the time that hard drafts take.

@@ -3,6 +3,7 @@
 import ./refusal { Refusal }
 
 const max_open = 8
+const max_rows = 100_000
 
 pub type PageSize = Int where 1 <= it <= 1_000
 pub const usual_page_size: PageSize = 100
@@ -21,16 +22,14 @@ data Cursor { id: Int, rows: List<Text>, sent: Size }
 
 // One connection's cursors, with the one that was used longest ago first.
 pub type Cursors { open: List<Cursor> = [], last_id: Int = 0 }
-  // A cursor keeps the rows that it has sent, so those count too.
+  claim @open.size <= 8
   claim @open.size <= 1 or @open.sum(cursor => cursor.rows.size) <= 100_000
 
 pub fn Cursors.new() -> Cursors { Cursors {} }
 
-// Returns a list's first page. If there are more, it opens a cursor, and closes the stalest one if
-// there would be too many.
+// Returns a list's first page. If there are more, it opens a cursor, which may close others.
 pub fn Cursors.start(edit self, take rows: List<Text>) -> Page {
   if rows.size <= usual_page_size { return Page { rows, cursor: none } }
-  if @open.size >= max_open { _ = @open.remove(0) }
   @last_id += 1
   @advance(Cursor { id: @last_id, rows, sent: 0 }, usual_page_size)
 }
@@ -55,5 +54,11 @@ fn Cursors.advance(edit self, take cursor: Cursor, size: PageSize) -> Page {
 
   id = cursor.id
   @open.push(cursor)
+  while @open.size > 1 and are_too_many(@open) { _ = @open.remove(0) }
   Page { rows, cursor: id }
+}
+
+// A cursor keeps the rows that it has sent, so those count too.
+fn are_too_many(cursors: [Cursor]) -> Bool {
+  cursors.size > max_open or cursors.sum(cursor => cursor.rows.size) > max_rows
 }

@@ -17,7 +17,7 @@ pub const options: listener.Options = listener.Options {
   request_read_timeout: 30s,
   shutdown_timeout: 4s,
   files_per_connection: 0,
-  memory_per_connection: 16 << 20,  // Eight long cursors take about this in an ordinary full world.
+  memory_per_connection: 16 << 20,  // Cursors with all the rows that they may have take about this.
 }
 
 pub fn handle_connection(edit connection: listener.Connection, tokens: config.Tokens) {
