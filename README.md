@@ -106,7 +106,7 @@ A *timeline* gives every event a day. src/timelines.stet says when a statement i
 - **Changes (6).** No change alters or removes an accepted story, and a story is accepted just as it was drafted. STATE keeps a draft's lines, has each statement under the number that it returns, and adds only the sentences that it's given, with their words. RETRACT removes only its line. A new draft is empty, and reopening one leaves it as it was. No command changes any draft but the one that it's about.
 - **Privacy (7).** No command edits, removes or submits another writer's draft, and a draft never changes hands. What's in it makes no difference to any answer or refusal that others get, or to what their commands save. Its name isn't secret, since OPEN says that it's taken.
 - **Slips (8).** Once a connection has had a slip, only `SUBMIT anyway` gets a draft accepted on it, until its next OPEN. Telling which lines are slips, and which say `SUBMIT anyway` or OPEN, is only tested.
-- **Cursors.** A connection never has more than eight, and unless there's just one, their lists have at most 100,000 rows in all.
+- **Cursors (9).** A list's first page begins it, each FETCH of an open cursor goes on from where its last page ended, and only the page with the last row says that there are no more. Starting, fetching or closing one cursor changes no other that stays open. A connection never has more than eight, and unless there's just one, their lists have at most 100,000 rows in all. Which ones are closed to make room is only tested.
 
 **Checked on every call:** that a refusal's statements can't all be true (2). The solver's loop of limits goes through a check that's proved right, and if it failed, the connection would end with no answer and nothing saved. From there it's proved that each citation quotes a line of the stories, and that no timeline makes all of those lines true. That takes each period and character to be what it's declared as, whether or not the declaration is cited.
 
@@ -125,7 +125,7 @@ When a draft moves much of the world, an unproved search proposes the days that 
 - Whose stories a draft would constrain (5), against both models below, and against comparing every gap.
 - Whole sessions of two writers on the running server, against a model that predicts each reply or checks its citations and examples. It has every form of sentence, open ends, RETRACT, drafts that have been overtaken, and a power failure. So it covers reading sentences, writing replies, and accepting what's valid.
 - Which lines are slips (8), and that SUBMIT replies `ERR incomplete` just when there has been one, in random sessions that arrive whole or in pieces.
-- Which cursors are closed, and that the rest give their rows in order (9), against a model with lists at and around the limit.
+- That cursors are closed only when they must be, and stalest first, against a model with lists at and around the limit.
 - Refusals and answers in worlds of four days, against a model that tries every assignment.
 - That a writer who aims each command at another's draft gets the same replies, whether it's empty or has up to 1,000 statements.
 - With simulated races, crashes and disk faults: that each kind of change is kept once it's confirmed (6), and that two writers can't get contradictory stories accepted at once.
