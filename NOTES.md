@@ -1,12 +1,7 @@
 # Notes
 
 ## Open questions
-- **Who accepts a story?** The spec names no editor. A writer submits their own draft, and the server accepts it if it fits, even when it constrains someone else's story.
-- **Can an accepted story be withdrawn?** The spec doesn't say, and later stories may rest on it, so it can't.
-- **How long is a year?** With leap days, "three years" is no fixed number of days. The invented calendar has none, so every year has 365.
-- **When does a draft constrain a story?** Here, when it rules out some way of dating the events that the story declares or mentions. A new link between two stories that leaves each of them, taken alone, as free as it was constrains neither.
-- **May one writer use up the world's quota?** The 50,000 statements are shared, so one writer can fill it in five seconds, and then nobody can ever submit again. Each could instead have a share, or an editor could withdraw a story.
-- **How much of the server may one writer use?** Nothing limits a writer's connections, or the time of a CONSTRAINS (README.md, Speed). A limit would also refuse some honest requests.
+There are none.
 
 ## Rules that must always hold
 1. The accepted stories never contradict each other: some assignment of whole days satisfies every statement.
@@ -20,9 +15,13 @@
 9. A cursor that stays open gives every row of its list once, in order.
 
 ## Other rules
+- There's no editor. A writer submits their own draft, and the server accepts it if it fits, even when it constrains someone else's story.
+- An accepted story can't be withdrawn, since later stories may rest on it.
+- A draft constrains a story when it rules out some way of dating the events that the story declares or mentions. A new link between two stories that leaves each of them, taken alone, as free as it was constrains neither.
+- The writers trust one another. So they share the quota of accepted statements, and nothing limits a writer's connections or the time of a CONSTRAINS.
 - A writer may have 50 drafts, a story 1,000 statements, and the accepted stories 50,000 in all. A draft that would pass that total can still be written and questioned, but not submitted.
 - A line may have 512 KiB, or 1 KiB before LOGIN, and a sentence 300 bytes. A year or a length in years can be at most 999,999.
-- The calendar has no ends. A date that's worked out may be later than that, or before the year 0, and then it has a minus sign.
+- The calendar has no leap days, so every year has 365 days. It has no ends either. A date that's worked out may be later than that, or before the year 0, and then it has a minus sign.
 - Lengths can't be in months, since those differ. "At most 3 days before" includes the same day, and never means after.
 - Commands can be in any case. Sentences, names and the writers' names in WRITERS are in lower case.
 - A draft reserves its name, so other writers can tell that the name is in use.

@@ -92,7 +92,13 @@ Questions are about the accepted stories together with your open draft, if there
 
 A *slip* is a line that's refused while a draft is open, including one that's no command. A blank line isn't a slip, and nor is a refused SUBMIT, FETCH, CLOSE, HELP or question (WHEN to SHOW above). From a slip until the connection's next OPEN, a plain `SUBMIT` replies `ERR incomplete`, saves nothing and leaves the draft open. So a story that's sent all at once isn't accepted with a line missing.
 
-NOTES.md has the quotas and the finer rules.
+NOTES.md has the finer rules.
+
+## Limits
+A story may have 1,000 statements, a writer 50 drafts, and the accepted stories 50,000 statements in all. The server takes it that the writers trust one another:
+- **The 50,000 are shared.** One writer can use them up in seconds, and since no story can be withdrawn, nobody can submit after that.
+- **Nothing limits a writer's connections,** and each has cursors of its own, which take memory.
+- **Nothing limits the time of a CONSTRAINS.** Speed, below, says what these two can cost.
 
 ## What's proved
 A *timeline* gives every event a day. src/timelines.stet says when a statement is true of one, and the claims rest on that. The numbers here are those of the rules in NOTES.md.
@@ -135,7 +141,7 @@ When a draft moves much of the world, an unproved search proposes the days that 
 In a full world of 50,000 statements, most commands take 10 to 100 ms. These cost more:
 - **CONSTRAINS,** for a draft that mentions hundreds of accepted events, took 5 to 30 s, and 100 s where 49 long stories retell each other scene by scene. Other writers carry on, but it runs to its end even if the asker hangs up.
 - **A draft that moves much of the world** is usually as quick as any other. The slowest that was found, 999 gaps across a tangled world, took 1.3 s a command, and its STATE held up other writers' changes for that long.
-- **Cursors** keep their rows in memory, so a new one closes a connection's stalest if there would be over eight, or over 100,000 rows in all. That many rows of DATES, with the longest names, took 15 MB.
+- **Cursors** keep their rows in memory, so a new one closes a connection's stalest if there would be over eight, or over 100,000 rows in all. That many rows of DATES, with the longest names, took 15 MB for each connection.
 
 ## The code
 - **main, talk, protocol, session:** the listener, one connection, its requests, and carrying them out.
