@@ -113,7 +113,8 @@ def main():
         a, b = sorted([a, b], key=history.get)
         assert timed("a refusal", lambda: bo.ask(f"STATE {b} before {a}"))[0][0] == "CONFLICT"
         time_constrains(bo, "CONSTRAINS, for one statement")
-        assert bo.ask("SUBMIT")[0][:2] == ["ERR", "full"]
+        assert bo.ask("SUBMIT")[0][:2] == ["ERR", "incomplete"]
+        assert bo.ask("SUBMIT anyway")[0][:2] == ["ERR", "full"]
 
         bo.ok("OPEN large")
         largest = write_story("large", 1_000)
