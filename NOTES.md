@@ -21,7 +21,8 @@ There are none.
 - The writers trust one another. So they share the quota of accepted statements, and nothing limits a writer's connections or the time of a CONSTRAINS.
 - A writer may have 50 drafts, a story 1,000 statements, and the accepted stories 50,000 in all. A draft that would pass that total can still be written and questioned, but not submitted.
 - A line may have 512 KiB, or 1 KiB before LOGIN, and a sentence 300 bytes. A year or a length in years can be at most 999,999.
-- The calendar has no leap days, so every year has 365 days. It has no ends either. A date that's worked out may be later than that, or before the year 0, and then it has a minus sign.
+- The calendar has no ends. A date that's worked out may be later than that, or before the year 0, and then it has a minus sign.
+- There are no leap days, so every year has 365 days.
 - Lengths can't be in months, since those differ. "At most 3 days before" includes the same day, and never means after.
 - Commands can be in any case. Sentences, names and the writers' names in WRITERS are in lower case.
 - A draft reserves its name, so other writers can tell that the name is in use.
