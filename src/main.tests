@@ -104,6 +104,7 @@ test "HELP lists the commands, and sentences that can be read" {
   with_server(() => {
     help = send("ann", "HELP")
     expect help.contains("\nORDER event event\n") and help.contains("\nSUBMIT [anyway]\n")
+    expect help.contains("\nWITHDRAW story\n")
     examples = help.lines().filter(line => line.starts_with("STATE ") and not line.has('['))
     expect examples.size == 14
 
@@ -358,6 +359,90 @@ test "whatever fails, a story is accepted whole or stays a draft, and a confirme
     expect send("later", "OPEN exile") == "OK new"
     expect send("later", "STATE founding/vote in 2250")
       == "CONFLICT 2\nfounding#2 vote in 2241\nexile#1 founding/vote in 2250"
+  })
+}
+
+// ## Withdrawing
+
+test "a withdrawn story is its writer's private draft again, and limits nobody" {
+  with_server(() => {
+    publish("ann", "founding", "event vote")
+    write_draft(
+      "bo",
+      "wake",
+      "event x; event toast; founding/vote in 2241; toast after founding/vote",
+    )
+    expect send("bo", "RETRACT 1\nSUBMIT") == "OK\nOK accepted"
+    shown = send("bo", "SHOW wake")
+    expect send("ann", "WITHDRAW wake") == "ERR not-yours wake is another writer's story"
+    expect send("bo", "WITHDRAW wake") == "OK withdrawn"
+    for writer in ["ann", "bo"] {
+      expect send(writer, "WITHDRAW wake") == "ERR missing there is no accepted story wake"
+      expect send(writer, "DATES *") == listing(["founding/vote open open"])
+    }
+
+    expect send("ann", "STORIES") == listing(["founding 1 ann"])
+    expect send("ann", "SHOW wake") == "ERR missing there is no story wake"
+    expect send("ann", "OPEN wake") == "ERR taken another story or draft is called wake"
+    expect send("bo", "DRAFTS") == listing(["wake"]) and send("bo", "SHOW wake") == shown
+    expect send("bo", "OPEN wake\nSTATE event y\nSUBMIT") == "OK resumed\nOK 5\nOK accepted"
+  })
+}
+
+test "a story can't be withdrawn while another mentions it, even its own writer's" {
+  use = each("old/a in 2241", "x before old/p.end", "x during old/p", "old/c lives 3 years")
+  with_server(() => {
+    publish("ann", "old", "event a; period p; character c; a during p")
+    publish("ann", "older", "event a")
+    publish("ann", "sequel", "event x; {use}")
+    expect send("ann", "WITHDRAW old") == "ERR in-use it is needed by sequel#2 {use}"
+    for name in ["older", "sequel", "old"] {
+      expect send("ann", "WITHDRAW {name}") == "OK withdrawn"
+    }
+  })
+}
+
+test "WITHDRAW leaves the open draft open, and a refused one is a slip" {
+  (request, submitted) =
+    each(("WITHDRAW old", "OK accepted"), ("WITHDRAW odl", incomplete), ("WITHDRAW", incomplete))
+
+  with_server(() => {
+    publish("ann", "old", "event a")
+    write_draft("ann", "new", "event b")
+    _ = send("ann", request)
+    expect send("ann", "SHOW") == listing(["new#1 event b"]) and send("ann", "SUBMIT") == submitted
+  })
+}
+
+test "when a story is withdrawn just as one that mentions it is submitted, one is refused" {
+  with_server(() => {
+    publish("ann", "founding", "event vote")
+    write_draft("bo", "late", "founding/vote in 2250")
+    requests = [("ann", "WITHDRAW founding"), ("bo", "SUBMIT")]
+    replies = simulate(only: [], () => tasks.map(requests, it => send(it.0, it.1)))
+    expect replies == ["ERR in-use it is needed by late#1 founding/vote in 2250", "OK accepted"]
+      or replies == ["OK withdrawn", "ERR missing there is no event founding/vote"]
+  })
+}
+
+// This runs many times, with a crash, a power loss or a failing disk at each step in turn.
+test "whatever fails, a story is withdrawn whole or stays accepted, and a confirmed one stays out" {
+  with_server(() => {
+    publish("ann", "founding", "event vote; vote in 2241")
+    shown = send("ann", "SHOW founding")
+    reply = simulate(() => send("ann", "WITHDRAW founding"))
+    power_loss()
+    start([])
+
+    sign_in("later", "ann")
+    expect send("later", "SHOW founding") == shown
+    lists = ["STORIES", "DRAFTS", "DATES *"].map(request => all_rows("later", request).join(","))
+    if lists == ["", "founding", ""] {
+      expect reply is "OK withdrawn" | "" | "ERR down it may have been saved"
+    } else {
+      expect lists == ["founding 2 ann", "", "founding/vote 2241-01-01 2241-12-31"]
+      expect reply == "" or reply.starts_with("ERR down ")
+    }
   })
 }
 

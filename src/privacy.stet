@@ -49,6 +49,7 @@ fn carry_out(edit state: State, writer: Str, name: Name, request: Request) -> Re
     :retract(number) => state.retract(writer, name, number)
     :submit | :submit_anyway => state.submit(writer, name)
     :discard => state.discard(writer, name)
+    :withdraw(_) => state.withdraw(writer, name)
     :leave | :query(_) | :fetch(_, _) | :close(_) | :help | :quit => {}
   }
 

@@ -24,6 +24,7 @@ pub type Request =
   | submit
   | submit_anyway
   | discard
+  | withdraw(Name)
   | leave
   | query(Query)
   | fetch(cursor: Int, size: PageSize)
@@ -38,6 +39,7 @@ table Command | arguments: Str            | can_slip: Bool {
   retract     | "number"                  | true
   submit      | "[anyway]"                | false
   discard     | ""                        | true
+  withdraw    | "story"                   | true
   leave       | ""                        | true
   stories     | ""                        | false
   drafts      | ""                        | false
@@ -75,6 +77,7 @@ pub fn parse(line: [u8], open_draft: Name?) -> Request {
     (:submit, []) => :submit
     (:submit, [word]) if word.equals_no_case_ascii("anyway") => :submit_anyway
     (:discard, []) => :discard
+    (:withdraw, [story]) => :withdraw(name(story))
     (:leave, []) => :leave
     (:stories, []) => :query(:stories)
     (:drafts, []) => :query(:drafts)

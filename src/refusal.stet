@@ -12,6 +12,8 @@ pub type Refusal =
   | no_draft
   | story_name_taken(Name)
   | already_accepted(Name)
+  | not_accepted(Name)
+  | not_yours(Name)
   | incomplete
   | empty_draft
   | declared_twice(Text)
@@ -38,6 +40,8 @@ pub fn Refusal.reply(self) -> Text {
     :no_draft => "ERR no-draft you have no draft open"
     :story_name_taken(name) => "ERR taken another story or draft is called {name}"
     :already_accepted(name) => "ERR accepted {name} has been accepted, and can't be changed"
+    :not_accepted(name) => "ERR missing there is no accepted story {name}"
+    :not_yours(name) => "ERR not-yours {name} is another writer's story"
     :incomplete =>
       "ERR incomplete a line was refused, so check the draft with SHOW and then write SUBMIT anyway"
     :empty_draft => "ERR empty the draft has no statements"

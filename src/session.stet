@@ -45,6 +45,10 @@ pub fn Session.respond(edit self, request: Request) -> Text {
       @open_draft = none
       "OK"
     }
+    :withdraw(name) => {
+      database.change(rules.no_caller(), (state, _) => state.withdraw(@writer, name))
+      "OK withdrawn"
+    }
     :leave => {
       @open_draft = none
       "OK"

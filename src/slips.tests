@@ -10,7 +10,8 @@ const harmless: List<Text> = [
 ]
 
 const others: List<Text> = [
-  "open", "state", "retract", "discard", "leave", "quit", "login", "opne", "wehn", "submit;", "é",
+  "open", "state", "retract", "discard", "withdraw", "leave", "quit", "login", "opne", "wehn",
+  "submit;", "é",
 ]
 
 const arguments: List<Text> = [

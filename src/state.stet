@@ -7,6 +7,7 @@ import ./names { Kind, Name }
 import ./protocol { Query, Request }
 import ./queries { Answer, Asker }
 import ./refusal { Refusal }
+import ./revisions
 import ./statements { Sentence }
 import ./stories { Story }
 import ./timelines { Timeline }
@@ -41,7 +42,8 @@ pub fn State.new() -> State { State {} }
 pub State is saved_state.Stored {
   // This runs after every change, and nothing is saved if a rule is broken.
   fn rules(before: State, after: State, edit tx: saved_state.Tx) {
-    kept_accepted = tx.keeps_rule("an accepted story never changes", keeps_accepted(before, after))
+    kept_accepted =
+      tx.keeps_rule("an accepted story goes only back to its writer", keeps_accepted(before, after))
     proved require kept_accepted
 
     tx.guard_rule("the accepted stories can all be true", stays_consistent(before, after))
@@ -82,7 +84,10 @@ pub proof fn a_new_world_is_consistent() {
 }
 
 fn keeps_accepted(before: State, after: State) -> Bool {
-  after.accepted.all_old_rows(before.accepted, _ => false)
+  after.accepted.all_changes(before.accepted, (name, earlier, later) => {
+    story = earlier else return true
+    later is none and after.drafts.get(name) == (before.drafts.get(name) else story)
+  })
 }
 
 fn stays_consistent(before: State, after: State) -> Bool {
@@ -98,7 +103,9 @@ fn keeps_writers(before: State, after: State) -> Bool {
 }
 
 fn accepts_drafts(before: State, after: State) -> Bool {
-  after.accepted.all_changes(before.accepted, (name, _, story) => story == before.drafts.get(name))
+  after.accepted.all_changes(before.accepted, (name, _, story) => {
+    story is none or story == before.drafts.get(name)
+  })
 }
 
 // ## Reading
@@ -118,6 +125,13 @@ pub fn State.draft_names(self, writer: Str) -> List<Name> {
   claim result.strictly_sorted((a, b) => a < b)
 
   @drafts.all_with_key(it => it.writer, writer).keys()
+}
+
+// One of the writer's own accepted stories.
+fn State.own_story(self, writer: Str, name: Name) -> Story {
+  story = @accepted.get(name) else fail Refusal.not_accepted(name)
+  if story.writer != writer { fail Refusal.not_yours(name) }
+  story
 }
 
 // An accepted story, or one of the writer's own drafts.
@@ -190,16 +204,21 @@ pub fn State.open_draft(edit self, writer: Str, name: Name) -> Bool {
   }
 
   if @accepted.has(name) { fail Refusal.already_accepted(name) }
+  @start_draft(name, Story { writer })
+}
+
+// Makes the story a draft, unless its writer already has one of that name. Returns true if it did.
+fn State.start_draft(edit self, name: Name, story: Story) -> Bool {
   if @drafts.get(name) is some(draft) {
-    if draft.writer != writer { fail Refusal.story_name_taken(name) }
+    if draft.writer != story.writer { fail Refusal.story_name_taken(name) }
     return false
   }
 
-  if @drafts.count_by(it => it.writer, writer) >= max_drafts_per_writer {
+  if @drafts.count_by(it => it.writer, story.writer) >= max_drafts_per_writer {
     fail Refusal.full("a writer may have {max_drafts_per_writer} drafts")
   }
 
-  @drafts.insert(name, Story { writer })
+  @drafts.insert(name, story)
   true
 }
 
@@ -267,4 +286,20 @@ pub fn State.discard(edit self, writer: Str, name: Name) {
 
   _ = @draft(writer, name)
   @drafts.remove(name)
+}
+
+// The other stories' witnesses still hold, since they have fewer statements to satisfy.
+pub fn State.withdraw(edit self, writer: Str, name: Name) {
+  claim @keeps_other_drafts(old self, name)
+  claim if succeeds {
+    (old @accepted).row(name) is some(story)
+      and @accepted.row(name) is none
+      and @drafts.row(name) == ((old @drafts).row(name) else story)
+  }
+
+  story = @own_story(writer, name)
+  revisions.check_can_go(@accepted_entries(), name, story.declarations())
+  _ = @start_draft(name, story)
+  @accepted.remove(name)
+  @witnesses.remove(name)
 }

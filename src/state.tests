@@ -13,6 +13,18 @@ test "each writer has a quota of drafts" {
   expect state.open_draft("bo", "one-more")
 }
 
+test "a withdrawn story needs room among its writer's drafts" {
+  var state = State()
+  state.accept("old", "event a")
+  state.accept("sequel", "old/a in 2241")
+  for number in 0..50 { expect state.open_draft("ann", "draft-{number}") }
+  expect state.withdraw("ann", "old") fails :in_use("sequel#1 old/a in 2241")
+  expect state.withdraw("ann", "sequel") fails :full(_)
+
+  state.discard("ann", "draft-0")
+  state.withdraw("ann", "sequel")
+}
+
 test "the accepted stories have a quota of statements" {
   var state = State()
   sentences = List.filled_by(1_000, number => "event e{number}").join(";")
@@ -54,11 +66,19 @@ test "the rules stop a contradiction, and a wrong witness" {
     == "the accepted stories can all be true"
 }
 
-test "the rules stop any edit to an accepted story" {
-  rule = "an accepted story never changes"
+test "the rules pass a withdrawal" {
+  expect broken_rule(state => state.withdraw("ann", "old")) is none
+}
+
+test "the rules stop an accepted story from being edited or lost" {
+  rule = "an accepted story goes only back to its writer"
   expect broken_rule(state => state.accepted.remove("old")) == rule
   expect broken_rule(state => state.accepted.put("old", story("old", "event a; event b"))) == rule
   expect broken_rule(state => { _ = state.accepted.update("old", it => it.writer = "bo") }) == rule
+  expect broken_rule(state => {
+    state.withdraw("ann", "old")
+    state.drafts.put("old", story("old", "event a"))
+  }) == rule
 }
 
 test "the rules stop a draft from changing hands, or being accepted with other words" {

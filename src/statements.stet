@@ -14,13 +14,13 @@ pub type Statement =
   | apart(earlier: Text, later: Text, gap: Gap)
   | during(event: Text, span: Text)
 
-// Whether it uses an event, a period or a character, other than by declaring it.
-pub fn Statement.refers_to(self, thing: Str) -> Bool {
+// Whether it uses any of these events, periods and characters, other than by declaring it.
+pub fn Statement.refers_to(self, things: Set<Text>) -> Bool {
   match self {
     :declare(_, _) => false
-    :dated(only, _) => names.thing_of(only) == thing
+    :dated(only, _) => things.has(names.thing_of(only))
     :apart(first, second, _) | :during(first, second) =>
-      names.thing_of(first) == thing or names.thing_of(second) == thing
+      things.has(names.thing_of(first)) or things.has(names.thing_of(second))
   }
 }
 

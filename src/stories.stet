@@ -1,5 +1,5 @@
 // A story is one writer's numbered statements. A draft is a story that hasn't been accepted yet.
-import ./names { Name }
+import ./names { Kind, Name }
 import ./refusal { Refusal }
 import ./statements { Sentence, Statement }
 
@@ -71,14 +71,23 @@ pub fn Story.add_all(edit self, sentences: [Sentence]) -> List<Int> {
   numbers
 }
 
-// `name` is the story's own.
+pub fn Story.declarations(self) -> List<(Kind, Name)> {
+  @lines.filter_map(line => {
+    if line.statement is :declare(kind, name) { some((kind, name)) } else { none }
+  })
+}
+
+// Fails if a statement uses any of these things. Here and below, `name` is the story's own.
+pub fn Story.check_unused(self, name: Name, things: Set<Text>) {
+  if @lines.first_where(line => line.statement.refers_to(things)) is some(user) {
+    fail Refusal.in_use(user.citation(name))
+  }
+}
+
 pub fn Story.retract(edit self, name: Name, number: Int) {
   at = @lines.find_where(line => line.number == number) else fail Refusal.no_statement(number)
   if @lines[at].statement is :declare(_, declared) {
-    thing = "{name}/{declared}"
-    if @lines.first_where(line => line.statement.refers_to(thing)) is some(user) {
-      fail Refusal.in_use(user.citation(name))
-    }
+    @check_unused(name, Set.of<Text>(["{name}/{declared}"]))
   }
 
   @lines.edit_value(lines => { _ = lines.remove(at) })
