@@ -414,6 +414,50 @@ test "WITHDRAW leaves the open draft open, and a refused one is a slip" {
   })
 }
 
+fn gone(what: Str, citation: Str) -> Text {
+  "ERR missing {what} is gone, and is needed by {citation}"
+}
+
+// The requests that need the open draft to fit the accepted stories. It has to declare `x`.
+const needing_a_world: List<Text> = [
+  "STATE event y", "SUBMIT anyway", "WHEN x", "DATES", "DATES *", "ORDER x x", "ALIVE x",
+  "CONSTRAINS",
+]
+
+test "a draft that mentions what's gone is told where, before a contradiction, until it's mended" {
+  (use, what) = each(
+    ("old/a in 2241", "old/a"),
+    ("x before old/p.end", "old/p.end"),
+    ("old/a during own", "old/a"),
+    ("x during old/p", "old/p"),
+  )
+
+  with_server(() => {
+    publish("ann", "old", "event a; period p")
+    publish("ann", "base", "event b")
+    write_draft("bo", "new", "event x; period own; base/b in 2250; {use}; old/p lasts 1 day")
+    publish("ann", "early", "base/b in 2241")
+    shown = send("bo", "SHOW")
+    expect send("ann", "WITHDRAW old") == "OK withdrawn"
+    for request in needing_a_world { expect send("bo", request) == gone(what, "new#4 {use}") }
+
+    expect send("bo", "SHOW") == shown and send("bo", "RETRACT 4") == "OK"
+    expect send("bo", "DATES") == gone("old/p.start", "new#5 old/p lasts 1 day")
+    expect send("bo", "RETRACT 5") == "OK" and send("bo", "DATES").starts_with("CONFLICT 2\n")
+  })
+}
+
+test "a draft works again once what it mentions is back, and a mistake in a STATE isn't blamed on it" {
+  with_server(() => {
+    publish("ann", "old", "period p")
+    write_draft("bo", "new", "event x; x during old/p; x after old/p.start")
+    expect send("ann", "WITHDRAW old\nOPEN old\nSUBMIT") == "OK withdrawn\nOK resumed\nOK accepted"
+    expect send("bo", "STATE old/p in 2241") == "ERR missing there is no event old/p"
+    expect send("bo", "STATE x during x") == "ERR missing there is no period or character new/x"
+    expect send("bo", "SUBMIT anyway") == "OK accepted"
+  })
+}
+
 test "when a story is withdrawn just as one that mentions it is submitted, one is refused" {
   with_server(() => {
     publish("ann", "founding", "event vote")
@@ -421,7 +465,7 @@ test "when a story is withdrawn just as one that mentions it is submitted, one i
     requests = [("ann", "WITHDRAW founding"), ("bo", "SUBMIT")]
     replies = simulate(only: [], () => tasks.map(requests, it => send(it.0, it.1)))
     expect replies == ["ERR in-use it is needed by late#1 founding/vote in 2250", "OK accepted"]
-      or replies == ["OK withdrawn", "ERR missing there is no event founding/vote"]
+      or replies == ["OK withdrawn", gone("founding/vote", "late#1 founding/vote in 2250")]
   })
 }
 

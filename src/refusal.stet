@@ -20,6 +20,7 @@ pub type Refusal =
   | no_story(Name)
   | no_event(Text)
   | no_span(Text)
+  | gone(what: Text, citation: Text)
   | no_statement(Int)
   | no_cursor(Int)
   | in_use(citation: Text)
@@ -49,6 +50,7 @@ pub fn Refusal.reply(self) -> Text {
     :no_story(name) => "ERR missing there is no story {name}"
     :no_event(name) => "ERR missing there is no event {name}"
     :no_span(name) => "ERR missing there is no period or character {name}"
+    :gone(what, citation) => "ERR missing {what} is gone, and is needed by {citation}"
     :no_statement(number) => "ERR missing the draft has no statement {number}"
     :no_cursor(id) => "ERR missing cursor {id} isn't open"
     :in_use(citation) => "ERR in-use it is needed by {citation}"

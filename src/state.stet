@@ -178,12 +178,15 @@ pub fn State.world(self, writer: Str, draft_name: Name?) -> World {
   }
 
   name = draft_name else return World.of(@accepted_entries())
-  @world_with(name, @draft(writer, name))
+  draft = @draft(writer, name)
+  @world_with(name, draft, saved: draft)
 }
 
-// The draft is the last of the world's entries.
-fn State.world_with(self, name: Name, draft: Story) -> World {
-  World.of(@accepted_entries() + [Entry { name, story: draft }])
+// The draft is the last of the world's entries. It has the saved lines, and then any being stated.
+fn State.world_with(self, name: Name, draft: Story, saved: Story) -> World {
+  World.of(@accepted_entries() + [Entry { name, story: draft }]) catch refusal {
+    fail saved.explain(name, refusal)
+  }
 }
 
 // ## Changing
@@ -232,9 +235,10 @@ pub fn State.add(edit self, writer: Str, name: Name, sentences: [Sentence]) -> L
       and later.extends(earlier, sentences, result)
   }
 
-  var draft = @draft(writer, name)
+  saved = @draft(writer, name)
+  var draft = saved
   numbers = draft.add_all(sentences)
-  _ = @world_with(name, draft)
+  _ = @world_with(name, draft, saved)
   @drafts.put(name, draft)
   numbers
 }
@@ -263,7 +267,7 @@ pub fn State.submit(edit self, writer: Str, name: Name) {
 
   draft = @draft(writer, name)
   if draft.lines.is_empty() { fail Refusal.empty_draft }
-  combined = @world_with(name, draft)
+  combined = @world_with(name, draft, saved: draft)
   if combined.entries.sum(entry => entry.story.lines.size) > max_accepted_statements {
     fail Refusal.full("the accepted stories may have {max_accepted_statements} statements in all")
   }

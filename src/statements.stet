@@ -24,6 +24,16 @@ pub fn Statement.refers_to(self, things: Set<Text>) -> Bool {
   }
 }
 
+// Whether it needs just this event. Using the period or character that it's an end of doesn't
+// count.
+pub fn Statement.names_event(self, event: Str) -> Bool {
+  match self {
+    :declare(_, _) => false
+    :dated(only, _) | :during(only, _) => only == event
+    :apart(first, second, _) => first == event or second == event
+  }
+}
+
 const some_time: Gap = Gap { least: 1, most: none }
 
 pub const examples: List<Text> = [

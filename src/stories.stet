@@ -84,6 +84,22 @@ pub fn Story.check_unused(self, name: Name, things: Set<Text>) {
   }
 }
 
+// All that a saved line mentions was once there. So if the refusal is for the lack of such a thing,
+// this says that it's gone, and cites the line.
+pub fn Story.explain(self, name: Name, take refusal: Refusal) -> Refusal {
+  for line in @lines {
+    match (refusal, line.statement) {
+      (:no_event(event), statement) if statement.names_event(event) =>
+        return :gone(event, line.citation(name))
+      (:no_span(lacking), :during(_, span)) if span == lacking =>
+        return :gone(span, line.citation(name))
+      else => {}
+    }
+  }
+
+  refusal
+}
+
 pub fn Story.retract(edit self, name: Name, number: Int) {
   at = @lines.find_where(line => line.number == number) else fail Refusal.no_statement(number)
   if @lines[at].statement is :declare(_, declared) {
