@@ -1,6 +1,7 @@
 // Finds the accepted stories that a draft would constrain. That's when it rules out some way of
 // dating the events that a story declares or mentions. The ways that remain are described exactly
-// by those events' dates and the gaps between them, so one of those has to narrow.
+// by those events' dates and the gaps between them, so one of those has to narrow. To narrow is to
+// lose a value, even if a revision adds others at the far end.
 //
 // Searching from every event would take minutes in a large world. Three facts spare most of them:
 // - A chain of limits can only leave a story and come back to it at events that it shares with
@@ -9,20 +10,32 @@
 //   accepted event at which it last leaves the draft, which is called its crossing here.
 // - It has to be tighter than every old chain, such as those through events that have already been
 //   searched from, which are called landmarks.
+import ./limits { Limit }
 import ./network { Direction, Network }
 import ./world { World, epoch }
 
 // One example of what a story would lose.
 pub type Narrowing = dates(event: Size) | gap(first: Size, second: Size)
 
-// Returns an item for each accepted story. The draft is the last of the world's entries. More
-// landmarks would save some searches, and take more memory.
-pub fn narrowings(combined: World, max_landmarks: Size = 32) -> List<Narrowing?> {
+// The draft is the last of the world's entries, and this returns an item for each of the others. A
+// revision needs a baseline. More landmarks would save some searches, and take more memory.
+pub fn narrowings(
+  combined: World,
+  baseline: Baseline? = none,
+  max_landmarks: Size = 32,
+) -> List<Narrowing?> {
   draft = combined.entries.size - 1
   events = List.filled_by(combined.entries.size, at => combined.events_of(at))
   users = users_of(events, combined.catalog.event_names.size)
   shared = events.map(own => own.filter(event => users[event].size > 1))
-  graph = Graph { solved: combined.network, accepted_limits: combined.limits_before(draft) }
+  drafted = combined.network
+  graph = match baseline {
+    none => Graph { drafted, accepted: drafted, accepted_limits: combined.limits_before(draft) }
+    some(now) => Graph { drafted, accepted: now.network, accepted_limits: now.network.limits.size }
+  }
+
+  var crossings = shared[draft]
+  if baseline is some(now) and now.touched.size < crossings.size { crossings = now.touched }
 
   dates = graph.survey(epoch)
   var findings = Findings {
@@ -32,7 +45,7 @@ pub fn narrowings(combined: World, max_landmarks: Size = 32) -> List<Narrowing?>
     max_landmarks,
   }
 
-  for event in shared[draft] {
+  for event in crossings {
     if findings.by_story.all(found => found is not none) { break }
     crossing = graph.survey(event)
     for story in 0..draft {
@@ -61,6 +74,47 @@ fn users_of(events: [List<Size>], event_count: Size) -> List<List<Size>> {
   }
 
   users
+}
+
+// ## What a revision is compared with
+
+// The accepted stories' limits, between events that are numbered as they are with the revision.
+// Those that it drops come after the rest.
+pub type Baseline {
+  network: Network,
+  // The accepted events that the revision's new limits touch. A tighter chain has to use one of
+  // those limits, so these can serve as the crossings too.
+  touched: List<Size>,
+}
+
+// The revision is the last of `revised`'s entries.
+pub fn Baseline.of(accepted: World, revised: World) -> Baseline {
+  var numbers: List<Size> = [epoch], days = List.filled(revised.network.days.size, 0)
+  for name in accepted.catalog.event_names[epoch + 1..] {
+    numbers.push(revised.catalog.event(name) catch _ {
+      days.push(0)
+      days.size - 1
+    })
+  }
+
+  for event, day in accepted.network.days { days[numbers[event]] = day }
+  all = accepted.network.limits.map(it => Limit {
+    ..it,
+    from: numbers[it.from],
+    to: numbers[it.to],
+  })
+
+  revision = revised.entries.size - 1
+  replaced = accepted.entries.find_where(it => it.name == revised.entries[revision].name)
+    else panic("a revision has the name of an accepted story")
+  earlier = all[accepted.limits_before(replaced)..accepted.limits_before(replaced + 1)]
+  added =
+    revised.network.limits[revised.limits_before(revision)..].filter(it => not earlier.has(it))
+  ends = Set.of(added.flat_map(limit => [limit.from, limit.to]))
+  Baseline {
+    network: network.solve(all, days) catch _ { panic("the accepted stories can all be true") },
+    touched: numbers[epoch + 1..].filter(event => ends.has(event)),
+  }
 }
 
 // ## What's known so far
@@ -105,8 +159,9 @@ fn Findings.record(edit self, event: Size, survey: Survey, stories: [Size], shar
 
 // ## Searching with and without the draft
 
-// The network's first limits are the accepted stories', and the rest are the draft's.
-data Graph { solved: read Network, accepted_limits: Size }
+// The first limits of `accepted` are the accepted stories'. A draft that only adds to them needs no
+// second network.
+data Graph { drafted: read Network, accepted: read Network, accepted_limits: Size }
 
 // How far each event can be from one event in one direction, without the draft and with it.
 data Reach { accepted: List<Int?>, drafted: List<Int?> }
@@ -115,8 +170,8 @@ data Survey { backward: Reach, forward: Reach }
 
 fn Graph.reach(self, source: Size, direction: Direction) -> Reach {
   Reach {
-    accepted: @solved.furthest(source, direction, @accepted_limits),
-    drafted: @solved.furthest(source, direction, @solved.limits.size),
+    accepted: @accepted.furthest(source, direction, @accepted_limits),
+    drafted: @drafted.furthest(source, direction, @drafted.limits.size),
   }
 }
 
@@ -124,7 +179,10 @@ fn Graph.survey(self, source: Size) -> Survey {
   Survey { backward: @reach(source, :backward), forward: @reach(source, :forward) }
 }
 
-fn Reach.narrows(self, event: Size) -> Bool { @drafted[event] != @accepted[event] }
+fn Reach.narrows(self, event: Size) -> Bool {
+  most = @drafted[event] else return false
+  most < (@accepted[event] else return true)
+}
 
 fn Survey.narrows(self, event: Size) -> Bool { @backward.narrows(event) or @forward.narrows(event) }
 

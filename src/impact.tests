@@ -1,13 +1,21 @@
 import random
+import ./gaps { Gap }
 import ./names { Name }
 import ./samples { story }
 import ./world { Entry }
 
-// The last story is the draft. Returns what each of the others loses.
+// The last story is the draft, or a revision of one before it. Returns what each of the others
+// loses.
 fn losses(stories: [(Name, Str)]) -> List<Text> {
-  combined = World.of(stories.map(((name, text)) => Entry { name, story: story(name, text) }))
+  entries = stories.map(((name, text)) => Entry { name, story: story(name, text) })
+  (accepted, draft) = (entries[..entries.size - 1], entries[entries.size - 1])
+  others = accepted.filter(entry => entry.name != draft.name)
+  combined = World.of(others + [draft])
+  var baseline: Baseline? = none
+  if others.size < accepted.size { baseline = Baseline.of(World.of(copy accepted), combined) }
+
   event_names = combined.catalog.event_names
-  narrowings(combined).map(found => match found {
+  narrowings(combined, baseline).map(found => match found {
     some(:dates(event)) => "dates {event_names[event]}"
     some(:gap(first, second)) => "gap {event_names[first]} {event_names[second]}"
     none => "nothing"
@@ -42,6 +50,34 @@ test "a gap can narrow through stories that lose nothing themselves" {
   ]) == ["gap a/x a/y", "nothing", "nothing"]
 }
 
+test "a revision constrains a story only if a date or a gap loses a value" {
+  (revision, loss) = each(
+    ("x in 2241; y 2 to 3 years after x", "nothing"),
+    ("x between 2240 and 2242; y 1 to 4 years after x", "nothing"),
+    ("event via; via 1 year after x; y 1 to 2 years after via", "nothing"),
+    ("x between 2241-02 and 2250; y 2 to 3 years after x", "dates a/x"),
+    ("x in 2300", "dates a/x"),
+    ("y 2 years after x", "gap a/x a/y"),
+    ("y 3 to 9 years after x", "gap a/x a/y"),
+  )
+
+  expect losses([
+    ("a", "event dropped; event y; event x; x in 2241; y 2 to 3 years after x"),
+    ("b", "a/x before a/y"),
+    ("a", "event x; event y; {revision}"),
+  ]) == [loss]
+}
+
+fn random_sentence(edit rng: random.Rng, events: [Text]) -> Text {
+  (a, b) = (events[rng.below(events.size)], events[rng.below(events.size)])
+  match rng.below(6) {
+    0 => "{a} before 0-01-{1 + rng.below(9)}"
+    1 => "{a} after 0-01-{1 + rng.below(9)}"
+    2 => "{a} at most {rng.below(6)} days after {b}"
+    else => "{a} at least {rng.below(3)} days after {b}"
+  }
+}
+
 // Each story declares two events, and adds the random statements about any so far that fit.
 fn random_world(seed: Int) -> World {
   var rng = random.new(seed), entries = List<Entry>(), events = List<Text>()
@@ -50,15 +86,7 @@ fn random_world(seed: Int) -> World {
     events.extend(["{name}/x", "{name}/y"])
     var sentences = "event x; event y"
     for _ in 0..rng.below(5) {
-      (a, b) = (events[rng.below(events.size)], events[rng.below(events.size)])
-      sentence = match rng.below(6) {
-        0 => "{a} before 0-01-{1 + rng.below(9)}"
-        1 => "{a} after 0-01-{1 + rng.below(9)}"
-        2 => "{a} at most {rng.below(6)} days after {b}"
-        else => "{a} at least {rng.below(3)} days after {b}"
-      }
-
-      longer = "{sentences}; {sentence}"
+      longer = "{sentences}; {random_sentence(edit rng, events)}"
       _ = World.of(entries + [Entry { name, story: story(name, longer) }]) catch _ { continue }
       sentences = longer
     }
@@ -76,12 +104,65 @@ test "the shortcuts find just what comparing every gap in two separate worlds do
     accepted = World.of(copy combined.entries[..5])
     before = List.filled_by(11, event => accepted.network.gaps_from(event))
     after = List.filled_by(11, event => combined.network.gaps_from(event))
-    for at, found in narrowings(combined, max_landmarks) {
+    for at, found in narrowings(combined, none, max_landmarks) {
       own = accepted.events_of(at)
       match found {
         some(:dates(event)) => expect own.has(event) and before[epoch][event] != after[epoch][event]
         some(:gap(a, b)) => expect own.has(a) and own.has(b) and before[a][b] != after[a][b]
         none => expect own.all(a => (own + [epoch]).all(b => before[a][b] == after[a][b]))
+      }
+    }
+  }
+}
+
+// Revises one story: it loses some statements, and gains an event and the random ones that fit.
+fn random_revision(edit rng: random.Rng, accepted: World) -> World {
+  var others = copy accepted.entries
+  Entry { name, story: earlier, days: _ } = others.remove(rng.below(others.size))
+  events = accepted.catalog.event_names[1..] + ["{name}/z", "{name}/z"]
+  var sentences = "event z; event y; event x"
+  for line in earlier.lines {
+    if rng.below(3) > 0 { sentences += "; {line.text}" }
+  }
+
+  for _ in 0..rng.below(4) {
+    longer = "{sentences}; {random_sentence(edit rng, events)}"
+    _ = World.of(others + [Entry { name, story: story(name, longer) }]) catch _ { continue }
+    sentences = longer
+  }
+
+  World.of(others + [Entry { name, story: story(name, sentences) }])
+}
+
+// Every limit in these worlds is under 100 days.
+fn loses_a_value(before: Gap, after: Gap) -> Bool {
+  (after.least else -100) > (before.least else -100)
+    or (after.most else 100) < (before.most else 100)
+}
+
+test "for a revision too, the shortcuts find just what comparing every gap does" {
+  set_time_limit(120s)
+  max_landmarks: Size = each(0, 2, 32)
+  for seed in 0..1_500 {
+    var rng = random.new(-1 - seed)
+    accepted = random_world(seed)
+    revised = random_revision(edit rng, accepted)
+    numbers = revised.catalog.event_names.map(name => accepted.catalog.event_names.find(name))
+    loses = List.filled_by(numbers.size, a => {
+      before = accepted.network.gaps_from(numbers[a] else return List<Bool>())
+      after = revised.network.gaps_from(a)
+      List.filled_by(
+        numbers.size,
+        b => numbers[b] is some(it) and loses_a_value(before[it], after[b]),
+      )
+    })
+
+    for at, found in narrowings(revised, Baseline.of(accepted, revised), max_landmarks) {
+      own = revised.events_of(at)
+      match found {
+        some(:dates(event)) => expect own.has(event) and loses[epoch][event]
+        some(:gap(a, b)) => expect own.has(a) and own.has(b) and loses[a][b]
+        none => expect own.all(a => (own + [epoch]).all(b => not loses[a][b]))
       }
     }
   }
