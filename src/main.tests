@@ -104,7 +104,7 @@ test "HELP lists the commands, and sentences that can be read" {
   with_server(() => {
     help = send("ann", "HELP")
     expect help.contains("\nORDER event event\n") and help.contains("\nSUBMIT [anyway]\n")
-    expect help.contains("\nWITHDRAW story\n")
+    expect help.contains("\nREVISE story\n") and help.contains("\nWITHDRAW story\n")
     examples = help.lines().filter(line => line.starts_with("STATE ") and not line.has('['))
     expect examples.size == 14
 
@@ -230,7 +230,8 @@ test "after an OPEN that's refused, statements don't go to the previous draft" {
   with_server(() => {
     write_draft("bo", "siege", "event a")
     write_draft("ann", "exile", "event a")
-    expect send("ann", each("OPEN siege", "OPEN two words")).starts_with("ERR ")
+    expect send("ann", each("OPEN siege", "OPEN two words", "REVISE siege", "REVISE"))
+      .starts_with("ERR ")
     expect send("ann", "STATE event b") == "ERR no-draft you have no draft open"
   })
 }
@@ -304,7 +305,7 @@ test "nothing that a writer is told depends on what's in another's draft" {
 
 // ## Accepting stories
 
-test "others can build on a story once it's accepted, and then it can't change" {
+test "others can build on a story once it's accepted, and then it can't be opened" {
   with_server(() => {
     write_draft("ann", "founding", "event vote; vote in 2241")
     write_draft("bo", "exile", "event duel; duel in 2250")
@@ -316,7 +317,7 @@ test "others can build on a story once it's accepted, and then it can't change" 
       == "CONFLICT 3\nfounding#2 vote in 2241\nexile#2 duel in 2250\nexile#3 duel before founding/vote"
     expect send("ann", "RETRACT 2") == "ERR no-draft you have no draft open"
     expect send("ann", "OPEN founding")
-      == "ERR accepted founding has been accepted, and can't be changed"
+      == "ERR accepted founding has been accepted, and only its writer can REVISE it"
 
     expect send("ann", "OPEN blank") == "OK new"
     expect send("ann", "SUBMIT") == "ERR empty the draft has no statements"
@@ -490,6 +491,58 @@ test "whatever fails, a story is withdrawn whole or stays accepted, and a confir
   })
 }
 
+// ## Revising
+
+test "a revision stands in for its story only where it's open, until it's submitted" {
+  with_server(() => {
+    publish("ann", "founding", "event vote; vote in 2241")
+    sign_in("laptop", "ann")
+    expect send("ann", "REVISE founding\nRETRACT 2") == "OK new\nOK"
+    expect send("ann", "STATE vote in 2250; vote before 2260") == "OK 3 4"
+    questions = "SHOW founding\nDATES founding\nWHEN founding/vote"
+    (before, after) = (send("bo", questions), send("ann", questions))
+    expect before.contains("#2 vote in 2241") and before.ends_with("OK 2241-01-01 2241-12-31")
+    expect after.contains("#3 vote in 2250") and after.ends_with("OK 2250-01-01 2250-12-31")
+    expect send("laptop", questions) == before
+      and send("ann", "STORIES") == listing(["founding 2 ann"])
+
+    expect send("ann", "OPEN other") == "OK new" and send("ann", questions) == before
+    expect send("ann", "OPEN founding\nSUBMIT") == "OK resumed\nOK revised"
+    expect send("bo", questions) == after and send("ann", "DRAFTS") == listing(["other"])
+  })
+}
+
+test "a revision outlasts its story's withdrawal, as an ordinary draft" {
+  with_server(() => {
+    publish("ann", "founding", "event vote")
+    expect send("ann", "REVISE founding\nSTATE event x") == "OK new\nOK 2"
+    expect send("ann", "WITHDRAW founding") == "OK withdrawn"
+    expect send("ann", "SHOW") == listing(["founding#1 event vote", "founding#2 event x"])
+    expect send("ann", "SUBMIT") == "OK accepted"
+  })
+}
+
+test "REVISE clears a slip, and a revision with one needs SUBMIT anyway" {
+  with_server(() => {
+    publish("ann", "founding", "event vote")
+    expect send("ann", "REVISE founding\nRETRACT 9\nSUBMIT").ends_with(incomplete)
+    expect send("ann", "REVISE founding\nSUBMIT") == "OK resumed\nOK revised"
+  })
+}
+
+test "a connection whose draft was submitted elsewhere has none, until there's one of that name" {
+  with_server(() => {
+    write_draft("ann", "founding", "event vote")
+    sign_in("laptop", "ann")
+    expect send("laptop", "OPEN founding\nSUBMIT") == "OK resumed\nOK accepted"
+    expect send("ann", "SHOW") == listing(["founding#1 event vote"])
+    expect send("ann", "STATE event x") == "ERR no-draft you have no draft open"
+
+    expect send("laptop", "REVISE founding") == "OK new"
+    expect send("ann", "STATE event x\nSUBMIT") == "OK 2\n{incomplete}"
+  })
+}
+
 // ## Slips
 
 const incomplete =
@@ -611,7 +664,8 @@ test "a plain SUBMIT is refused just when there has been a slip, however the lin
       text = output.utf8_lossy()
       replies = text.lines().filter(it => it.cut(' ').0 is "OK" | "ROWS" | "CONFLICT" | "ERR")
       seen.add_all(slips.judge(lines, replies))
-      expect all_rows("bo", "STORIES").size == replies.count(it => it == "OK accepted")
+      expect all_rows("bo", "STORIES").size
+        == replies.count(it => it == "OK accepted") - replies.count(it => it == "OK withdrawn")
     })
   }
 

@@ -89,7 +89,7 @@ fn Model.open(edit self, writer: Str, send: fn(Str) -> Text) {
       @tales[name] = Tale { writer }
     }
     some(tale) if tale.is_accepted => {
-      expect reply == "ERR accepted {name} has been accepted, and can't be changed"
+      expect reply == "ERR accepted {name} has been accepted, and only its writer can REVISE it"
       return
     }
     some(tale) if tale.writer != writer => {

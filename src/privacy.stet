@@ -39,15 +39,20 @@ pub fn no_answer_shows_a_draft(
 // ## Changes
 
 // All that a change gives back to its session.
-type Receipt = opened(is_new: Bool) | stated(numbers: List<Int>) | done
+type Receipt =
+  | opened(is_new: Bool)
+  | stated(numbers: List<Int>)
+  | submitted(was_revision: Bool)
+  | done
 
 // Makes the call that a session does for each request. `name` is the draft that it's about.
 fn carry_out(edit state: State, writer: Str, name: Name, request: Request) -> Receipt {
   match request {
     :open(_) => return :opened(state.open_draft(writer, name))
+    :revise(_) => return :opened(state.revise(writer, name))
     :state(sentences) => return :stated(state.add(writer, name, sentences))
     :retract(number) => state.retract(writer, name, number)
-    :submit | :submit_anyway => state.submit(writer, name)
+    :submit | :submit_anyway => return :submitted(state.submit(writer, name))
     :discard => state.discard(writer, name)
     :withdraw(_) => state.withdraw(writer, name)
     :leave | :query(_) | :fetch(_, _) | :close(_) | :help | :quit => {}

@@ -19,6 +19,7 @@ pub type Query =
 
 pub type Request =
   | open(Name?)  // It's none for a bad name, since even that closes the previous draft.
+  | revise(Name?)
   | state(List<Sentence>)
   | retract(Int)
   | submit
@@ -35,6 +36,7 @@ pub type Request =
 // If a command that can slip is refused, the open draft may not be what its writer meant.
 table Command | arguments: Str            | can_slip: Bool {
   open        | "story"                   | true
+  revise      | "story"                   | true
   state       | "sentence[; sentence...]" | true
   retract     | "number"                  | true
   submit      | "[anyway]"                | false
@@ -71,6 +73,7 @@ pub fn parse(line: [u8], open_draft: Name?) -> Request {
   arguments = words[1..]
   match (command, arguments) {
     (:open, _) => :open(names.parse_name(arguments.join(" ")))
+    (:revise, _) => :revise(names.parse_name(arguments.join(" ")))
     (:state, [_, ..]) =>
       :state(statements.parse_all(arguments.join(" "), open_draft else fail Refusal.no_draft))
     (:retract, [word]) if number(word) is some(line_number) => :retract(line_number)

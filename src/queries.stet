@@ -1,7 +1,7 @@
 // Answers the requests that change nothing.
 import ./calendar
 import ./gaps { Gap, Order }
-import ./impact
+import ./impact { Baseline }
 import ./lifetimes
 import ./names { Name }
 import ./protocol { Query }
@@ -27,7 +27,8 @@ pub fn answer(state: State, asker: Asker, query: Query) -> Answer {
     :drafts => :rows(state.draft_names(asker.writer).map(name => "{name}"))
     :show(wanted) => {
       name = asker.story_name(wanted)
-      :rows(state.readable_story(asker.writer, name).lines.map(line => line.citation(name)))
+      story = state.readable_story(asker.writer, name, is_open: asker.open_draft == name)
+      :rows(story.lines.map(line => line.citation(name)))
     }
     :when(event) => :line(date_range(asker.world(state).when(event)))
     :dates(wanted) => :rows(story_dates(asker.world(state), asker.story_name(wanted)))
@@ -35,16 +36,18 @@ pub fn answer(state: State, asker: Asker, query: Query) -> Answer {
     :order(first, second) => :line(order(asker.world(state), first, second))
     :alive(scene) => :rows(alive(asker.world(state), scene))
     :constrains => {
-      if asker.open_draft is none { fail Refusal.no_draft }
-      :rows(constrained(asker.world(state)))
+      name = asker.open_draft else fail Refusal.no_draft
+      combined = asker.world(state)
+      if not state.is_accepted(name) { return :rows(constrained(combined, none)) }
+      :rows(constrained(combined, Baseline.of(state.world(asker.writer, none), combined)))
     }
   }
 }
 
-fn constrained(combined: World) -> List<Text> {
+fn constrained(combined: World, baseline: Baseline?) -> List<Text> {
   event_names = combined.catalog.event_names
   var rows = List<Text>()
-  for at, found in impact.narrowings(combined) {
+  for at, found in impact.narrowings(combined, baseline) {
     loss = match found else continue {
       :dates(event) => "dates {event_names[event]}"
       :gap(first, second) => "gap {event_names[first]} {event_names[second]}"

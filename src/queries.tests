@@ -149,13 +149,12 @@ fn check_random_world(seed: Int, all: [List<Int>]) {
     var mentioned = Set<Int>()
     for fact in facts {
       trial.say(story, fact, all)
-      if trial.state.readable_story("ann", story).lines.any(line => line.text == fact.sentence()) {
-        mentioned.extend(fact.events())
-      }
+      draft = trial.state.readable_story("ann", story, is_open: true)
+      if draft.lines.any(line => line.text == fact.sentence()) { mentioned.extend(fact.events()) }
     }
 
     if story == "d" { break }
-    trial.state.submit("ann", story)
+    _ = trial.state.submit("ann", story)
     accepted = trial.possible
     mentions.push(mentioned.keys())
   }

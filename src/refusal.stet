@@ -40,7 +40,8 @@ pub fn Refusal.reply(self) -> Text {
     :backwards_range => "ERR syntax that range ends before it starts"
     :no_draft => "ERR no-draft you have no draft open"
     :story_name_taken(name) => "ERR taken another story or draft is called {name}"
-    :already_accepted(name) => "ERR accepted {name} has been accepted, and can't be changed"
+    :already_accepted(name) =>
+      "ERR accepted {name} has been accepted, and only its writer can REVISE it"
     :not_accepted(name) => "ERR missing there is no accepted story {name}"
     :not_yours(name) => "ERR not-yours {name} is another writer's story"
     :incomplete =>

@@ -2,11 +2,9 @@
 import ./names { Kind, Name }
 import ./world { Entry }
 
-// Fails if any accepted story but the named one mentions one of these declarations of it.
-pub fn check_can_go(accepted: [Entry], name: Name, going: [(Kind, Name)]) {
+// Fails if any of the other accepted stories mentions one of these declarations of the named story.
+pub fn check_can_go(others: [Entry], name: Name, going: [(Kind, Name)]) {
   if going.is_empty() { return }
   things = Set.of<Text>(going.map(((_, declared)) => "{name}/{declared}"))
-  for entry in accepted {
-    if entry.name != name { entry.story.check_unused(entry.name, things) }
-  }
+  for entry in others { entry.story.check_unused(entry.name, things) }
 }

@@ -11,7 +11,7 @@ import ./state { database }
 pub type Session {
   writer: Text,
   pub readonly open_draft: Name? = none,
-  // A line that may have been meant for the draft was refused since OPEN.
+  // A line that may have been meant for the draft was refused since OPEN or REVISE.
   pub readonly has_slip: Bool = false,
   cursors: Cursors = Cursors(),
 }
@@ -21,7 +21,8 @@ pub fn Session.new(writer: Str) -> Session { Session { writer } }
 // Returns the reply, without its last line break.
 pub fn Session.respond(edit self, request: Request) -> Text {
   match request {
-    :open(name) => @open(name)
+    :open(name) => @open(name, is_revising: false)
+    :revise(name) => @open(name, is_revising: true)
     :state(sentences) => {
       name = @draft_name()
       numbers =
@@ -72,21 +73,24 @@ pub fn Session.refuse(edit self, line: [u8], refusal: Refusal) -> Text {
 
 fn Session.draft_name(self) -> Name { @open_draft else fail Refusal.no_draft }
 
-fn Session.open(edit self, wanted: Name?) -> Text {
+fn Session.open(edit self, wanted: Name?, is_revising: Bool) -> Text {
   // If this is refused, commands that were sent behind it mustn't go to the previous draft.
   @open_draft = none
   @has_slip = false
   name = wanted else fail Refusal.bad_name
-  is_new = database.change(rules.no_caller(), (state, _) => state.open_draft(@writer, name))
+  is_new = database.change(rules.no_caller(), (state, _) => {
+    if is_revising { state.revise(@writer, name) } else { state.open_draft(@writer, name) }
+  })
+
   @open_draft = name
   if is_new { "OK new" } else { "OK resumed" }
 }
 
 fn Session.submit(edit self) -> Text {
   name = @draft_name()
-  database.change(rules.no_caller(), (state, _) => state.submit(@writer, name))
+  was_revision = database.change(rules.no_caller(), (state, _) => state.submit(@writer, name))
   @open_draft = none
-  "OK accepted"
+  if was_revision { "OK revised" } else { "OK accepted" }
 }
 
 // A query reads the saved state at one moment, and other writers are served while it runs.

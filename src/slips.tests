@@ -10,8 +10,8 @@ const harmless: List<Text> = [
 ]
 
 const others: List<Text> = [
-  "open", "state", "retract", "discard", "withdraw", "leave", "quit", "login", "opne", "wehn",
-  "submit;", "é",
+  "open", "revise", "state", "retract", "discard", "withdraw", "leave", "quit", "login", "opne",
+  "wehn", "submit;", "é",
 ]
 
 const arguments: List<Text> = [
@@ -35,7 +35,8 @@ pub fn random_line(edit rng: random.Rng, at: Int) -> Text {
     35..=54 => "submit"
     55..=57 => "submit anyway"
     58..=61 => ""
-    62..=84 => "{pick(edit rng, harmless)} {pick(edit rng, arguments)}"
+    62..=64 => "revise s{rng.below(at / 8 + 1)}"
+    65..=84 => "{pick(edit rng, harmless)} {pick(edit rng, arguments)}"
     else => "{pick(edit rng, others)} {pick(edit rng, arguments)}"
   }
 
@@ -49,9 +50,10 @@ pub fn random_line(edit rng: random.Rng, at: Int) -> Text {
 pub fn judge(lines: [Text], replies: [Str]) -> Set<Text> {
   expect replies.size == lines.size
   var is_open = false, refused = List<Text>(), seen = Set<Text>()
+  var opened = "", accepted = Set<Text>()
   for at, line in lines {
     (request, reply) = (line.lower_ascii().words().list().join(" "), replies[at])
-    command = request.cut(' ').0
+    (command, argument) = request.cut(' ')
     has_slip = refused.any(it => it != "" and not harmless.has(it))
     if request == "submit" or request == "submit anyway" {
       if not is_open {
@@ -59,16 +61,22 @@ pub fn judge(lines: [Text], replies: [Str]) -> Set<Text> {
       } else if has_slip and request == "submit" {
         expect reply.starts_with("ERR incomplete ") and reply.contains("SUBMIT anyway")
       } else {
-        expect reply == "OK accepted" or reply.starts_with("ERR empty ")
+        success = if accepted.has(opened) { "OK revised" } else { "OK accepted" }
+        expect reply == success or reply.starts_with("ERR empty ")
       }
 
       if is_open and request == "submit" and refused.size == 1 { seen.add(refused[0]) }
     } else {
-      expect reply != "OK accepted" and not reply.starts_with("ERR incomplete ")
+      expect reply is not ("OK accepted" | "OK revised")
+        and not reply.starts_with("ERR incomplete ")
     }
 
-    if command == "open" {
+    if reply == "OK accepted" { accepted.add(opened) }
+    if reply == "OK withdrawn" { _ = accepted.swap_remove(argument else "") }
+
+    if command is "open" | "revise" {
       is_open = reply.starts_with("OK")
+      opened = argument else ""
       refused.clear()
     } else if reply.starts_with("ERR ") or reply.starts_with("CONFLICT ") {
       refused.push(command)
@@ -80,7 +88,7 @@ pub fn judge(lines: [Text], replies: [Str]) -> Set<Text> {
   seen
 }
 
-// A refused OPEN leaves no draft to submit.
+// A refused OPEN or REVISE leaves no draft to submit.
 pub fn all_there_is_to_see() -> Set<Text> {
-  Set.of<Text>(harmless + others.filter(it => it != "open") + [""])
+  Set.of<Text>(harmless + others.filter(it => it != "open" and it != "revise") + [""])
 }

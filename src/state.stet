@@ -43,7 +43,7 @@ pub State is saved_state.Stored {
   // This runs after every change, and nothing is saved if a rule is broken.
   fn rules(before: State, after: State, edit tx: saved_state.Tx) {
     kept_accepted =
-      tx.keeps_rule("an accepted story goes only back to its writer", keeps_accepted(before, after))
+      tx.keeps_rule("an accepted story stays its writer's", keeps_accepted(before, after))
     proved require kept_accepted
 
     tx.guard_rule("the accepted stories can all be true", stays_consistent(before, after))
@@ -83,10 +83,13 @@ pub proof fn a_new_world_is_consistent() {
   })
 }
 
+// A story that's replaced keeps its writer. One that's removed is a draft again, or its revision
+// is.
 fn keeps_accepted(before: State, after: State) -> Bool {
   after.accepted.all_changes(before.accepted, (name, earlier, later) => {
     story = earlier else return true
-    later is none and after.drafts.get(name) == (before.drafts.get(name) else story)
+    if later is some(revised) { return revised.writer == story.writer }
+    after.drafts.get(name) == (before.drafts.get(name) else story)
   })
 }
 
@@ -134,47 +137,49 @@ fn State.own_story(self, writer: Str, name: Name) -> Story {
   story
 }
 
-// An accepted story, or one of the writer's own drafts.
-pub fn State.readable_story(self, writer: Str, name: Name) -> Story {
-  if @accepted.get(name) is some(story) { return story }
-  @draft(writer, name) catch _ { fail Refusal.no_story(name) }
+pub fn State.is_accepted(self, name: Name) -> Bool { @accepted.has(name) }
+
+// An accepted story, or one of the writer's own drafts. It's a revision only if that's open.
+pub fn State.readable_story(self, writer: Str, name: Name, is_open: Bool) -> Story {
+  if not is_open and @accepted.get(name) is some(story) { return story }
+  @draft(writer, name) catch _ { @accepted.get(name) else fail Refusal.no_story(name) }
 }
 
-// The entries begin with the accepted stories, in order of name.
-spec fn State.heads(self, entries: [Entry]) -> Bool {
-  rows = @accepted.entries()
-  rows.size <= entries.size and every at, row in rows {
+// The entries are just the accepted stories, in order of name, apart from one that's left out.
+spec fn State.lists(self, entries: [Entry], left_out: Name?) -> Bool {
+  rows = @accepted.entries().filter(row => row.0 != left_out)
+  rows.size == entries.size and every at, row in rows {
     entries[at].name == row.0 and identical(entries[at].story, row.1)
   }
 }
 
-pub fn State.accepted_entries(self) -> List<Entry> {
-  claim @heads(result) and result.size == @accepted.entries().size
+pub fn State.accepted_entries(self, left_out: Name? = none) -> List<Entry> {
+  claim @lists(result, left_out)
 
-  entries_of(@accepted, @witnesses)
+  entries_of(@accepted, @witnesses, left_out)
 }
 
 // This and `record_days` aren't given the drafts, which is what lets privacy.stet be proved.
 fn entries_of(
   accepted: store.Table<Name, Story>,
   saved: store.Table<Name, Witness>,
+  left_out: Name?,
 ) -> List<Entry> {
-  accepted.all().to_list().map(((name, story)) => {
+  accepted.all().to_list().filter(row => row.0 != left_out).map(((name, story)) => {
     witness = saved.get(name) else panic("a story is accepted along with its witness")
     Entry { name, story, days: witness.days }
   })
 }
 
-// The accepted stories, along with the writer's draft if one is named.
+// The accepted stories, along with the writer's draft if one is named. A revision is there in place
+// of its accepted version.
 pub fn State.world(self, writer: Str, draft_name: Name?) -> World {
-  claim if succeeds { @heads(result.entries) }
-  claim if succeeds {
-    extra = result.entries[@accepted.entries().size..]
-    match draft_name {
-      none => extra.size == 0
-      some(name) =>
-        extra.size == 1 and extra[0].name == name and @drafts.row(name) == extra[0].story
-    }
+  claim if succeeds and draft_name is none { @lists(result.entries, none) }
+  claim if succeeds and draft_name is some(name) {
+    result.entries.last() is some(last)
+      and last.name == name
+      and @drafts.row(name) == last.story
+      and @lists(result.entries[..result.entries.size - 1], name)
   }
 
   name = draft_name else return World.of(@accepted_entries())
@@ -184,7 +189,7 @@ pub fn State.world(self, writer: Str, draft_name: Name?) -> World {
 
 // The draft is the last of the world's entries. It has the saved lines, and then any being stated.
 fn State.world_with(self, name: Name, draft: Story, saved: Story) -> World {
-  World.of(@accepted_entries() + [Entry { name, story: draft }]) catch refusal {
+  World.of(@accepted_entries(left_out: name) + [Entry { name, story: draft }]) catch refusal {
     fail saved.explain(name, refusal)
   }
 }
@@ -206,8 +211,24 @@ pub fn State.open_draft(edit self, writer: Str, name: Name) -> Bool {
     @drafts.row(name) is some(draft) and draft.lines.is_empty()
   }
 
-  if @accepted.has(name) { fail Refusal.already_accepted(name) }
+  // Only its own writer can tell whether an accepted story has a revision.
+  if @accepted.has(name) and @drafts.get(name)?.writer != writer {
+    fail Refusal.already_accepted(name)
+  }
+
   @start_draft(name, Story { writer })
+}
+
+// Starts a revision, unless the story already has one. Returns true if it's new.
+pub fn State.revise(edit self, writer: Str, name: Name) -> Bool {
+  claim @keeps_other_drafts(old self, name)
+  claim if succeeds {
+    (old @accepted).row(name) is some(story)
+      and story.writer == writer
+      and @drafts.row(name) == ((old @drafts).row(name) else story)
+  }
+
+  @start_draft(name, @own_story(writer, name))
 }
 
 // Makes the story a draft, unless its writer already has one of that name. Returns true if it did.
@@ -256,8 +277,9 @@ pub fn State.retract(edit self, writer: Str, name: Name, number: Int) {
   @drafts.put(name, draft)
 }
 
-// The draft is solved again here, since stories may have been accepted after its last statement.
-pub fn State.submit(edit self, writer: Str, name: Name) {
+// The draft is solved again here, since the accepted stories may have changed after its last
+// statement. Returns true if it was a revision.
+pub fn State.submit(edit self, writer: Str, name: Name) -> Bool {
   claim @keeps_other_drafts(old self, name)
   claim if succeeds {
     @accepted.row(name) is some(story) and (old @drafts).row(name) == story
@@ -266,6 +288,8 @@ pub fn State.submit(edit self, writer: Str, name: Name) {
   claim if succeeds { @is_consistent() and @drafts.row(name) is none }
 
   draft = @draft(writer, name)
+  replaced = @accepted.get(name)
+  if replaced is some(story) and story.writer != writer { panic("only its writer revises a story") }
   if draft.lines.is_empty() { fail Refusal.empty_draft }
   combined = @world_with(name, draft, saved: draft)
   if combined.entries.sum(entry => entry.story.lines.size) > max_accepted_statements {
@@ -273,8 +297,9 @@ pub fn State.submit(edit self, writer: Str, name: Name) {
   }
 
   record_days(edit @witnesses, combined)
-  @accepted.insert(name, draft)
+  @accepted.put(name, draft)
   @drafts.remove(name)
+  replaced is not none
 }
 
 fn record_days(edit saved: store.Table<Name, Witness>, combined: World) {
@@ -302,7 +327,7 @@ pub fn State.withdraw(edit self, writer: Str, name: Name) {
   }
 
   story = @own_story(writer, name)
-  revisions.check_can_go(@accepted_entries(), name, story.declarations())
+  revisions.check_can_go(@accepted_entries(left_out: name), name, story.declarations())
   _ = @start_draft(name, story)
   @accepted.remove(name)
   @witnesses.remove(name)

@@ -2,7 +2,7 @@ import ./samples { story }
 
 fn State.accept(edit self, name: Name, sentences: Str) {
   @drafts.insert(name, story(name, sentences))
-  @submit("ann", name)
+  _ = @submit("ann", name)
 }
 
 test "each writer has a quota of drafts" {
@@ -23,6 +23,20 @@ test "a withdrawn story needs room among its writer's drafts" {
 
   state.discard("ann", "draft-0")
   state.withdraw("ann", "sequel")
+}
+
+test "a revision is one of its writer's drafts, and needs no more room to be resumed or withdrawn" {
+  var state = State()
+  state.accept("first", "event a")
+  state.accept("second", "event a")
+  for number in 0..49 { expect state.open_draft("ann", "draft-{number}") }
+  expect state.revise("ann", "first")
+  expect state.open_draft("ann", "one-more") fails :full(_)
+  expect state.revise("ann", "second") fails :full(_)
+  expect state.revise("ann", "third") fails :not_accepted("third")
+
+  expect not state.revise("ann", "first")
+  state.withdraw("ann", "first")
 }
 
 test "the accepted stories have a quota of statements" {
@@ -53,7 +67,7 @@ fn broken_rule(make_edit: fn(edit State) fails Refusal) -> Text? {
 }
 
 test "the rules pass a story that moves an older one's events" {
-  expect broken_rule(state => state.submit("ann", "plan")) is none
+  expect broken_rule(state => { _ = state.submit("ann", "plan") }) is none
 }
 
 test "the rules stop a contradiction, and a wrong witness" {
@@ -70,10 +84,11 @@ test "the rules pass a withdrawal" {
   expect broken_rule(state => state.withdraw("ann", "old")) is none
 }
 
-test "the rules stop an accepted story from being edited or lost" {
-  rule = "an accepted story goes only back to its writer"
+test "the rules stop an accepted story from being edited, lost or taken" {
+  rule = "an accepted story stays its writer's"
   expect broken_rule(state => state.accepted.remove("old")) == rule
-  expect broken_rule(state => state.accepted.put("old", story("old", "event a; event b"))) == rule
+  expect broken_rule(state => state.accepted.put("old", story("old", "event a; event b")))
+    == "a story is accepted as it was drafted"
   expect broken_rule(state => { _ = state.accepted.update("old", it => it.writer = "bo") }) == rule
   expect broken_rule(state => {
     state.withdraw("ann", "old")

@@ -1,4 +1,5 @@
-// A story is one writer's numbered statements. A draft is a story that hasn't been accepted yet.
+// A story is one writer's numbered statements. A draft is a story that hasn't been accepted yet,
+// and a revision is a draft that would replace the accepted story of the same name.
 import ./names { Kind, Name }
 import ./refusal { Refusal }
 import ./statements { Sentence, Statement }

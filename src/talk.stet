@@ -57,7 +57,7 @@ pub fn handle_connection(edit connection: listener.Connection, tokens: config.To
   }
 }
 
-// Each slip on this connection so far has been followed by an OPEN.
+// Each slip on this connection so far has been followed by an OPEN or a REVISE.
 spec fn has_no_slip() -> Bool {
   after Session.refuse(_, line, _) returned _ { not protocol.can_slip(line) or Session.open called }
 }
