@@ -522,6 +522,78 @@ test "a revision outlasts its story's withdrawal, as an ordinary draft" {
   })
 }
 
+test "a revision can't retract what another story mentions, and is told that first" {
+  with_server(() => {
+    publish("ann", "old", "event a; event b; a before b")
+    publish("ann", "sequel", "old/a in 2241")
+    write_draft("bo", "plan", "old/b in 2250")
+    expect send("ann", "REVISE old") == "OK new"
+    expect send("ann", "RETRACT 1") == "ERR in-use it is needed by sequel#1 old/a in 2241"
+    expect send("ann", "RETRACT 2") == "ERR in-use it is needed by old#3 a before b"
+    expect send("ann", "RETRACT 3\nRETRACT 2\nSUBMIT anyway") == "OK\nOK\nOK revised"
+    expect send("bo", "DATES") == gone("old/b", "plan#1 old/b in 2250")
+  })
+}
+
+test "a revision that has dropped what a later story mentions is stuck until it restores all of it" {
+  with_server(() => {
+    publish("bo", "base", "event b")
+    publish("bo", "brief", "event b")
+    publish("ann", "old", "event x; event a; character c")
+    expect send("ann", "REVISE old\nRETRACT 2\nRETRACT 3") == "OK new\nOK\nOK"
+    expect send("ann", "STATE period c; x after brief/b; base/b in 2250") == "OK 4 5 6"
+    publish("bo", "late", "base/b in 2241; base/b during old/c; old/a in 2200")
+    expect send("bo", "WITHDRAW brief") == "OK withdrawn"
+
+    // The period doesn't stand in for the character, and can be retracted to make way for it.
+    in_use = "ERR in-use it is needed by late#2 base/b during old/c"
+    for request in needing_a_world { expect send("ann", request) == in_use }
+    expect send("ann", "RETRACT 4") == "OK"
+    expect send("ann", "STATE character c") == "ERR in-use it is needed by late#3 old/a in 2200"
+
+    restore = "STATE event a; character c"
+    expect send("ann", restore) == gone("brief/b", "old#5 x after brief/b")
+    expect send("ann", "RETRACT 5") == "OK" and send("ann", restore).starts_with("CONFLICT 2\n")
+    expect send("ann", "RETRACT 6\n{restore}\nSUBMIT anyway") == "OK\nOK 7 8\nOK revised"
+  })
+}
+
+test "when a revision drops an event just as a story that mentions it is submitted, one is refused" {
+  with_server(() => {
+    publish("ann", "founding", "event x; event vote")
+    expect send("ann", "REVISE founding\nRETRACT 2") == "OK new\nOK"
+    write_draft("bo", "late", "founding/vote in 2250")
+    replies = simulate(only: [], () => tasks.map(["ann", "bo"], it => send(it, "SUBMIT")))
+    expect replies == ["ERR in-use it is needed by late#1 founding/vote in 2250", "OK accepted"]
+      or replies == ["OK revised", gone("founding/vote", "late#1 founding/vote in 2250")]
+  })
+}
+
+// This runs many times, with a crash, a power loss or a failing disk at each step in turn.
+test "whatever fails, a revision replaces its story whole or stays a draft, and a confirmed one is kept" {
+  with_server(() => {
+    publish("ann", "founding", "event vote; vote in 2241")
+    publish("bo", "exile", "event duel; duel with founding/vote")
+    expect send("ann", "REVISE founding\nRETRACT 2\nSTATE vote in 2250") == "OK new\nOK\nOK 3"
+    revised = send("ann", "SHOW")
+    reply = simulate(() => send("ann", "SUBMIT"))
+    power_loss()
+    start([])
+
+    sign_in("later", "ann")
+    if send("later", "DRAFTS") == listing([]) {
+      expect reply is "OK revised" | "" | "ERR down it may have been saved"
+    } else {
+      expect reply == "" or reply.starts_with("ERR down ")
+      expect send("later", "WHEN exile/duel") == "OK 2241-01-01 2241-12-31"
+      expect send("later", "OPEN founding\nSUBMIT") == "OK resumed\nOK revised"
+    }
+
+    expect send("later", "SHOW founding") == revised
+    expect send("later", "WHEN exile/duel") == "OK 2250-01-01 2250-12-31"
+  })
+}
+
 test "REVISE clears a slip, and a revision with one needs SUBMIT anyway" {
   with_server(() => {
     publish("ann", "founding", "event vote")

@@ -189,7 +189,12 @@ pub fn State.world(self, writer: Str, draft_name: Name?) -> World {
 
 // The draft is the last of the world's entries. It has the saved lines, and then any being stated.
 fn State.world_with(self, name: Name, draft: Story, saved: Story) -> World {
-  World.of(@accepted_entries(left_out: name) + [Entry { name, story: draft }]) catch refusal {
+  others = @accepted_entries(left_out: name)
+  if @accepted.get(name) is some(story) {
+    revisions.check_can_go(others, name, revisions.dropped(story, draft))
+  }
+
+  World.of(others + [Entry { name, story: draft }]) catch refusal {
     fail saved.explain(name, refusal)
   }
 }
@@ -273,6 +278,11 @@ pub fn State.retract(edit self, writer: Str, name: Name, number: Int) {
   }
 
   var draft = @draft(writer, name)
+  if @accepted.get(name) is some(story)
+      and draft.lines.first_where(it => it.number == number) is some(line) {
+    revisions.check_can_retract(@accepted_entries(left_out: name), name, story, line)
+  }
+
   draft.retract(name, number)
   @drafts.put(name, draft)
 }

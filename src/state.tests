@@ -96,6 +96,15 @@ test "the rules stop an accepted story from being edited, lost or taken" {
   }) == rule
 }
 
+test "the rules stop a story from going while another mentions it" {
+  expect broken_rule(state => {
+    _ = state.submit("ann", "plan")
+    state.drafts.insert("old", state.own_story("ann", "old"))
+    state.accepted.remove("old")
+    state.witnesses.remove("old")
+  }) == "the accepted stories can all be true"
+}
+
 test "the rules stop a draft from changing hands, or being accepted with other words" {
   expect broken_rule(state => { _ = state.drafts.update("plan", it => it.writer = "bo") })
     == "a draft stays its writer's"
