@@ -268,9 +268,16 @@ fn prying() -> List<Text> {
     }
   }
 
-  changes.push("STATE exile/spy lives 3 years")
+  changes.extend(["STATE exile/spy lives 3 years", "WITHDRAW exile"])
   everything = questions + changes + questions + ["SUBMIT", "SUBMIT anyway", "DISCARD", "LEAVE"]
-  everything + ["OPEN exile"] + everything + ["OPEN mine"] + everything + questions
+  everything
+    + ["OPEN exile"]
+    + everything
+    + ["REVISE exile"]
+    + everything
+    + ["OPEN mine"]
+    + everything
+    + questions
 }
 
 // What Bo is told while Ann's draft has these sentences. One of his connections had a draft of the
@@ -612,6 +619,161 @@ test "a connection whose draft was submitted elsewhere has none, until there's o
 
     expect send("laptop", "REVISE founding") == "OK new"
     expect send("ann", "STATE event x\nSUBMIT") == "OK 2\n{incomplete}"
+  })
+}
+
+// What Bo is told about Ann's accepted story, once she has sent these lines. One of his connections
+// had a draft of the same name open before she took it.
+fn replies_about_a_story(anns_lines: Str) -> List<Text> {
+  var replies = List<Text>()
+  with_server(() => {
+    publish("bo", "founding", "event vote")
+    sign_in("stale", "bo")
+    expect send("stale", "OPEN exile") == "OK new"
+    expect send("bo", "OPEN exile\nDISCARD") == "OK resumed\nOK"
+    publish("ann", "exile", "event plot; character spy; plot during spy")
+    expect send("ann", anns_lines).lines().all(reply => reply.starts_with("OK"))
+    for request in ["WITHDRAW founding", "OPEN founding", "SUBMIT"] {
+      replies.push(send("bo", request))
+    }
+
+    for request in prying() { replies.push("{request}: {send("stale", request)}") }
+  })
+
+  replies
+}
+
+test "nothing that a writer is told depends on whether another's story has a revision" {
+  set_time_limit(120s)
+  revising = "REVISE exile\nRETRACT 3\nRETRACT 2\nSTATE plot in 2100; plot with founding/vote"
+  expect replies_about_a_story(revising) == replies_about_a_story("LEAVE")
+}
+
+// ## Two writers correct their stories
+// Each function carries on from the one before it.
+
+// Restarts the server. Returns the names of new connections for Ann and Bo.
+fn restart(label: Str) -> (Text, Text) {
+  power_loss()
+  start([])
+  for writer in ["ann", "bo"] { sign_in("{writer}-{label}", writer) }
+  ("ann-{label}", "bo-{label}")
+}
+
+fn shown_numbers(connection: Str, story: Str) -> Text {
+  all_rows(connection, "SHOW {story}").map(row => row.cut(' ').0.trim_prefix("{story}#")).join(" ")
+}
+
+fn start_to_mend_a_lifetime() {
+  expect send("ann", "REVISE founding\nRETRACT 3\nSTATE ada lives 60 to 80 years\nWHEN ada.death")
+    == "OK new\nOK\nOK 6\nOK 2260-01-01 2280-12-31"
+  expect send("bo", "WHEN founding/ada.death") == "OK 2206-01-01 2208-12-31"
+  expect send("bo", "OPEN founding").starts_with("ERR accepted ")
+  expect send("bo", "REVISE founding").starts_with("ERR not-yours ")
+}
+
+fn finish_mending_it(ann: Str, bo: Str) {
+  expect send(ann, "DRAFTS") == listing(["founding"])
+  expect shown_numbers(ann, "founding") == "1 2 3 4 5"
+  expect send(ann, "REVISE founding") == "OK resumed"
+  expect shown_numbers(ann, "founding") == "1 2 4 5 6"
+  expect send(ann, "SUBMIT") == "OK revised"
+  expect send(bo, "WHEN founding/ada.death") == "OK 2260-01-01 2280-12-31"
+  expect send(bo, "STORIES") == listing(["exile 3 bo", "founding 5 ann"])
+}
+
+fn move_the_coronation(ann: Str) {
+  expect send(ann, "REVISE founding\nRETRACT 5") == "OK new\nOK"
+  expect send(ann, "WHEN coronation") == "OK 2242-01-02 open"
+  expect send(ann, "CONSTRAINS") == listing([])
+  expect send(ann, "STATE coronation in 2241") == """
+    CONFLICT 3
+    exile#2 duel before founding/coronation
+    exile#3 duel after 2241
+    founding#7 coronation in 2241
+    """
+  expect send(ann, "STATE coronation in 2250") == "OK 7"
+  expect send(ann, "CONSTRAINS") == listing(["exile bo dates founding/coronation"])
+  expect send(ann, "SUBMIT") == incomplete and send(ann, "SUBMIT anyway") == "OK revised"
+  expect send(ann, "WHEN exile/duel") == "OK 2242-01-01 2250-12-30"
+}
+
+fn try_to_drop_ada(ann: Str, bo: Str) {
+  expect send(ann, "REVISE founding\nRETRACT 7") == "OK new\nOK"
+  expect send(ann, "RETRACT 4")
+    == "ERR in-use it is needed by exile#2 duel before founding/coronation"
+  expect send(ann, "RETRACT 2\nRETRACT 6\nRETRACT 1") == "OK\nOK\nOK"
+  publish(bo, "wake", "event toast; toast after founding/ada.death")
+  for request in ["DATES", "STATE event y", "SUBMIT anyway"] {
+    expect send(ann, request) == "ERR in-use it is needed by wake#2 toast after founding/ada.death"
+  }
+
+  expect send(ann, "STATE character ada") == "OK 8"
+  expect send(ann, "DATES").starts_with("ROWS 3 END\n")
+  expect send(ann, "DISCARD") == "OK" and shown_numbers(ann, "founding") == "1 2 4 6 7"
+}
+
+fn withdraw_the_wake(ann: Str, bo: Str) {
+  expect send(bo, "WITHDRAW founding").starts_with("ERR not-yours ")
+  expect send(ann, "WITHDRAW founding").starts_with("ERR in-use ")
+  write_draft(ann, "sequel", "event x; x after wake/toast")
+  expect send(bo, "WITHDRAW wake") == "OK withdrawn"
+  expect send(bo, "WITHDRAW wake").starts_with("ERR missing ")
+  expect send(bo, "STORIES") == listing(["exile 3 bo", "founding 5 ann"])
+  expect send(bo, "DRAFTS") == listing(["wake"])
+  expect send(ann, "SHOW wake").starts_with("ERR missing ")
+  expect send(ann, "WHEN x") == gone("wake/toast", "sequel#2 x after wake/toast")
+  expect send(bo, "OPEN wake\nSUBMIT") == "OK resumed\nOK accepted"
+  expect send(ann, "WHEN x") == "OK 2260-01-03 open"
+}
+
+fn misspell_a_revision(ann: Str) {
+  no_draft = "ERR no-draft you have no draft open"
+  expect send(ann, "REVISE fonding\nSTATE event y\nSUBMIT")
+    == "ERR missing there is no accepted story fonding\n{no_draft}\n{no_draft}"
+  expect send(ann, "DRAFTS") == listing(["sequel"]) and shown_numbers(ann, "sequel") == "1 2"
+}
+
+const needed_by_founding = "ERR in-use it is needed by founding#8 ada.birth before exile/duel"
+
+fn mention_each_other(ann: Str, bo: Str) {
+  expect send(ann, "REVISE founding\nSTATE ada.birth before exile/duel\nSUBMIT")
+    == "OK new\nOK 8\nOK revised"
+  expect send(bo, "WITHDRAW exile") == needed_by_founding
+}
+
+fn race_over_the_coronation(ann: Str, bo: Str) {
+  expect send(ann, "REVISE founding\nRETRACT 7\nSTATE coronation in 2243") == "OK new\nOK\nOK 9"
+  write_draft(bo, "feast", "founding/coronation in 2250-06")
+  replies = simulate(only: [], () => tasks.map([ann, bo], it => send(it, "SUBMIT")))
+  (revision, feast) = ("founding#9 coronation in 2243", "feast#1 founding/coronation in 2250-06")
+  expect replies == ["OK revised", "CONFLICT 2\n{revision}\n{feast}"]
+    or replies == ["CONFLICT 2\n{feast}\n{revision}", "OK accepted"]
+}
+
+test "two writers revise and withdraw stories that rest on each other" {
+  set_time_limit(120s)
+  with_server(() => {
+    publish(
+      "ann",
+      "founding",
+      "character ada; ada.birth in 2200; ada lives 6 to 8 years; "
+        + "event coronation; coronation between 2240 and 2245",
+    )
+    publish("bo", "exile", "event duel; duel before founding/coronation; duel after 2241")
+    start_to_mend_a_lifetime()
+
+    (ann, bo) = restart("again")
+    finish_mending_it(ann, bo)
+    move_the_coronation(ann)
+    try_to_drop_ada(ann, bo)
+    withdraw_the_wake(ann, bo)
+    misspell_a_revision(ann)
+    mention_each_other(ann, bo)
+
+    (last_ann, last_bo) = restart("last")
+    expect send(last_bo, "WITHDRAW exile") == needed_by_founding
+    race_over_the_coronation(last_ann, last_bo)
   })
 }
 

@@ -1,4 +1,5 @@
 import ./samples { story }
+import ./statements
 
 fn State.accept(edit self, name: Name, sentences: Str) {
   @drafts.insert(name, story(name, sentences))
@@ -49,6 +50,17 @@ test "the accepted stories have a quota of statements" {
 
   state.accept("last", sentences)
   expect state.accept("one-more", "event a") fails :full(_)
+
+  // A revision counts in place of its story.
+  expect state.revise("ann", "s0")
+  state.retract("ann", "s0", 1)
+  expect state.add("ann", "s0", statements.parse_all("e1 in 2241", "s0")) == [1_001]
+  expect state.submit("ann", "s0")
+  expect state.submit("ann", "one-more") fails :full(_)
+
+  state.withdraw("ann", "s1")
+  expect not state.submit("ann", "one-more")
+  expect state.submit("ann", "s1") fails :full(_)
 }
 
 // ## The rules
