@@ -27,7 +27,7 @@ pub fn narrowings(
   draft = combined.entries.size - 1
   events = List.filled_by(combined.entries.size, at => combined.events_of(at))
   users = users_of(events, combined.catalog.event_names.size)
-  shared = events.map(own => own.filter(event => users[event].size > 1))
+  var shared = events.map(own => own.filter(event => users[event].size > 1))
   drafted = combined.network
   graph = match baseline {
     none => Graph { drafted, accepted: drafted, accepted_limits: combined.limits_before(draft) }
@@ -35,7 +35,12 @@ pub fn narrowings(
   }
 
   var crossings = shared[draft]
-  if baseline is some(now) and now.touched.size < crossings.size { crossings = now.touched }
+  if baseline is some(now) {
+    if now.touched.size < crossings.size { crossings = now.touched }
+
+    // The revised story's events are numbered last, but one survey of them may settle many stories.
+    for edit own in shared { own.reverse() }
+  }
 
   dates = graph.survey(epoch)
   var findings = Findings {

@@ -23,3 +23,22 @@ pub fn check_can_retract(others: [Entry], name: Name, accepted: Story, line: Lin
   :declare(kind, declared) = line.statement else return
   check_can_go(others, name, accepted.declarations().filter(it => it == (kind, declared)))
 }
+
+// Where the solver should start a revision's events. Each keeps its accepted day, which fits every
+// other story, so that only the revision's new statements can need repairs.
+pub fn guess_days(accepted: Story, days: [Int], revision: Story) -> List<Int> {
+  var known = Map<Text, Int>()
+  for at, event in declared_events(accepted) { known[event] = days[at] }
+  declared_events(revision).map(event => known.get(event) else 0)
+}
+
+// They're in the order of a witness's days.
+fn declared_events(story: Story) -> List<Text> {
+  var events = List<Text>()
+  for (kind, name) in story.declarations() {
+    events.push("{name}{kind.first_suffix}")
+    if kind is not :event { events.push("{name}{kind.last_suffix}") }
+  }
+
+  events
+}

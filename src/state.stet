@@ -165,10 +165,15 @@ fn entries_of(
   saved: store.Table<Name, Witness>,
   left_out: Name?,
 ) -> List<Entry> {
-  accepted.all().to_list().filter(row => row.0 != left_out).map(((name, story)) => {
-    witness = saved.get(name) else panic("a story is accepted along with its witness")
-    Entry { name, story, days: witness.days }
-  })
+  accepted.all()
+    .to_list()
+    .filter(row => row.0 != left_out)
+    .map(((name, story)) => { Entry { name, story, days: days_of(saved, name) } })
+}
+
+fn days_of(saved: store.Table<Name, Witness>, name: Name) -> List<Int> {
+  witness = saved.get(name) else panic("a story is accepted along with its witness")
+  witness.days
 }
 
 // The accepted stories, along with the writer's draft if one is named. A revision is there in place
@@ -190,11 +195,13 @@ pub fn State.world(self, writer: Str, draft_name: Name?) -> World {
 // The draft is the last of the world's entries. It has the saved lines, and then any being stated.
 fn State.world_with(self, name: Name, draft: Story, saved: Story) -> World {
   others = @accepted_entries(left_out: name)
+  var days = List<Int>()
   if @accepted.get(name) is some(story) {
     revisions.check_can_go(others, name, revisions.dropped(story, draft))
+    days = revisions.guess_days(story, days_of(@witnesses, name), draft)
   }
 
-  World.of(others + [Entry { name, story: draft }]) catch refusal {
+  World.of(others + [Entry { name, story: draft, days }]) catch refusal {
     fail saved.explain(name, refusal)
   }
 }

@@ -16,7 +16,8 @@ import ./timelines {
 // Event 0 is the calendar's epoch, so a date is just a gap from that.
 pub const epoch = 0
 
-// A story, and a guess at the days of the events that it declares, in order. A draft has no guess.
+// A story, and a guess at the days of the events that it declares, in order. A new draft has no
+// guess.
 pub data Entry { name: Name, story: Story, days: List<Int> = [] }
 
 // Where a limit came from, as the positions of an entry and of one of its lines.
