@@ -96,6 +96,29 @@ def time_constrains(client, label):
     assert longest < 10
 
 
+def revise_and_withdraw(ann, bo, story_size):
+    """The first story is the one that most rests on, and the last is one that nothing does."""
+    ann.ok("REVISE s0")
+    timed("RETRACT, in a revision", lambda: ann.ok("RETRACT 2"))
+    timed("STATE, in a revision", lambda: ann.ok("STATE hero lives 69 to 90 years"))
+    check_answers(ann)
+    time_constrains(ann, "CONSTRAINS, for a revision")
+    assert timed("SUBMIT, for a revision", lambda: ann.ok("SUBMIT")) == ["revised"]
+    assert ann.ask("WITHDRAW s0")[0][:2] == ["ERR", "in-use"]
+
+    last = f"s{WORLD_SIZE // story_size - 1}"
+    bo.ok("OPEN tiny")
+    bo.ok("STATE event x")
+    assert bo.ask("SUBMIT")[0][:2] == ["ERR", "full"]
+    assert timed("WITHDRAW", lambda: ann.ok(f"WITHDRAW {last}")) == ["withdrawn"]
+    assert bo.ok("SUBMIT") == ["accepted"]
+    ann.ok(f"OPEN {last}")
+    assert ann.ask("SUBMIT")[0][:2] == ["ERR", "full"]
+
+    bo.ok("WITHDRAW tiny")
+    assert ann.ok("SUBMIT") == ["accepted"]
+
+
 def main():
     story_size = int(sys.argv[1]) if len(sys.argv) > 1 else 1_000
     server = start_server()
@@ -107,6 +130,7 @@ def main():
 
         bo = Client("bo")
         check_answers(bo)
+        revise_and_withdraw(Client("ann"), bo, story_size)
         bo.ok("OPEN small")
         a, b = events[2], events[-1]
         timed("STATE", lambda: bo.ok("STATE " + relation(a, b, 0)))
