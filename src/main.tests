@@ -1074,7 +1074,7 @@ test "two writers' random sessions get the replies that the model expects, acros
   for seed in 0..40 {
     var plain = Model(seed)
     with_server(() => {
-      for turn in 0..160 {
+      for turn in 0..300 {
         if turn == 100 {
           power_loss()
           start([])
@@ -1115,5 +1115,19 @@ test "two writers' random sessions get the replies that the model expects, acros
     "constrains dates",
     "constrains gap",
     "constrains nothing",
+    "OK accepted",
+    "OK revised",
+    "a revision loosens",
+    "a revision constrains",
+    "WITHDRAW makes a draft",
+    "WITHDRAW leaves a revision",
+    "WITHDRAW gets in-use",
+    "RETRACT gets in-use",
+    "STATE gets in-use",
+    "SUBMIT gets in-use",
+    "a question gets in-use",
+    "STATE gets missing",
+    "SUBMIT gets missing",
+    "a question gets missing",
   ])
 }

@@ -7,12 +7,13 @@ data Line { story: Text, number: Int, fact: Fact }
 
 fn Line.citation(self) -> Text { "{@story}#{@number} {@fact.text}" }
 
-data Tale { writer: Text, is_accepted: Bool = false, lines: List<Line> = [], last_number: Int = 0 }
+data Tale { writer: Text, lines: List<Line> = [], last_number: Int = 0 }
 
 // `seen` has the kinds of reply that have come up, so that a test can tell what it has covered.
 pub type Model {
   rng: random.Rng,
-  tales: Map<Text, Tale> = Map(),
+  stories: Map<Text, Tale> = Map(),  // the accepted ones
+  drafts: Map<Text, Tale> = Map(),  // including revisions
   open_drafts: Map<Text, Text> = Map(),  // by writer
   slipped: Set<Text> = Set(),  // the drafts with a refused change since they were last opened
   pub readonly seen: Set<Text> = Set(),
@@ -23,14 +24,25 @@ pub fn Model.new(seed: Int) -> Model { Model { rng: random.new(seed) } }
 pub fn Model.restart(edit self) { @open_drafts.clear() }
 
 // The names of the accepted stories, in order.
-fn Model.accepted(self) -> List<Text> {
-  @tales.filter_map((name, tale) => if tale.is_accepted { some(name) } else { none }).sorted()
+fn Model.accepted(self) -> List<Text> { @stories.keys().sorted() }
+
+// The statements of every other accepted story.
+fn Model.lines_without(self, story: Str) -> List<Line> {
+  @accepted().filter(name => name != story).flat_map(name => @stories[name].lines)
 }
 
-// The accepted statements, and those of the draft if one is named.
+// The accepted statements, and those of the draft if one is named, in place of any that it revises.
 fn Model.lines_with(self, draft: Str?) -> List<Line> {
-  accepted = @accepted().flat_map(name => @tales[name].lines)
-  if draft is some(name) { accepted + @tales[name].lines } else { accepted }
+  name = draft else return @accepted().flat_map(it => @stories[it].lines)
+  @lines_without(name) + @drafts[name].lines
+}
+
+fn users_of(events: [Text], lines: [Line]) -> List<Line> {
+  lines.filter(line => line.fact.events().any(event => events.has(event)))
+}
+
+fn cites_one_of(reply: Str, word: Str, lines: [Line]) -> Bool {
+  reply.starts_with("ERR {word} ") and lines.any(line => reply.ends_with(" {line.citation()}"))
 }
 
 fn bounds_of(lines: [Line]) -> List<Bound> { lines.flat_map(line => line.fact.bounds) }
@@ -45,18 +57,20 @@ fn listing(rows: [Text]) -> Text { "ROWS {rows.size} END\n{rows.join("\n")}".tri
 
 // `send` takes a request to the writer's connection, and returns the reply.
 pub fn Model.take_turn(edit self, writer: Str, send: fn(Str) -> Text) {
-  luck = @rng.below(100)
+  luck = @rng.below(120)
   draft = @open_drafts.get(writer).map(name => "{name}")
   if luck < 35 { return @ask(writer, draft, send) }
+  if luck >= 116 { return @withdraw(writer, send) }
+  if luck >= 112 or (draft is none and luck >= 85) { return @revise(writer, send) }
   name = draft else return @open(writer, send)
   match luck {
     35..=79 => @state(name, send)
-    80..=85 => @retract(name, send)
+    80..=85 | 100..=111 => @retract(name, send)
     86..=93 => @submit(writer, name, send)
     94..=98 => @open(writer, send)
     else => {
       expect send("DISCARD") == "OK"
-      _ = @tales.swap_remove(name)
+      _ = @drafts.swap_remove(name)
       _ = @open_drafts.swap_remove(writer)
     }
   }
@@ -71,10 +85,33 @@ fn Model.check_conflict(edit self, kind: Str, reply: Str, lines: [Line]) {
   @seen.add("{kind} conflicts")
 }
 
-// Now and then it's an event of any story at all, which the writer may not be able to see.
+// If the draft would leave a mention with no declaration, judges the reply and returns true.
+// `added` has the lines that are being stated.
+fn Model.check_lack(edit self, kind: Str, reply: Str, name: Str, added: [Line] = []) -> Bool {
+  lines = @lines_with(name) + added
+  lacking = mentioned_in(lines).filter(event => not declared_in(lines).has(event))
+  for (word, suspects) in [("in-use", @lines_without(name)), ("missing", @drafts[name].lines)] {
+    users = users_of(lacking, suspects)
+    if users.is_empty() { continue }
+    expect cites_one_of(reply, word, users)
+    @seen.add("{kind} gets {word}")
+    return true
+  }
+
+  false
+}
+
+// Now and then it's an event of any story at all, which the writer may not be able to see. It's
+// often one that a revision has dropped, if there is one.
 fn Model.random_event(edit self, visible: [Text]) -> Text {
+  dropped = visible.filter(event => {
+    @drafts.get(event.cut('/').0) is some(draft) and not declared_in(draft.lines).has(event)
+  })
+
+  if not dropped.is_empty() and @rng.below(2) == 0 { return pick(edit @rng, dropped) }
   if @rng.below(25) > 0 { return pick(edit @rng, visible) }
-  pick(edit @rng, visible + @tales.values().flat_map(tale => declared_in(tale.lines)))
+  tales = @stories.values() + @drafts.values()
+  pick(edit @rng, visible + tales.flat_map(tale => declared_in(tale.lines)))
 }
 
 // ## Changes
@@ -83,30 +120,73 @@ fn Model.open(edit self, writer: Str, send: fn(Str) -> Text) {
   name = "s{@rng.below(8)}"
   reply = send("OPEN {name}")
   _ = @open_drafts.swap_remove(writer)
-  match @tales.get(name) {
-    none => {
-      expect reply == "OK new"
-      @tales[name] = Tale { writer }
-    }
-    some(tale) if tale.is_accepted => {
+  match @drafts.get(name) {
+    some(tale) if tale.writer == writer => expect reply == "OK resumed"
+    _ if @stories.has(name) => {
       expect reply == "ERR accepted {name} has been accepted, and only its writer can REVISE it"
       return
     }
-    some(tale) if tale.writer != writer => {
+    some(_) => {
       expect reply == "ERR taken another story or draft is called {name}"
       return
     }
-    some(_) => expect reply == "OK resumed"
+    none => {
+      expect reply == "OK new"
+      @drafts[name] = Tale { writer }
+    }
   }
 
   @open_drafts[writer] = name
   _ = @slipped.swap_remove(name)
 }
 
+// It's usually an accepted story's.
+fn Model.random_name(edit self) -> Text { pick(edit @rng, @accepted() + ["s{@rng.below(8)}"]) }
+
+// Returns the writer's accepted story, or else judges the refusal.
+fn Model.own_story(self, writer: Str, name: Str, reply: Str) -> Tale? {
+  match @stories.get(name) {
+    none => expect reply.starts_with("ERR missing ")
+    some(tale) if tale.writer != writer => expect reply.starts_with("ERR not-yours ")
+    some(tale) => return copy tale
+  }
+
+  none
+}
+
+fn Model.revise(edit self, writer: Str, send: fn(Str) -> Text) {
+  name = @random_name()
+  reply = send("REVISE {name}")
+  _ = @open_drafts.swap_remove(writer)
+  tale = @own_story(writer, name, reply) else return
+  expect reply == if @drafts.has(name) { "OK resumed" } else { "OK new" }
+  _ = @drafts.get_or_insert(name, tale)
+  @open_drafts[writer] = name
+  _ = @slipped.swap_remove(name)
+}
+
+fn Model.withdraw(edit self, writer: Str, send: fn(Str) -> Text) {
+  name = @random_name()
+  reply = send("WITHDRAW {name}")
+  if reply != "OK withdrawn" and @open_drafts.get(writer) is some(open) { @slipped.add(open) }
+  tale = @own_story(writer, name, reply) else return
+  users = users_of(declared_in(tale.lines), @lines_without(name))
+  if not users.is_empty() {
+    expect cites_one_of(reply, "in-use", users)
+    @seen.add("WITHDRAW gets in-use")
+    return
+  }
+
+  expect reply == "OK withdrawn"
+  @seen.add(if @drafts.has(name) { "WITHDRAW leaves a revision" } else { "WITHDRAW makes a draft" })
+  _ = @drafts.get_or_insert(name, tale)
+  _ = @stories.swap_remove(name)
+}
+
 fn Model.state(edit self, name: Str, send: fn(Str) -> Text) {
-  var draft = copy @tales[name], texts = List<Text>(), numbers = List<Text>()
+  var draft = copy @drafts[name], texts = List<Text>(), numbers = List<Text>()
   for _ in 0..=@rng.below(2) {
-    visible = declared_in(@lines_with(none) + draft.lines)
+    visible = declared_in(@lines_without(name) + draft.lines)
     var fact = facts.random_declaration(edit @rng, name)
     if not visible.is_empty() and @rng.below(4) > 0 {
       subject = @random_event(visible)
@@ -128,15 +208,18 @@ fn Model.state(edit self, name: Str, send: fn(Str) -> Text) {
   }
 
   reply = send("STATE {texts.join("; ")}")
-  lines = @lines_with(none) + draft.lines
+  lines = @lines_without(name) + draft.lines
   declared = declared_in(lines)
-  if mentioned_in(draft.lines).first_where(event => not declared.has(event)) is some(hidden) {
+  if @check_lack("STATE", reply, name, draft.lines[@drafts[name].lines.size..]) {
+    @slipped.add(name)
+  } else if mentioned_in(draft.lines).first_where(event => not declared.has(event))
+      is some(hidden) {
     expect reply == "ERR missing there is no event {hidden}"
     @seen.add("STATE names a hidden event")
     @slipped.add(name)
   } else if is_possible(bounds_of(lines)) {
     expect reply == "OK {numbers.join(" ")}"
-    @tales[name] = draft
+    @drafts[name] = draft
   } else {
     @check_conflict("STATE", reply, lines)
     @slipped.add(name)
@@ -144,11 +227,24 @@ fn Model.state(edit self, name: Str, send: fn(Str) -> Text) {
 }
 
 fn Model.retract(edit self, name: Str, send: fn(Str) -> Text) {
-  lines = copy @tales[name].lines
-  number = 1 + @rng.below(@tales[name].last_number + 1)
+  lines = copy @drafts[name].lines
+  var number = 1 + @rng.below(@drafts[name].last_number + 1)
+  declarations = lines.filter(line => not line.fact.declared.is_empty())
+  if @stories.has(name) and not declarations.is_empty() and @rng.below(2) == 0 {
+    number = pick(edit @rng, declarations).number
+  }
+
   reply = send("RETRACT {number}")
   at = lines.find_where(line => line.number == number) else {
     expect reply == "ERR missing the draft has no statement {number}"
+    @slipped.add(name)
+    return
+  }
+
+  others = users_of(lines[at].fact.declared, @lines_without(name))
+  if not others.is_empty() {
+    expect cites_one_of(reply, "in-use", others)
+    @seen.add("RETRACT gets in-use")
     @slipped.add(name)
     return
   }
@@ -165,7 +261,7 @@ fn Model.retract(edit self, name: Str, send: fn(Str) -> Text) {
 
   expect reply == "OK"
   was_overtaken = not is_possible(bounds_of(@lines_with(name)))
-  _ = @tales[name].lines.remove(at)
+  _ = @drafts[name].lines.remove(at)
   if was_overtaken and is_possible(bounds_of(@lines_with(name))) {
     @seen.add("RETRACT mends a draft")
   }
@@ -180,11 +276,15 @@ fn Model.submit(edit self, writer: Str, name: Str, send: fn(Str) -> Text) {
   }
 
   lines = @lines_with(name)
-  if @tales[name].lines.is_empty() {
+  if @drafts[name].lines.is_empty() {
     expect reply == "ERR empty the draft has no statements"
+  } else if @check_lack("SUBMIT", reply, name) {
+    return
   } else if is_possible(bounds_of(lines)) {
-    expect reply == "OK accepted"
-    @tales[name].is_accepted = true
+    expect reply == if @stories.has(name) { "OK revised" } else { "OK accepted" }
+    @seen.add(reply)
+    @stories[name] = @drafts[name]
+    _ = @drafts.swap_remove(name)
     _ = @open_drafts.swap_remove(writer)
   } else {
     @check_conflict("SUBMIT", reply, lines)
@@ -194,17 +294,20 @@ fn Model.submit(edit self, writer: Str, name: Str, send: fn(Str) -> Text) {
 // ## Questions
 
 fn Model.ask(edit self, writer: Str, draft: Str?, send: fn(Str) -> Text) {
-  @check_lists(writer, send)
+  @check_lists(writer, draft, send)
   lines = @lines_with(draft)
   (events, bounds) = (declared_in(lines), bounds_of(lines))
   if events.is_empty() { return }
 
   (a, b) = (pick(edit @rng, events), pick(edit @rng, events))
-  distances = Distances.of(bounds) else {
-    for request in ["WHEN {a}", "ORDER {a} {b}", "ALIVE {a}", "DATES", "DATES *", "CONSTRAINS"] {
-      @check_conflict("a question", send(request), lines)
-    }
+  questions = ["WHEN {a}", "ORDER {a} {b}", "ALIVE {a}", "DATES", "DATES *", "CONSTRAINS"]
+  if draft is some(name) and mentioned_in(lines).any(event => not events.has(event)) {
+    for request in questions { expect @check_lack("a question", send(request), name) }
+    return
+  }
 
+  distances = Distances.of(bounds) else {
+    for request in questions { @check_conflict("a question", send(request), lines) }
     return
   }
 
@@ -215,28 +318,30 @@ fn Model.ask(edit self, writer: Str, draft: Str?, send: fn(Str) -> Text) {
   )
   expect send("DATES *") == table_of(events, distances)
   for name in @accepted() {
-    expect send("DATES {name}") == table_of(mentioned_in(@tales[name].lines), distances)
+    own = lines.filter(line => line.story == name)
+    expect send("DATES {name}") == table_of(mentioned_in(own), distances)
   }
 
   @check_order(a, b, bounds, distances, send)
   @check_alive(a, events, bounds, send)
   if draft is some(name) {
-    expect send("DATES") == table_of(mentioned_in(@tales[name].lines), distances)
-    @check_constrains(distances, send)
+    expect send("DATES") == table_of(mentioned_in(@drafts[name].lines), distances)
+    @check_constrains(name, distances, send)
   }
 }
 
-fn Model.check_lists(edit self, writer: Str, send: fn(Str) -> Text) {
-  stories = @accepted().map(name => "{name} {@tales[name].lines.size} {@tales[name].writer}")
+fn Model.check_lists(edit self, writer: Str, draft: Str?, send: fn(Str) -> Text) {
+  stories = @accepted().map(name => "{name} {@stories[name].lines.size} {@stories[name].writer}")
   expect send("STORIES") == listing(stories)
-  drafts =
-    @tales.keys().filter(name => not @tales[name].is_accepted and @tales[name].writer == writer)
+  drafts = @drafts.keys().filter(name => @drafts[name].writer == writer)
   expect send("DRAFTS") == listing(drafts.sorted())
 
   name = "s{@rng.below(8)}"
   expect send("SHOW {name}")
-    == if drafts.has(name) or @accepted().has(name) {
-      listing(@tales[name].lines.map(line => line.citation()))
+    == if @stories.has(name) and draft != name {
+      listing(@stories[name].lines.map(line => line.citation()))
+    } else if drafts.has(name) {
+      listing(@drafts[name].lines.map(line => line.citation()))
     } else {
       "ERR missing there is no story {name}"
     }
@@ -320,17 +425,29 @@ fn Model.check_alive(
   expect send("ALIVE {scene}") == listing(rows)
 }
 
-// Each row may give any example that really narrows.
-fn Model.check_constrains(edit self, drafted: Distances, send: fn(Str) -> Text) {
+// Whether the first range has a value that the second doesn't. No number here comes near a million.
+fn loses_a_value(before: (Int?, Int?), after: (Int?, Int?)) -> Bool {
+  far = 1_000_000
+  (before.0 else -far) < (after.0 else -far) or (before.1 else far) > (after.1 else far)
+}
+
+// Each row may give any example that really loses a value.
+fn Model.check_constrains(edit self, draft: Str, drafted: Distances, send: fn(Str) -> Text) {
   accepted = Distances.of(bounds_of(@lines_with(none))) else panic("the accepted stories agree")
   reply = send("CONSTRAINS")
   var rows = List<Text>()
-  for name in @accepted() {
-    events = mentioned_in(@tales[name].lines)
+  for name in @accepted().filter(it => it != draft) {
+    events = mentioned_in(@stories[name].lines)
     var losses = List<Text>()
     for b in events {
       for a in events + ["epoch"] {
-        if drafted.between(a, b) == accepted.between(a, b) { continue }
+        (before, after) = (accepted.between(a, b), drafted.between(a, b))
+        if before == after { continue }
+        if not loses_a_value(before, after) {
+          @seen.add("a revision loosens")
+          continue
+        }
+
         losses.push(if a == "epoch" { "dates {b}" } else { "gap {a} {b}" })
       }
     }
@@ -340,10 +457,11 @@ fn Model.check_constrains(edit self, drafted: Distances, send: fn(Str) -> Text) 
       continue
     }
 
-    prefix = "{name} {@tales[name].writer}"
+    prefix = "{name} {@stories[name].writer}"
     loss = losses.first_where(it => reply.lines().has("{prefix} {it}")) else losses[0]
     rows.push("{prefix} {loss}")
     @seen.add("constrains {loss.cut(' ').0}")
+    if @stories.has(draft) { @seen.add("a revision constrains") }
   }
 
   expect reply == listing(rows)
