@@ -1,5 +1,5 @@
-// Proves that a writer can't read, change or submit anyone else's draft. Nothing calls this code.
-// In each proof, `secret` is the name of such a draft.
+// Proves that a writer can't read, change or submit anyone else's draft, or change their story.
+// Nothing calls this code. In each proof, `secret` is the name of such a draft.
 part of state
 
 type Outcome<T> = replied(T) | refused(Refusal)
@@ -45,7 +45,7 @@ type Receipt =
   | submitted(was_revision: Bool)
   | done
 
-// Makes the call that a session does for each request. `name` is the draft that it's about.
+// Makes the call that a session does for each request. `name` is the story that it's about.
 fn carry_out(edit state: State, writer: Str, name: Name, request: Request) -> Receipt {
   match request {
     :open(_) => return :opened(state.open_draft(writer, name))
@@ -85,8 +85,28 @@ pub fn no_change_touches_a_draft(
   )
 }
 
+// An accepted story changes only by its own writer's SUBMIT or WITHDRAW of it, which succeeds.
+pub fn only_its_writer_changes_a_story(
+  edit state: State,
+  writer: Str,
+  name: Name,
+  request: Request,
+  watched: Name,
+) -> ProofOnly<Bool> fails nothing {
+  claim result
+
+  story = state.accepted.get(watched) else return proof_only(true)
+  reply = reply_to(edit state, writer, name, request)
+  may_change = story.writer == writer
+    and name == watched
+    and request is :submit | :submit_anyway | :withdraw(_)
+    and reply is :replied(_)
+  proof_only(may_change or identical(state.accepted.row(watched), some(story)))
+}
+
 // What's in someone else's draft makes no difference to a change's reply, or to anything else that
-// it saves. Only the draft's name gets out, since it's taken.
+// it saves. Only the draft's name gets out, since it's taken. A revision's name is taken anyway, so
+// there it makes no difference whether it exists.
 pub fn no_change_shows_a_draft(
   edit state: State,
   edit twin: State,
@@ -98,8 +118,8 @@ pub fn no_change_shows_a_draft(
 ) -> ProofOnly<Bool> fails nothing {
   claim result
 
-  draft = state.drafts.get(secret) else return proof_only(true)
-  if draft.writer == writer or rewritten.writer == writer { return proof_only(true) }
+  owner = state.drafts.get(secret) else state.accepted.get(secret) else return proof_only(true)
+  if owner.writer == writer or rewritten.writer == writer { return proof_only(true) }
 
   twin = copy state
   twin.drafts.put(secret, rewritten)

@@ -7,7 +7,7 @@ import ./names { Name }
 import ./protocol { Query }
 import ./refusal { Refusal }
 import ./state { State }
-import ./world { World, epoch }
+import ./world { Entry, World, epoch }
 
 // Who is asking. Their open draft is combined with the accepted stories.
 pub data Asker { writer: Text, open_draft: Name? }
@@ -36,15 +36,19 @@ pub fn answer(state: State, asker: Asker, query: Query) -> Answer {
     :order(first, second) => :line(order(asker.world(state), first, second))
     :alive(scene) => :rows(alive(asker.world(state), scene))
     :constrains => {
-      name = asker.open_draft else fail Refusal.no_draft
-      combined = asker.world(state)
-      if not state.is_accepted(name) { return :rows(constrained(combined, none)) }
-      :rows(constrained(combined, Baseline.of(state.world(asker.writer, none), combined)))
+      if asker.open_draft is none { fail Refusal.no_draft }
+      :rows(constrained(asker.world(state), state.accepted_entries()))
     }
   }
 }
 
-fn constrained(combined: World, baseline: Baseline?) -> List<Text> {
+fn constrained(combined: World, take accepted: List<Entry>) -> List<Text> {
+  draft = combined.entries[combined.entries.size - 1]
+  var baseline: Baseline? = none
+  if accepted.any(entry => entry.name == draft.name) {
+    baseline = Baseline.of(World.of(accepted), combined)
+  }
+
   event_names = combined.catalog.event_names
   var rows = List<Text>()
   for at, found in impact.narrowings(combined, baseline) {

@@ -137,8 +137,6 @@ fn State.own_story(self, writer: Str, name: Name) -> Story {
   story
 }
 
-pub fn State.is_accepted(self, name: Name) -> Bool { @accepted.has(name) }
-
 // An accepted story, or one of the writer's own drafts. It's a revision only if that's open.
 pub fn State.readable_story(self, writer: Str, name: Name, is_open: Bool) -> Story {
   if not is_open and @accepted.get(name) is some(story) { return story }
