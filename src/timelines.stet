@@ -96,6 +96,28 @@ pub spec fn declares(entries: [Entry], thing: [u8], kind: Kind) -> Bool {
   }
 }
 
+// One of the stories declares this event, or a period or a character that it's an end of.
+pub spec fn declares_event(entries: [Entry], event: [u8]) -> Bool {
+  any entry in entries {
+    any line in entry.story.lines {
+      line.statement is :declare(kind, name)
+        and (event == "{entry.name}/{name}" + kind.first_suffix
+          or event == "{entry.name}/{name}" + kind.last_suffix)
+    }
+  }
+}
+
+// The stories declare all that the statement mentions.
+pub spec fn provide_for(entries: [Entry], statement: Statement) -> Bool {
+  match statement {
+    :declare(_, _) => true
+    :dated(event, _) => declares_event(entries, event)
+    :apart(earlier, later, _) => declares_event(entries, earlier) and declares_event(entries, later)
+    :during(event, span) => declares_event(entries, event)
+      and (declares(entries, span, :period) or declares(entries, span, :character))
+  }
+}
+
 // It takes each period and each character for what the stories declare it to be.
 pub spec fn Timeline.has_kinds_of(self, entries: [Entry]) -> Bool {
   every entry in entries {

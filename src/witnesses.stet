@@ -3,12 +3,18 @@
 import ./gaps { Gap, allows }
 import ./names { Kind, Name }
 import ./statements { Statement }
-import ./timelines { Timeline, can_all_be_true }
+import ./timelines { Timeline, can_all_be_true, declares, declares_event, provide_for }
 import ./world { Entry }
 
-// Whether the days that come with the stories satisfy every statement.
+// Whether the days that come with the stories satisfy every statement, and all that those mention
+// is declared.
 pub fn fit_their_stories(entries: [Entry]) -> Bool {
   claim if result { can_all_be_true(entries) }
+  claim if result {
+    every entry in entries {
+      every line in entry.story.lines { provide_for(entries, line.statement) }
+    }
+  }
 
   dating = Dating.of(entries) else return false
   fits = entries.all(entry => {
@@ -30,11 +36,22 @@ spec fn Dating.timeline(self) -> Timeline {
   Timeline { positions: @positions, days: @days, kinds: SpecMap.of(@kinds) }
 }
 
+spec fn Dating.is_declared_by(self, entries: [Entry]) -> Bool {
+  (every thing, kind in @kinds { declares(entries, thing, kind) })
+    and every event, _ in @positions { declares_event(entries, event) }
+}
+
 // Returns none if a name is declared twice, or a story doesn't have one day for each event.
 fn Dating.of(entries: [Entry]) -> Dating? {
+  claim if result is some(dating) { dating.is_declared_by(entries) }
+
   var dating = Dating {}
   for entry in entries {
+    invariant dating.is_declared_by(entries)
+
     for line in entry.story.lines {
+      invariant dating.is_declared_by(entries)
+
       :declare(kind, name) = line.statement else continue
       thing = "{entry.name}/{name}"
       if dating.kinds.has(thing) { return none }
