@@ -88,6 +88,10 @@ pub fn Story.check_unused(self, name: Name, things: Set<Text>) {
 // All that a saved line mentions was once there. So if the refusal is for the lack of such a thing,
 // this says that it's gone, and cites the line.
 pub fn Story.explain(self, name: Name, take refusal: Refusal) -> Refusal {
+  claim if result is :contradiction(_) or (old refusal) is :contradiction(_) {
+    result == old refusal
+  }
+
   for line in @lines {
     match (refusal, line.statement) {
       (:no_event(event), statement) if statement.names_event(event) =>
