@@ -24,7 +24,7 @@
 - A withdrawn story is its writer's draft again, unless it has a revision, which is then that draft.
 - What another accepted story mentions can't go, even if both stories have one writer. WITHDRAW or RETRACT cites that story's statement, in preference to one of the draft's own.
 - If a story that's accepted later mentions what a revision has dropped, then STATE, SUBMIT and questions about dates reply `ERR in-use`, until one STATE declares all of it again, as the same kind.
-- Drafts never hold up a revision or a withdrawal. While a draft mentions what's gone, STATE, SUBMIT and questions about dates reply `ERR missing`, citing the statement.
+- Drafts never hold up a revision or a withdrawal. While a draft mentions what's gone, STATE, SUBMIT and questions about dates reply `ERR missing`, citing the statement. Whatever is accepted later under that name brings it back, if it's of a kind that the statement can use.
 - That `ERR in-use` comes before that `ERR missing`, and both before a CONFLICT. `ERR empty`, and a STATE's `ERR syntax` or `ERR full`, come before all three. `ERR taken`, for a name that's declared twice, comes between the first two.
 - A draft constrains a story when it rules out some way of dating the events that the story declares or mentions. A new link between two stories that leaves each of them, taken alone, as free as it was constrains neither.
 - A revision constrains another story when it rules out a way of dating those events that's possible now. So loosening alone constrains nobody, and the revised story is never listed.

@@ -51,6 +51,20 @@ Lines after `>` are the writer's.
     exile#5 meeting after voyage.end
     exile#7 meeting in 2241
 
+## Correcting a story
+    > REVISE founding
+    OK new
+    > RETRACT 3
+    OK
+    > STATE ada lives 70 to 90 years
+    OK 6
+    > SUBMIT
+    OK revised
+
+A *revision* is a private draft that starts as a copy of your accepted story. While it's open, your commands use it in place of that story, apart from STORIES. Everyone else sees the accepted version until you submit it. WITHDRAW takes a story out altogether.
+
+Neither can remove an event, a period or a character that another accepted story mentions, and `ERR in-use` cites the statement that does. Drafts hold up nothing. One that mentions what's gone gets `ERR missing`, citing the statement, until that's retracted or the thing is back.
+
 ## Sentences
 | Sentence | Meaning |
 |-|-|
@@ -72,14 +86,16 @@ A name is up to 48 of `a-z`, `0-9` and `-`, and starts with a letter. It belongs
 |-|-|
 | `LOGIN token` | Has to be the first line. |
 | `OPEN story`, `LEAVE` | Starts or resumes a draft, or sets it aside. Drafts are saved, and private. |
+| `REVISE story` | Starts or resumes a revision of your accepted story. It counts as an OPEN. |
+| `WITHDRAW story` | Makes your accepted story a draft again, or leaves its revision as that draft. |
 | `STATE sentence[; sentence...]` | Adds all of them or none, and replies with their numbers. |
 | `RETRACT number`, `DISCARD` | Removes a statement, or the whole draft. |
-| `SUBMIT [anyway]` | Accepts the draft for good, if it still fits. After a slip, it needs `anyway`. |
+| `SUBMIT [anyway]` | Accepts the draft or revision, if it still fits. After a slip, it needs `anyway`. |
 | `WHEN event` | `earliest latest` |
 | `DATES [story\|*]` | `event earliest latest`, for each event that the draft or a story declares or mentions, or for all. |
 | `ORDER a b` | `certain` and one of `before`, `same-day` and `after`, or `uncertain` and those that are possible. Then the least and most days from a to b. |
 | `ALIVE event` | `character certainly` or `character possibly` |
-| `CONSTRAINS` | `story writer dates event` or `story writer gap event event`, with one example of what would narrow. |
+| `CONSTRAINS` | `story writer dates event` or `story writer gap event event`, with one example of what would lose a value. |
 | `STORIES`, `DRAFTS`, `SHOW [story]` | `story statements writer`, `story`, and `story#number sentence` |
 | `FETCH cursor [1-1000]`, `CLOSE cursor` | Gets more rows, or gives up the rest. |
 | `HELP`, `QUIT` | Lists the commands and sentences, or ends the connection. |
@@ -88,15 +104,15 @@ Questions are about the accepted stories together with your open draft, if there
 - `OK …`
 - `ROWS n END` or `ROWS n MORE cursor`, and then n rows. A list sends its first 100 at once, and its cursor holds the rest as they were when you asked.
 - `CONFLICT n`, and then n statements that can't all be true.
-- `ERR word explanation`. The word is `syntax`, `login`, `no-draft`, `missing`, `taken`, `accepted`, `in-use`, `incomplete`, `empty`, `full`, `busy` or `down`.
+- `ERR word explanation`. The word is `syntax`, `login`, `no-draft`, `missing`, `taken`, `accepted`, `not-yours`, `in-use`, `incomplete`, `empty`, `full`, `busy` or `down`.
 
-A *slip* is a line that's refused while a draft is open, including one that's no command. A blank line isn't a slip, and nor is a refused SUBMIT, FETCH, CLOSE, HELP or question (WHEN to SHOW above). From a slip until the connection's next OPEN, a plain `SUBMIT` replies `ERR incomplete`, saves nothing and leaves the draft open. So a story that's sent all at once isn't accepted with a line missing.
+A *slip* is a line that's refused while a draft is open, including one that's no command. A blank line isn't a slip, and nor is a refused SUBMIT, FETCH, CLOSE, HELP or question (WHEN to SHOW above). From a slip until the connection's next OPEN or REVISE, a plain `SUBMIT` replies `ERR incomplete`, saves nothing and leaves the draft open. So a story that's sent all at once isn't accepted with a line missing.
 
 NOTES.md has the finer rules.
 
 ## Limits
 A story may have 1,000 statements, a writer 50 drafts, and the accepted stories 50,000 statements in all. The server takes it that the writers trust one another:
-- **The 50,000 are shared.** One writer can use them up in seconds, and since no story can be withdrawn, nobody can submit after that.
+- **The 50,000 are shared.** One writer can use them up in seconds, and then nobody can add more until a story is withdrawn or shortened by its own writer.
 - **Nothing limits a writer's connections,** and each has cursors of its own, which take memory.
 - **Nothing limits the time of a CONSTRAINS.** Speed, below, says what these two can cost.
 
@@ -108,47 +124,50 @@ A *timeline* gives every event a day. src/timelines.stet says when a statement i
 - **Orders (3).** ORDER finds just the orders that some timeline has, and calls one certain exactly when it's the only one.
 - **Dates (4).** An event's range has every day that it's on in some timeline, and no other. So does the gap between two events. That includes open ends.
 - **Who could be alive (5).** ALIVE finds just the characters who are alive at the scene in some timeline, and says "certainly" of just those who are in all of them.
-- **What a question is about (3 to 5).** The world that's built for a draft has all of the accepted stories, that draft and nothing else.
-- **Changes (6).** No change alters or removes an accepted story, and a story is accepted just as it was drafted. STATE keeps a draft's lines, has each statement under the number that it returns, and adds only the sentences that it's given, with their words. RETRACT removes only its line. A new draft is empty, and reopening one leaves it as it was. No command changes any draft but the one that it's about.
-- **Privacy (7).** No command edits, removes or submits another writer's draft, and a draft never changes hands. What's in it makes no difference to any answer or refusal that others get, or to what their commands save. Its name isn't secret, since OPEN says that it's taken.
-- **Slips (8).** Once a connection has had a slip, only `SUBMIT anyway` gets a draft accepted on it, until its next OPEN. Telling which lines are slips, and which say `SUBMIT anyway` or OPEN, is only tested.
+- **What a question is about (3 to 5).** The world that's built for a draft has all of the accepted stories, that draft and nothing else, except that a revision takes the place of its accepted version.
+- **What's removed (11).** Once a revision is submitted it's the accepted story, and once a story is withdrawn there's none of that name. So the dates, orders and lifetimes above owe nothing to what was removed.
+- **Changes (6).** An accepted story changes only by its own writer's successful SUBMIT or WITHDRAW of it, and a story is accepted just as it was drafted. A withdrawn story becomes its writer's draft just as it was, unless it has a revision, which is left as it is. STATE keeps a draft's lines, has each statement under the number that it returns, and adds only the sentences that it's given, with their words. RETRACT removes only its line. A new draft is empty, a new revision is a copy of its story, and reopening either leaves it as it was. No command changes any draft but the one that it's about.
+- **Privacy (7).** No command edits, removes or submits another writer's draft, and a draft never changes hands. What's in it makes no difference to any answer or refusal that others get, or to what their commands save. Its name isn't secret, since OPEN says that it's taken. Whether a story has a revision at all makes no difference to others either.
+- **Slips (8).** Once a connection has had a slip, only `SUBMIT anyway` gets a draft or a revision accepted on it, until its next OPEN or REVISE. Telling which lines are slips, and which say `SUBMIT anyway`, OPEN or REVISE, is only tested.
 - **Cursors (9).** A list's first page begins it, each FETCH of an open cursor goes on from where its last page ended, and only the page with the last row says that there are no more. Starting, fetching or closing one cursor changes no other that stays open. A connection never has more than eight, and unless there's just one, their lists have at most 100,000 rows in all. Which ones are closed to make room is only tested.
 
 **Checked on every call:** that a refusal's statements can't all be true (2). The solver's loop of limits goes through a check that's proved right, and if it failed, the connection would end with no answer and nothing saved. From there it's proved that each citation quotes a line of the stories, and that no timeline makes all of those lines true. That takes each period and character to be what it's declared as, whether or not the declaration is cited.
 
 When a draft moves much of the world, an unproved search proposes the days that the answers start from. They're checked against every limit in the same way, so rules 1 and 3 to 5 then rest on that check.
 
-**Checked at every change,** before anything is saved: the days that are kept with the accepted stories make all of their statements true. That check shares no code with the solver or its limits, and is proved to pass only stories that can all be true. The rules that an accepted story never changes, that it's accepted as it was drafted and that a draft never changes hands are checked there too.
+**Checked at every change,** before anything is saved: the days that are kept with the accepted stories make all of their statements true, and all that those mention is declared in one of them (10). That check shares no code with the solver or its limits, and is proved to pass only stories that can all be true and lack no declaration. The rules that an accepted story stays its writer's, that it's accepted as it was drafted and that a draft never changes hands are checked there too.
 
 **Where the proofs stop:**
 - They begin with statements that have been read, and end with answers and citations that haven't been written as replies. They don't cover which events DATES lists, or the order of rows.
 - That each command hands the open draft and the events that it names to the proved code is only tested.
 - They don't say that a valid request is accepted, that STATE refuses a contradiction before SUBMIT does, or that a call ends without a panic.
 - They take the store's word for its tables, and say nothing of the disk.
-- The proofs of privacy cover `queries.answer` and the five changes that src/privacy.stet lists. They trust sign-in and the session to pass the real writer and to send only those results, and say nothing of timing.
+- The proofs of privacy, and of who changes a story, cover `queries.answer` and the seven changes that src/privacy.stet lists. They trust sign-in and the session to pass the real writer and to send only those results, and say nothing of timing.
 
 **Only tested:**
-- Whose stories a draft would constrain (5), against both models below, and against comparing every gap.
-- Whole sessions of two writers on the running server, against a model that predicts each reply or checks its citations and examples. It has every form of sentence, open ends, RETRACT, drafts that have been overtaken, and a power failure. So it covers reading sentences, writing replies, and accepting what's valid.
+- Whose stories a draft would constrain (5), against both models below, and against comparing every gap. For a revision, it's against the first model and every gap.
+- Finding the statement that `ERR in-use` or `ERR missing` cites, and the order of those refusals. If a use were missed, the check before a save would still keep rule 10.
+- Whole sessions of two writers on the running server, against a model that predicts each reply or checks its citations and examples. It has every form of sentence, open ends, RETRACT, REVISE, WITHDRAW, drafts that have been overtaken or mention what's gone, and a power failure. So it covers reading sentences, writing replies, and accepting what's valid.
 - Which lines are slips (8), and that SUBMIT replies `ERR incomplete` just when there has been one, in random sessions that arrive whole or in pieces.
 - That cursors are closed only when they must be, and stalest first, against a model with lists at and around the limit.
 - Refusals and answers in worlds of four days, against a model that tries every assignment.
-- That a writer who aims each command at another's draft gets the same replies, whether it's empty or has up to 1,000 statements.
-- With simulated races, crashes and disk faults: that each kind of change is kept once it's confirmed (6), and that two writers can't get contradictory stories accepted at once.
+- That a writer who aims each command at another's draft gets the same replies, whether it's empty or has up to 1,000 statements, and whether or not a story has a revision.
+- With simulated races, crashes and disk faults: that each kind of change is made whole or not at all, and kept once it's confirmed (6), and that two writers can't at once get contradictory stories accepted, or remove and mention the same event.
 - With examples: sign-in, bad syntax, quotas, cursors, long contradictions and lists, and that each check before a save stops a bad change.
 
 ## Speed
 In a full world of 50,000 statements, most commands take 10 to 100 ms. These cost more:
 - **CONSTRAINS,** for a draft that mentions hundreds of accepted events, took 5 to 30 s, and 100 s where 49 long stories retell each other scene by scene. Other writers carry on, but it runs to its end even if the asker hangs up.
 - **A draft that moves much of the world** is usually as quick as any other. The slowest that was found, 999 gaps across a tangled world, took 1.3 s a command, and its STATE held up other writers' changes for that long.
+- **A revision** costs about what a draft of its size does, and its CONSTRAINS up to about twice as much. Among 2,500 short stories, rewriting one that hundreds rest on took 17 s for CONSTRAINS, where a draft with those statements took 9 s.
 - **Cursors** keep their rows in memory, so a new one closes a connection's stalest if there would be over eight, or over 100,000 rows in all. That many rows of DATES, with the longest names, took 15 MB for each connection.
 
 ## The code
 - **main, talk, protocol, session:** the listener, one connection, its requests, and carrying them out.
-- **state, stories, witnesses:** what's saved, the rules for changing it, and the check of its days.
+- **state, stories, revisions, witnesses:** what's saved, the rules for changing it, and the check of its days.
 - **names, calendar, statements, refusal:** the words that writers send and get back.
 - **world, catalog:** turn stories into limits. **limits, network, sweep, gaps:** solve those.
 - **queries, possibilities, lifetimes, impact, cursors:** the answers.
 - **timelines, privacy, proofs/:** what statements mean, the proofs about drafts, and lemmas. None of it runs.
 - model.tests, facts.tests and slips.tests are the models that main.tests runs against the server.
-- test/full_world.py, test/idle_cursors.py and slow/many_stories.sh run the built server at full size. test/heavy_drafts.py and test/many_links.py limit the time that hard drafts take.
+- test/full_world.py, test/idle_cursors.py and slow/many_stories.sh run the built server at full size. test/heavy_drafts.py, test/many_links.py and test/revised_world.py limit the time that hard drafts and revisions take.
