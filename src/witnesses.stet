@@ -50,8 +50,6 @@ fn Dating.of(entries: [Entry]) -> Dating? {
     invariant dating.is_declared_by(entries)
 
     for line in entry.story.lines {
-      invariant dating.is_declared_by(entries)
-
       :declare(kind, name) = line.statement else continue
       thing = "{entry.name}/{name}"
       if dating.kinds.has(thing) { return none }
