@@ -565,6 +565,18 @@ test "a revision that has dropped what a later story mentions is stuck until it 
   })
 }
 
+test "of a revision and a draft that can't both be true and are submitted at once, one succeeds" {
+  with_server(() => {
+    publish("ann", "founding", "event coronation")
+    expect send("ann", "REVISE founding\nSTATE coronation in 2243") == "OK new\nOK 2"
+    write_draft("bo", "feast", "founding/coronation in 2250")
+    replies = simulate(only: [], () => tasks.map(["ann", "bo"], it => send(it, "SUBMIT")))
+    (revision, feast) = ("founding#2 coronation in 2243", "feast#1 founding/coronation in 2250")
+    expect replies == ["OK revised", "CONFLICT 2\n{revision}\n{feast}"]
+      or replies == ["CONFLICT 2\n{feast}\n{revision}", "OK accepted"]
+  })
+}
+
 test "when a revision drops an event just as a story that mentions it is submitted, one is refused" {
   with_server(() => {
     publish("ann", "founding", "event x; event vote")
