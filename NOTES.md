@@ -1,8 +1,7 @@
 # Notes
 
 ## Open questions
-- Should a connection get its open draft back after another connection has submitted it? A connection knows its draft by name, so it already carried on with one that was discarded and started again. For now the same goes for one that's submitted, and then revised or withdrawn.
-- May a character become a period, or the reverse, if other stories only say `during` it? For now it may not, since the character that they mention would be gone.
+- Should MENTIONS say anything of other writers' drafts? Its ticket says that drafts count, "so I know whom to talk to". But a row would quote someone's private draft, or show that their revision exists, and rule 7 forbids both. So it lists only the asker's own drafts, and a writer isn't warned that a withdrawal would break someone else's. Even a name or a count would need rule 7 to change.
 
 ## Rules that must always hold
 1. The accepted stories never contradict each other, however commands are timed: some assignment of whole days satisfies every statement.
@@ -16,16 +15,20 @@
 9. A cursor that stays open gives every row of its list once, in order.
 10. All that the accepted stories mention is declared in one of them, however commands are timed.
 11. Once a revision or a withdrawal is confirmed, nothing that it removed affects any new answer about the accepted stories.
+12. MENTIONS changes nothing that's saved, and each row quotes a statement just as it stands when I ask.
+13. My story's MENTIONS has an `accepted` row exactly when WITHDRAW would reply `ERR in-use`.
 
 ## Other rules
 - There's no editor. A writer submits their own draft, and the server accepts it if it fits, even when it constrains someone else's story.
 - A revision is a draft that has the name of its writer's accepted story. It stands in for that story only on a connection that has it open.
 - REVISE and WITHDRAW reply `ERR missing` or `ERR not-yours` before any other refusal, unless the name is badly formed. WITHDRAW then replies `ERR in-use` before `ERR full`.
 - A withdrawn story is its writer's draft again, unless it has a revision, which is then that draft.
-- What another accepted story mentions can't go, even if both stories have one writer. WITHDRAW or RETRACT cites that story's statement, in preference to one of the draft's own.
+- What another accepted story mentions can't go, even if both stories have one writer, and can't become another kind of thing. WITHDRAW or RETRACT cites that story's statement, in preference to one of the draft's own.
 - If a story that's accepted later mentions what a revision has dropped, then STATE, SUBMIT and questions about dates reply `ERR in-use`, until one STATE declares all of it again, as the same kind.
 - Drafts never hold up a revision or a withdrawal. While a draft mentions what's gone, STATE, SUBMIT and questions about dates reply `ERR missing`, citing the statement. Whatever is accepted later under that name brings it back, if it's of a kind that the statement can use.
 - That `ERR in-use` comes before that `ERR missing`, and both before a CONFLICT. `ERR empty`, and a STATE's `ERR syntax` or `ERR full`, come before all three. `ERR taken`, for a name that's declared twice, comes between the first two.
+- MENTIONS lists each statement that uses a name with that story in front, whether or not the story still declares it. It looks in every other accepted story, and in the asker's other drafts and revisions, open or not.
+- MENTIONS replies `ERR missing` for any name but an accepted story's, even the asker's own draft's, and `ERR syntax` for one that's badly formed. The open draft makes no difference to it, and a refused one isn't a slip.
 - A draft constrains a story when it rules out some way of dating the events that the story declares or mentions. A new link between two stories that leaves each of them, taken alone, as free as it was constrains neither.
 - A revision constrains another story when it rules out a way of dating those events that's possible now. So loosening alone constrains nobody, and the revised story is never listed.
 - The writers trust one another. So they share the quota of accepted statements, and nothing limits a writer's connections or the time of a CONSTRAINS.
@@ -44,9 +47,9 @@
 - A refused OPEN or REVISE, a SUBMIT that succeeds and a DISCARD each leave no draft open. WITHDRAW doesn't change which draft is open.
 - After a slip, a plain SUBMIT replies `ERR no-draft` if the draft is gone, and otherwise `ERR incomplete`, before any other refusal. Every other command behind a slip is carried out as usual.
 - A slip belongs to its connection, and isn't saved. Only that connection's next OPEN or REVISE clears it, even of the same draft. A line that's refused while another connection has removed the open draft is a slip too, in case the draft is started again.
-- If another connection submits or discards the open draft, changes and questions about dates reply `ERR no-draft`, until LEAVE, OPEN or REVISE, or until the writer has a draft of that name again.
+- A connection knows its open draft by name. If another connection submits or discards it, changes and questions about dates reply `ERR no-draft`, until LEAVE, OPEN or REVISE, or until the writer has a draft of that name again.
 - SHOW can name any of the writer's drafts, but DATES only the open one. For a revision that isn't open, both use the accepted version.
-- DATES is in order of earliest date and then of name, SHOW of number, and the other lists of name.
+- DATES is in order of earliest date and then of name, SHOW of number, and the other lists of name. Within a name, MENTIONS has the accepted version before the draft, and each in order of number.
 - A connection keeps up to eight cursors, whose lists may have 100,000 rows in all, fetched or not. A new cursor that would pass either limit closes the others, from the one that was used longest ago, until it fits or is alone. It's always kept itself, and a list that ends in its first reply closes nothing.
 - A cursor also closes after its last row, or with its connection.
 - The server closes a connection after a failed LOGIN, a line that's too long or takes over 30 s to arrive, `ERR down` or an hour of silence. `ERR down` says whether the change may have been saved.
