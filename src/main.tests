@@ -105,6 +105,7 @@ test "HELP lists the commands, and sentences that can be read" {
     help = send("ann", "HELP")
     expect help.contains("\nORDER event event\n") and help.contains("\nSUBMIT [anyway]\n")
     expect help.contains("\nREVISE story\n") and help.contains("\nWITHDRAW story\n")
+    expect help.contains("\nMENTIONS story\n")
     examples = help.lines().filter(line => line.starts_with("STATE ") and not line.has('['))
     expect examples.size == 14
 
@@ -257,7 +258,7 @@ test "a connection can't reach a draft whose name has passed to another writer" 
 fn prying() -> List<Text> {
   var questions: List<Text> = [
     "STORIES", "DRAFTS", "SHOW", "SHOW exile", "DATES", "DATES *", "DATES exile", "CONSTRAINS",
-    "FETCH 1", "CLOSE 1", "HELP",
+    "MENTIONS founding", "MENTIONS exile", "FETCH 1", "CLOSE 1", "HELP",
   ]
 
   var changes: List<Text> = ["RETRACT 4", "STATE event plot", "STATE founding/vote in 2250"]
@@ -786,6 +787,57 @@ test "two writers revise and withdraw stories that rest on each other" {
     (last_ann, last_bo) = restart("last")
     expect send(last_bo, "WITHDRAW exile") == needed_by_founding
     race_over_the_coronation(last_ann, last_bo)
+  })
+}
+
+// ## What mentions a story
+
+test "a statement has one row, wherever in it the story is mentioned" {
+  use = each(
+    "old/a in 2241",
+    "x before old/p.end",
+    "x after old/c.birth",
+    "x during old/p",
+    "old/a during own",
+    "old/a during old/c",
+    "old/c lives 3 years",
+  )
+
+  with_server(() => {
+    publish("ann", "old", "event a; period p; character c; a during p")
+    publish("ann", "older", "event old")
+    publish("bo", "new", "event x; period own; event old; old with older/old; {use}")
+    expect send("ann", "MENTIONS old") == listing(["bo accepted new#5 {use}"])
+  })
+}
+
+test "another writer's drafts and revisions are never listed, though they mention my story" {
+  with_server(() => {
+    publish("ann", "founding", "event vote")
+    publish("bo", "exile", "event duel")
+    expect send("bo", "REVISE exile\nSTATE duel after founding/vote") == "OK new\nOK 2"
+    write_draft("bo", "coup", "founding/vote in 2241")
+    expect send("ann", "MENTIONS founding") == listing([])
+    expect send("bo", "MENTIONS founding") == listing([
+      "bo draft coup#1 founding/vote in 2241",
+      "bo draft exile#2 duel after founding/vote",
+    ])
+
+    expect send("ann", "MENTIONS coup") == "ERR missing there is no accepted story coup"
+  })
+}
+
+test "MENTIONS works while the open draft has a contradiction, and while nothing can be saved" {
+  with_server(() => {
+    publish("ann", "founding", "event vote")
+    write_draft("bo", "late", "founding/vote in 2250")
+    publish("ann", "timely", "founding/vote in 2241")
+    set_disk_fault(:full, optional: true)  // Nothing should run into it.
+    expect send("bo", "DATES").starts_with("CONFLICT 2\n")
+    expect send("bo", "MENTIONS founding") == listing([
+      "bo draft late#1 founding/vote in 2250",
+      "ann accepted timely#1 founding/vote in 2241",
+    ])
   })
 }
 

@@ -45,6 +45,12 @@ pub fn parse_event(word: Str, own_story: Name?) -> Text? {
 // Returns an event's name without its suffix.
 pub fn thing_of(event: Str) -> Str { event.cut('.').0 }
 
+// Whether this is the full name of something in the story. It needn't still be declared there.
+pub fn belongs_to(full_name: Str, story: Name) -> Bool { full_name.cut('/').0 == story }
+
+expect belongs_to("founding/ada.birth", "founding")
+expect not belongs_to(each("founding-two/fair", "found/a", "exile/founding"), "founding")
+
 expect parse_event("meeting", "exile") == "exile/meeting"
 expect parse_event("founding/ada.birth", none) == "founding/ada.birth"
 expect parse_event("meeting", none) is none

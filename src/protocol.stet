@@ -16,6 +16,7 @@ pub type Query =
   | order(first: Text, second: Text)
   | alive(scene: Text)
   | constrains
+  | mentions(story: Name)
 
 pub type Request =
   | open(Name?)  // It's none for a bad name, since even that closes the previous draft.
@@ -51,6 +52,7 @@ table Command | arguments: Str            | can_slip: Bool {
   order       | "event event"             | false
   alive       | "event"                   | false
   constrains  | ""                        | false
+  mentions    | "story"                   | false
   fetch       | "cursor [1-1000]"         | false
   close       | "cursor"                  | false
   help        | ""                        | false
@@ -93,6 +95,7 @@ pub fn parse(line: [u8], open_draft: Name?) -> Request {
     (:order, [a, b]) => :query(:order(event(a, open_draft), event(b, open_draft)))
     (:alive, [word]) => :query(:alive(event(word, open_draft)))
     (:constrains, []) => :query(:constrains)
+    (:mentions, [story]) => :query(:mentions(name(story)))
     (:fetch, [word]) if number(word) is some(id) => :fetch(id, cursors.usual_page_size)
     (:fetch, [word, count]) if number(word) is some(id) and page_size(count) is some(size) =>
       :fetch(id, size)

@@ -16,6 +16,10 @@ expect parse(each("FETCH 2 0", "FETCH 2 1001", "FETCH"), none) fails :usage(_)
 expect parse("ORDER a t/b.end", "s") == :query(:order("s/a", "t/b.end"))
 expect parse("WHEN a", none) fails :no_draft
 
+expect parse("mentions founding", none) == :query(:mentions("founding"))
+expect parse(each("MENTIONS", "MENTIONS a b"), "s") fails :usage("MENTIONS story")
+expect parse(each("MENTIONS *", "MENTIONS founding/ada"), "s") fails :bad_name
+
 test "any line is read or refused" (command: Command, rest: List<u8>, open_draft: Name?) {
   _ = parse(concat(["{command.name} ", rest]), open_draft) catch _ { return }
 }

@@ -39,6 +39,7 @@ pub fn answer(state: State, asker: Asker, query: Query) -> Answer {
       if asker.open_draft is none { fail Refusal.no_draft }
       :rows(constrained(asker.world(state), state.accepted_entries()))
     }
+    :mentions(story) => :rows(state.mentions_of(asker.writer, story))
   }
 }
 

@@ -6,7 +6,7 @@ import ./facts { pick }
 // The commands whose refusal isn't a slip.
 const harmless: List<Text> = [
   "submit", "fetch", "close", "help", "when", "dates", "order", "alive", "constrains", "stories",
-  "drafts", "show",
+  "drafts", "show", "mentions",
 ]
 
 const others: List<Text> = [

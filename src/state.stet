@@ -3,6 +3,7 @@ part privacy
 
 import server/saved_state
 import server/store
+import ./mentions { Version }
 import ./names { Kind, Name }
 import ./protocol { Query, Request }
 import ./queries { Answer, Asker }
@@ -172,6 +173,17 @@ fn entries_of(
 fn days_of(saved: store.Table<Name, Witness>, name: Name) -> List<Int> {
   witness = saved.get(name) else panic("a story is accepted along with its witness")
   witness.days
+}
+
+// The rows of MENTIONS. Other writers' drafts are left out, since even one row would give them
+// away.
+pub fn State.mentions_of(self, writer: Str, story: Name) -> List<Text> {
+  if not @accepted.has(story) { fail Refusal.not_accepted(story) }
+  accepted =
+    @accepted_entries().map(it => Version { name: it.name, stage: :accepted, story: it.story })
+  drafts =
+    @draft_names(writer).map(name => Version { name, stage: :draft, story: @draft(writer, name) })
+  mentions.rows(accepted + drafts, story)
 }
 
 // The accepted stories, along with the writer's draft if one is named. A revision is there in place

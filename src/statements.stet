@@ -24,6 +24,16 @@ pub fn Statement.refers_to(self, things: Set<Text>) -> Bool {
   }
 }
 
+// Whether it uses any of the story's events, periods and characters, other than by declaring it.
+pub fn Statement.mentions(self, story: Name) -> Bool {
+  match self {
+    :declare(_, _) => false
+    :dated(only, _) => names.belongs_to(only, story)
+    :apart(first, second, _) | :during(first, second) =>
+      names.belongs_to(first, story) or names.belongs_to(second, story)
+  }
+}
+
 // Whether it needs just this event. Using the period or character that it's an end of doesn't
 // count.
 pub fn Statement.names_event(self, event: Str) -> Bool {
