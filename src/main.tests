@@ -841,6 +841,128 @@ test "MENTIONS works while the open draft has a contradiction, and while nothing
   })
 }
 
+// ## Two writers see what leans on their stories
+// The functions that take Ann's connection carry on from one another.
+
+const ada_and_coronation =
+  "character ada; ada.birth in 2200; event coronation; coronation between 2240 and 2245"
+
+const first_census: Text = "ann accepted annals#2 census 20 years after founding/ada.birth"
+const later_census: Text = "ann accepted annals#4 census after founding/ada.birth"
+const drafted_sequel: Text = "ann draft sequel#2 x after founding/coronation"
+const accepted_sequel: Text = "ann accepted sequel#2 x after founding/coronation"
+
+const exile_rows: List<Text> = [
+  "bo accepted exile#2 duel before founding/coronation",
+  "bo accepted exile#4 founding/coronation during founding/ada",
+]
+
+fn expect_mentions_of_founding(connection: Str, before_exile: [Text], after_exile: [Text]) {
+  expect send(connection, "MENTIONS founding") == listing(before_exile + exile_rows + after_exile)
+}
+
+fn publish_five_stories() {
+  publish("ann", "founding", ada_and_coronation)
+  publish(
+    "bo",
+    "exile",
+    "event duel; duel before founding/coronation; duel after 2241; "
+      + "founding/coronation during founding/ada",
+  )
+  publish(
+    "ann",
+    "annals",
+    "event census; census 20 years after founding/ada.birth; census before exile/duel",
+  )
+  publish("bo", "founding-two", "event fair; fair in 2250")
+  publish("bo", "wake", "event toast; toast after founding-two/fair")
+}
+
+fn set_a_sequel_aside(ann: Str) {
+  write_draft(ann, "sequel", "event x; x after founding/coronation; x before 2300")
+  expect send(ann, "LEAVE") == "OK"
+  expect_mentions_of_founding(ann, [first_census], [drafted_sequel])
+}
+
+fn revise_the_annals(ann: Str) {
+  expect send(ann, "REVISE annals\nRETRACT 2\nSTATE census after founding/ada.birth")
+    == "OK new\nOK\nOK 4"
+  revised = "ann draft annals#4 census after founding/ada.birth"
+  expect_mentions_of_founding(ann, [first_census, revised], [drafted_sequel])
+  expect send(ann, "SUBMIT") == "OK revised"
+  expect_mentions_of_founding(ann, [later_census], [drafted_sequel])
+}
+
+fn lose_the_wake(ann: Str, bo: Str) {
+  expect send(ann, "OPEN sequel\nSTATE x after wake/toast") == "OK resumed\nOK 4"
+  expect send(ann, "MENTIONS wake") == listing(["ann draft sequel#4 x after wake/toast"])
+  expect send(bo, "WITHDRAW wake") == "OK withdrawn"
+  expect send(ann, "MENTIONS wake") == "ERR missing there is no accepted story wake"
+  expect send(ann, "WHEN x") == gone("wake/toast", "sequel#4 x after wake/toast")
+  expect_mentions_of_founding(ann, [later_census], [drafted_sequel])
+}
+
+fn submit_the_sequel(ann: Str) {
+  expect send(ann, "RETRACT 4") == "OK"
+  expect send(ann, "MENTIONS sequel") == "ERR missing there is no accepted story sequel"
+  expect send(ann, "MENTIONS") == "ERR syntax write MENTIONS story"
+  expect send(ann, "SUBMIT") == "OK accepted"
+  expect_mentions_of_founding(ann, [later_census], [accepted_sequel])
+}
+
+fn add_and_drop_a_fire(ann: Str) {
+  expect send(ann, "REVISE founding\nSTATE event fire\nSUBMIT") == "OK new\nOK 5\nOK revised"
+  write_draft(ann, "notes", "founding/fire in 2260")
+  expect send(ann, "REVISE founding\nRETRACT 5\nSTATE founding/ada.death after 2250")
+    == "OK new\nOK\nOK 6"
+  fire = "ann draft notes#1 founding/fire in 2260"
+  expect_mentions_of_founding(ann, [later_census], [fire, accepted_sequel])
+  expect send(ann, "SUBMIT") == "OK revised"
+  expect_mentions_of_founding(ann, [later_census], [fire, accepted_sequel])
+}
+
+test "what mentions a story follows its drafts, revisions and withdrawals" {
+  with_server(() => {
+    publish_five_stories()
+    for writer in ["ann", "bo"] {
+      expect send(writer, "MENTIONS wake") == listing([])
+      expect_mentions_of_founding(writer, [first_census], [])
+    }
+
+    set_a_sequel_aside("ann")
+    (ann, bo) = restart("again")
+    expect_mentions_of_founding(ann, [first_census], [drafted_sequel])
+    revise_the_annals(ann)
+    lose_the_wake(ann, bo)
+    submit_the_sequel(ann)
+    add_and_drop_a_fire(ann)
+  })
+}
+
+test "a long list of mentions keeps its rows when their story is withdrawn" {
+  sentences = List.filled_by(150, at => "founding/coronation after {at + 1}")
+  rows = List.filled_by(150, at => "bo accepted many#{at + 1} {sentences[at]}")
+  with_server(() => {
+    publish("ann", "founding", ada_and_coronation)
+    publish("bo", "many", sentences.join(";"))
+    expect send("ann", "MENTIONS founding") == "ROWS 100 MORE 1\n{rows[..100].join("\n")}"
+    expect send("bo", "WITHDRAW many") == "OK withdrawn"
+    expect send("ann", "FETCH 1") == listing(rows[100..])
+  })
+}
+
+test "a story that's submitted just as its mentions are listed is there once, as a draft or accepted" {
+  with_server(() => {
+    publish("ann", "founding", "event vote")
+    write_draft("bo", "late", "founding/vote in 2250")
+    sign_in("laptop", "bo")
+    requests = [("bo", "SUBMIT"), ("laptop", "MENTIONS founding")]
+    replies = simulate(only: [], () => tasks.map(requests, it => send(it.0, it.1)))
+    expect replies == ["OK accepted", listing(["bo draft late#1 founding/vote in 2250"])]
+      or replies == ["OK accepted", listing(["bo accepted late#1 founding/vote in 2250"])]
+  })
+}
+
 // ## Slips
 
 const incomplete =
