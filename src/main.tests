@@ -1315,5 +1315,10 @@ test "two writers' random sessions get the replies that the model expects, acros
     "STATE gets missing",
     "SUBMIT gets missing",
     "a question gets missing",
+    "MENTIONS lists accepted rows",
+    "MENTIONS lists draft rows",
+    "MENTIONS lists revision rows",
+    "MENTIONS lists what's gone",
+    "MENTIONS hides a draft",
   ])
 }

@@ -167,9 +167,11 @@ fn Model.revise(edit self, writer: Str, send: fn(Str) -> Text) {
 
 fn Model.withdraw(edit self, writer: Str, send: fn(Str) -> Text) {
   name = @random_name()
+  is_leaned_on = send("MENTIONS {name}").lines()[1..].any(row => row.words().get(1) == "accepted")
   reply = send("WITHDRAW {name}")
   if reply != "OK withdrawn" and @open_drafts.get(writer) is some(open) { @slipped.add(open) }
   tale = @own_story(writer, name, reply) else return
+  expect is_leaned_on == reply.starts_with("ERR in-use ")
   users = users_of(declared_in(tale.lines), @lines_without(name))
   if not users.is_empty() {
     expect cites_one_of(reply, "in-use", users)
@@ -295,6 +297,7 @@ fn Model.submit(edit self, writer: Str, name: Str, send: fn(Str) -> Text) {
 
 fn Model.ask(edit self, writer: Str, draft: Str?, send: fn(Str) -> Text) {
   @check_lists(writer, draft, send)
+  for number in 0..8 { @check_mentions(writer, "s{number}", send) }
   lines = @lines_with(draft)
   (events, bounds) = (declared_in(lines), bounds_of(lines))
   if events.is_empty() { return }
@@ -345,6 +348,40 @@ fn Model.check_lists(edit self, writer: Str, draft: Str?, send: fn(Str) -> Text)
     } else {
       "ERR missing there is no story {name}"
     }
+}
+
+fn Model.check_mentions(edit self, writer: Str, story: Str, send: fn(Str) -> Text) {
+  reply = send("MENTIONS {story}")
+  if not @stories.has(story) {
+    expect reply == "ERR missing there is no accepted story {story}"
+    return
+  }
+
+  var rows = List<Text>(), seen = Set<Text>()
+  for name in Set.of(@stories.keys() + @drafts.keys()).keys().sorted() {
+    if name == story { continue }
+    for (stage, tales) in [("accepted", @stories), ("draft", @drafts)] {
+      tale = tales.get(name) else continue
+      for line in tale.lines.sorted_by(it => it.number) {
+        events = line.fact.events().filter(event => event.starts_with("{story}/"))
+        if events.is_empty() { continue }
+        if stage == "draft" and tale.writer != writer {
+          seen.add("MENTIONS hides a draft")
+          continue
+        }
+
+        rows.push("{tale.writer} {stage} {line.citation()}")
+        is_revision = stage == "draft" and @stories.has(name)
+        seen.add("MENTIONS lists {if is_revision { "revision" } else { stage }} rows")
+        if events.any(event => not declared_in(@stories[story].lines).has(event)) {
+          seen.add("MENTIONS lists what's gone")
+        }
+      }
+    }
+  }
+
+  expect reply == listing(rows)
+  @seen.add_all(seen)
 }
 
 fn date(day: Int?) -> Text {
