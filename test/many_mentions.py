@@ -1,0 +1,71 @@
+#!/usr/bin/env python3
+"""Lists what mentions a story that all the rest of a full world rests on.
+
+Each of those stories has a revision too, so their writer has all the drafts that she may.
+"""
+import time
+
+from harness import Client, start_server
+
+MAX_SLOWDOWN = 4  # against DATES *, which holds on a slow machine too
+HUB, EVENT = "hub".ljust(48, "x"), "e".ljust(48, "x")
+
+
+def scenes(at):
+    return f"e{at - 1} after {HUB}/{EVENT}" if at % 2 else f"event e{at}"
+
+
+def longest_rows(at):
+    """Every statement is listed, and is padded with zeros to 300 bytes."""
+    return f"{HUB}/{EVENT} after {at:0196}"
+
+
+def fill(ann, sentence_at):
+    """Returns the rows that Ann should get."""
+    ann.publish(HUB, [f"event {EVENT}"])
+    rows = []
+    for number in range(50):
+        story = f"s{number:02}".ljust(48, "x")
+        sentences = [sentence_at(at) for at in range(1_000 if number else 999)]
+        ann.publish(story, sentences)
+        ann.ok(f"REVISE {story}")
+        rows += [
+            ["ann", stage, f"{story}#{at + 1}", *sentence.split()]
+            for stage in ["accepted", "draft"]
+            for at, sentence in enumerate(sentences)
+            if HUB in sentence
+        ]
+    ann.ok("LEAVE")
+    return rows
+
+
+def first_page_seconds(client, request):
+    """The whole list is made for its first page. More tries keep a pause from counting."""
+    took = []
+    for _ in range(9):
+        began = time.monotonic()
+        head, _ = client.page(request)
+        took.append(time.monotonic() - began)
+        assert head[0] == "ROWS", head
+    return min(took)
+
+
+def check(world):
+    """Returns how many times as long as DATES * it takes."""
+    server = start_server(world.__name__)
+    try:
+        ann, request = Client("ann"), f"MENTIONS {HUB}"
+        rows = fill(ann, world)
+        assert ann.ok(request) == rows
+        assert Client("bo").ok(request) == [row for row in rows if row[1] == "accepted"]
+
+        seconds, usual = first_page_seconds(ann, request), first_page_seconds(ann, "DATES *")
+        print(f"{seconds:8.3f} s  {len(rows)} rows, where DATES * took {usual:.3f} s", flush=True)
+        return seconds / usual
+    finally:
+        server.kill()
+        server.wait()
+
+
+assert check(scenes) <= MAX_SLOWDOWN
+check(longest_rows)  # That world has one event, so DATES * has just one row to make.
