@@ -30,9 +30,13 @@ pub fn no_answer_shows_a_draft(
   }
 
   (before, names_before) = (answer_to(state, asker, query), state.draft_names(asker.writer))
+  drafts_before = state.own_drafts(asker.writer)
   state.drafts.put(secret, rewritten)
+  drafts_after = state.own_drafts(asker.writer)
   (after, names_after) = (answer_to(state, asker, query), state.draft_names(asker.writer))
   proof same_members_sorted(names_before, names_after, (a, b) => a < b)
+  prove identical(drafts_before, drafts_after)
+  prove identical(before, after) by { cases query }
   proof_only(identical(before, after))
 }
 

@@ -181,9 +181,13 @@ pub fn State.mentions_of(self, writer: Str, story: Name) -> List<Text> {
   if not @accepted.has(story) { fail Refusal.not_accepted(story) }
   accepted =
     @accepted_entries().map(it => Version { name: it.name, stage: :accepted, story: it.story })
-  drafts =
-    @draft_names(writer).map(name => Version { name, stage: :draft, story: @draft(writer, name) })
-  mentions.rows(accepted + drafts, story)
+  mentions.rows(accepted + @own_drafts(writer), story)
+}
+
+fn State.own_drafts(self, writer: Str) -> List<Version> {
+  @draft_names(writer).map(name => {
+    Version { name, stage: :draft, story: @drafts.get(name) else panic("it has just been listed") }
+  })
 }
 
 // The accepted stories, along with the writer's draft if one is named. A revision is there in place
