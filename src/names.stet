@@ -46,7 +46,9 @@ pub fn parse_event(word: Str, own_story: Name?) -> Text? {
 pub fn thing_of(event: Str) -> Str { event.cut('.').0 }
 
 // Whether this is the full name of something in the story. It needn't still be declared there.
-pub fn belongs_to(full_name: Str, story: Name) -> Bool { full_name.cut('/').0 == story }
+pub fn belongs_to(full_name: Str, story: Name) -> Bool {
+  full_name.starts_with(story) and full_name.get(story.size) == '/'
+}
 
 expect belongs_to("founding/ada.birth", "founding")
 expect not belongs_to(each("founding-two/fair", "found/a", "exile/founding"), "founding")

@@ -1,5 +1,5 @@
 // The saved data, and the ways in which it can change.
-part privacy
+part privacy, proofs/mentions
 
 import server/saved_state
 import server/store
