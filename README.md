@@ -65,6 +65,14 @@ A *revision* is a private draft that starts as a copy of your accepted story. Wh
 
 Neither can remove an event, a period or a character that another accepted story mentions, and `ERR in-use` cites the statement that does. Drafts hold up nothing. One that mentions what's gone gets `ERR missing`, citing the statement, until that's retracted or the thing is back.
 
+To see what leans on a story before you change it, ask:
+
+    > MENTIONS founding
+    ROWS 1 END
+    ann draft exile#6 meeting before founding/coronation
+
+It lists the statements outside that story that mention anything of it, even what a revision has removed. They come from the accepted stories and from your own drafts and revisions. Other writers' drafts are private, so they aren't listed, though your change may break one. An `accepted` row means that WITHDRAW would be refused.
+
 ## Sentences
 | Sentence | Meaning |
 |-|-|
@@ -96,11 +104,12 @@ A name is up to 48 of `a-z`, `0-9` and `-`, and starts with a letter. It belongs
 | `ORDER a b` | `certain` and one of `before`, `same-day` and `after`, or `uncertain` and those that are possible. Then the least and most days from a to b. |
 | `ALIVE event` | `character certainly` or `character possibly` |
 | `CONSTRAINS` | `story writer dates event` or `story writer gap event event`, with one example of what would lose a value. |
+| `MENTIONS story` | `writer accepted story#number sentence` or `writer draft story#number sentence`, for each statement that leans on that accepted story. |
 | `STORIES`, `DRAFTS`, `SHOW [story]` | `story statements writer`, `story`, and `story#number sentence` |
 | `FETCH cursor [1-1000]`, `CLOSE cursor` | Gets more rows, or gives up the rest. |
 | `HELP`, `QUIT` | Lists the commands and sentences, or ends the connection. |
 
-Questions are about the accepted stories together with your open draft, if there is one. An end with no limit is shown as `open`. A reply is one of these:
+Questions are about the accepted stories together with your open draft, if there is one, except that MENTIONS looks in all of your drafts. An end with no limit is shown as `open`. A reply is one of these:
 - `OK …`
 - `ROWS n END` or `ROWS n MORE cursor`, and then n rows. A list sends its first 100 at once, and its cursor holds the rest as they were when you asked.
 - `CONFLICT n`, and then n statements that can't all be true.
@@ -126,6 +135,7 @@ A *timeline* gives every event a day. src/timelines.stet says when a statement i
 - **Who could be alive (5).** ALIVE finds just the characters who are alive at the scene in some timeline, and says "certainly" of just those who are in all of them.
 - **What a question is about (3 to 5).** The world that's built for a draft has all of the accepted stories, that draft and nothing else, except that a revision takes the place of its accepted version.
 - **What's removed (11).** Once a revision is submitted it's the accepted story, and once a story is withdrawn there's none of that name. So the dates, orders and lifetimes above owe nothing to what was removed.
+- **What mentions a story (12).** MENTIONS is refused only if there's no accepted story of that name. Each row quotes a saved statement outside that story that uses a name in it, with the right writer, story, number and word `accepted` or `draft`. Every such statement of the accepted stories and of the asker's drafts has a row.
 - **Changes (6).** An accepted story changes only by its own writer's successful SUBMIT or WITHDRAW of it, and a story is accepted just as it was drafted. A withdrawn story becomes its writer's draft just as it was, unless it has a revision, which is left as it is. STATE keeps a draft's lines, has each statement under the number that it returns, and adds only the sentences that it's given, with their words. RETRACT removes only its line. A new draft is empty, a new revision is a copy of its story, and reopening either leaves it as it was. No command changes any draft but the one that it's about.
 - **Privacy (7).** No command edits, removes or submits another writer's draft, and a draft never changes hands. What's in it makes no difference to any answer or refusal that others get, or to what their commands save. Its name isn't secret, since OPEN says that it's taken. Whether a story has a revision at all makes no difference to others either.
 - **Slips (8).** Once a connection has had a slip, only `SUBMIT anyway` gets a draft or a revision accepted on it, until its next OPEN or REVISE. Telling which lines are slips, and which say `SUBMIT anyway`, OPEN or REVISE, is only tested.
@@ -146,8 +156,9 @@ When a draft moves much of the world, an unproved search proposes the days that 
 
 **Only tested:**
 - Whose stories a draft would constrain (5), against both models below, and against comparing every gap. For a revision, it's against the first model and every gap.
+- That MENTIONS has an `accepted` row just when WITHDRAW replies `ERR in-use` (13), at each WITHDRAW in the sessions below. They also check the order of its rows, and that a statement has only one.
 - Finding the statement that `ERR in-use` or `ERR missing` cites, and the order of those refusals. If a use were missed, the check before a save would still keep rule 10.
-- Whole sessions of two writers on the running server, against a model that predicts each reply or checks its citations and examples. It has every form of sentence, open ends, RETRACT, REVISE, WITHDRAW, drafts that have been overtaken or mention what's gone, and a power failure. So it covers reading sentences, writing replies, and accepting what's valid.
+- Whole sessions of two writers on the running server, against a model that predicts each reply or checks its citations and examples. It has every form of sentence, open ends, RETRACT, REVISE, WITHDRAW, MENTIONS, drafts that have been overtaken or mention what's gone, and a power failure. So it covers reading sentences, writing replies, and accepting what's valid.
 - Which lines are slips (8), and that SUBMIT replies `ERR incomplete` just when there has been one, in random sessions that arrive whole or in pieces.
 - That cursors are closed only when they must be, and stalest first, against a model with lists at and around the limit.
 - Refusals and answers in worlds of four days, against a model that tries every assignment.
@@ -156,18 +167,18 @@ When a draft moves much of the world, an unproved search proposes the days that 
 - With examples: sign-in, bad syntax, quotas, cursors, long contradictions and lists, and that each check before a save stops a bad change.
 
 ## Speed
-In a full world of 50,000 statements, most commands take 10 to 100 ms. These cost more:
+In a full world of 50,000 statements, most commands take 10 to 100 ms. MENTIONS took 7 ms for 50,000 rows, as did `DATES *` in that world, and 16 ms for the longest list that there can be. These cost more:
 - **CONSTRAINS,** for a draft that mentions hundreds of accepted events, took 5 to 30 s, and 100 s where 49 long stories retell each other scene by scene. Other writers carry on, but it runs to its end even if the asker hangs up.
 - **A draft that moves much of the world** is usually as quick as any other. The slowest that was found, 999 gaps across a tangled world, took 1.3 s a command, and its STATE held up other writers' changes for that long.
 - **A revision** costs about what a draft of its size does, and its CONSTRAINS up to about twice as much. Among 2,500 short stories, rewriting one that hundreds rest on took 17 s for CONSTRAINS, where a draft with those statements took 9 s.
-- **Cursors** keep their rows in memory, so a new one closes a connection's stalest if there would be over eight, or over 100,000 rows in all. That many rows of DATES, with the longest names, took 15 MB for each connection.
+- **Cursors** keep their rows in memory, so a new one closes a connection's stalest if there would be over eight, or over 100,000 rows in all. That many rows of DATES, with the longest names, took 15 MB for each connection. That many of MENTIONS, with the longest names and sentences, took 40 MB.
 
 ## The code
 - **main, talk, protocol, session:** the listener, one connection, its requests, and carrying them out.
 - **state, stories, revisions, witnesses:** what's saved, the rules for changing it, and the check of its days.
 - **names, calendar, statements, refusal:** the words that writers send and get back.
 - **world, catalog:** turn stories into limits. **limits, network, sweep, gaps:** solve those.
-- **queries, possibilities, lifetimes, impact, cursors:** the answers.
-- **timelines, privacy, proofs/:** what statements mean, the proofs about drafts, and lemmas. None of it runs.
+- **queries, possibilities, lifetimes, impact, mentions, cursors:** the answers.
+- **timelines, privacy, proofs/:** what statements mean, the proofs about drafts and mentions, and lemmas. None of it runs.
 - model.tests, facts.tests and slips.tests are the models that main.tests runs against the server.
-- test/full_world.py, test/idle_cursors.py and slow/many_stories.sh run the built server at full size. test/heavy_drafts.py, test/many_links.py and test/revised_world.py limit the time that hard drafts and revisions take.
+- test/full_world.py, test/idle_cursors.py and slow/many_stories.sh run the built server at full size. test/heavy_drafts.py, test/many_links.py, test/revised_world.py and test/many_mentions.py limit the time that hard drafts, revisions and MENTIONS take.

@@ -17,7 +17,9 @@ pub const options: listener.Options = listener.Options {
   request_read_timeout: 30s,
   shutdown_timeout: 4s,
   files_per_connection: 0,
-  memory_per_connection: 16 << 20,  // Cursors with all the rows that they may have take about this.
+  // Cursors with all the rows that they may have take about this. It takes MENTIONS of nothing but
+  // very long sentences to need more, and allowing for that would let far fewer writers connect.
+  memory_per_connection: 16 << 20,
 }
 
 pub fn handle_connection(edit connection: listener.Connection, tokens: config.Tokens) {
