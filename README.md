@@ -133,29 +133,30 @@ A *timeline* gives every event a day. src/timelines.stet says when a statement i
 - **Orders (3).** ORDER finds just the orders that some timeline has, and calls one certain exactly when it's the only one.
 - **Dates (4).** An event's range has every day that it's on in some timeline, and no other. So does the gap between two events. That includes open ends.
 - **Who could be alive (5).** ALIVE finds just the characters who are alive at the scene in some timeline, and says "certainly" of just those who are in all of them.
-- **What a question is about (3 to 5).** The world that's built for a draft has all of the accepted stories, that draft and nothing else, except that a revision takes the place of its accepted version.
+- **What a question is about (3 to 5).** With a draft open, the answers above come from all of the accepted stories, that draft and nothing else. A revision takes the place of its accepted version.
 - **What's removed (11).** Once a revision is submitted it's the accepted story, and once a story is withdrawn there's none of that name. So the dates, orders and lifetimes above owe nothing to what was removed.
 - **What mentions a story (12).** MENTIONS is refused only if there's no accepted story of that name. Each row quotes a saved statement outside that story that uses a name in it, with the right writer, story, number and word `accepted` or `draft`. Every such statement of the accepted stories and of the asker's drafts has a row.
-- **Changes (6).** An accepted story changes only by its own writer's successful SUBMIT or WITHDRAW of it, and a story is accepted just as it was drafted. A withdrawn story becomes its writer's draft just as it was, unless it has a revision, which is left as it is. STATE keeps a draft's lines, has each statement under the number that it returns, and adds only the sentences that it's given, with their words. RETRACT removes only its line. A new draft is empty, a new revision is a copy of its story, and reopening either leaves it as it was. No command changes any draft but the one that it's about.
+- **Changes to accepted stories (6).** An accepted story changes only by its own writer's successful SUBMIT or WITHDRAW of it, and a story is accepted just as it was drafted. A withdrawn story becomes its writer's draft just as it was, unless it has a revision, which is left as it is.
+- **Changes to drafts (6).** STATE keeps a draft's lines, and adds only the sentences that it's given, in their own words. Each is in the draft under the number that STATE returns. RETRACT removes only its line. A new draft is empty, a new revision is a copy of its story, and reopening either leaves it as it was. No command changes any draft but the one that it's about.
 - **Privacy (7).** No command edits, removes or submits another writer's draft, and a draft never changes hands. What's in it makes no difference to any answer or refusal that others get, or to what their commands save. Its name isn't secret, since OPEN says that it's taken. Whether a story has a revision at all makes no difference to others either.
 - **Slips (8).** Once a connection has had a slip, only `SUBMIT anyway` gets a draft or a revision accepted on it, until its next OPEN or REVISE. Telling which lines are slips, and which say `SUBMIT anyway`, OPEN or REVISE, is only tested.
-- **Cursors (9).** A list's first page begins it, each FETCH of an open cursor goes on from where its last page ended, and only the page with the last row says that there are no more. Starting, fetching or closing one cursor changes no other that stays open. A connection never has more than eight, and unless there's just one, their lists have at most 100,000 rows in all. Which ones are closed to make room is only tested.
+- **Cursors (9).** A list's first page begins it, each FETCH of an open cursor goes on from where its last page ended, and only the page with the last row says that there are no more. Starting, fetching or closing one cursor changes no other that stays open. A connection never has more than eight, and unless there's just one, their lists have at most 100,000 rows in all. That a cursor stays open until it has to close is only tested.
 
-**Checked on every call:** that a refusal's statements can't all be true (2). The solver's loop of limits goes through a check that's proved right, and if it failed, the connection would end with no answer and nothing saved. From there it's proved that each citation quotes a line of the stories, and that no timeline makes all of those lines true. That takes each period and character to be what it's declared as, whether or not the declaration is cited.
+**Checked on every call:** that a refusal's statements can't all be true (2). Each contradiction that's found goes through a check that's proved right. If it failed, the connection would end with no answer and nothing saved. From there it's proved that each citation quotes a line of the stories, and that no timeline makes all of those lines true. That takes each period and character to be what it's declared as, whether or not the declaration is cited.
 
-When a draft moves much of the world, an unproved search proposes the days that the answers start from. They're checked against every limit in the same way, so rules 1 and 3 to 5 then rest on that check.
+When a draft moves much of the world, an unproved search proposes the timeline that the answers start from. It's checked against every statement in the same way, so rules 1 and 3 to 5 then rest on that check.
 
-**Checked at every change,** before anything is saved: the days that are kept with the accepted stories make all of their statements true, and all that those mention is declared in one of them (10). That check shares no code with the solver or its limits, and is proved to pass only stories that can all be true and lack no declaration. The rules that an accepted story stays its writer's, that it's accepted as it was drafted and that a draft never changes hands are checked there too.
+**Checked at every change,** before anything is saved: the accepted stories can all be true (1), and all that they mention is declared in one of them (10). The check uses a timeline that's saved with them, and shares no code with the solver. It's proved never to pass stories that break either rule. The rules that an accepted story stays its writer's, that it's accepted as it was drafted and that a draft never changes hands are checked there too.
 
 **Where the proofs stop:**
-- They begin with statements that have been read, and end with answers and citations that haven't been written as replies. They don't cover which events DATES lists, or the order of rows.
+- They don't cover reading a sentence or writing a reply, and that includes turning dates into days and back. Nor do they cover which events DATES lists, or the order of rows.
 - That each command hands the open draft and the events that it names to the proved code is only tested.
-- They don't say that a valid request is accepted, that STATE refuses a contradiction before SUBMIT does, or that a call ends without a panic.
+- They don't say that a valid request is accepted, that STATE refuses a contradiction before SUBMIT does, or that a command ends soon, or without a panic.
 - They take the store's word for its tables, and say nothing of the disk.
-- The proofs of privacy, and of who changes a story, cover `queries.answer` and the seven changes that src/privacy.stet lists. They trust sign-in and the session to pass the real writer and to send only those results, and say nothing of timing.
+- The proofs of privacy, and of who changes a story, cover every question, and OPEN, REVISE, STATE, RETRACT, SUBMIT, DISCARD and WITHDRAW. They trust sign-in and the session to pass the real writer and to send only those results, and say nothing of timing.
 
 **Only tested:**
-- Whose stories a draft would constrain (5), against both models below, and against comparing every gap. For a revision, it's against the first model and every gap.
+- Whose stories a draft or a revision would constrain (5), in the sessions below, and against a slow search that compares every gap. Drafts are tried in the worlds of four days too.
 - That MENTIONS has an `accepted` row just when WITHDRAW replies `ERR in-use` (13), at each WITHDRAW in the sessions below. They also check the order of its rows, and that a statement has only one.
 - Finding the statement that `ERR in-use` or `ERR missing` cites, and the order of those refusals. If a use were missed, the check before a save would still keep rule 10.
 - Whole sessions of two writers on the running server, against a model that predicts each reply or checks its citations and examples. It has every form of sentence, open ends, RETRACT, REVISE, WITHDRAW, MENTIONS, drafts that have been overtaken or mention what's gone, and a power failure. So it covers reading sentences, writing replies, and accepting what's valid.
