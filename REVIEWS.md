@@ -32,3 +32,33 @@ README.md or NOTES.md allows each of these. Each was tried, and could hurt a wri
 - A stranger, a wrong token, a second server on one folder, and 300 races of a SUBMIT against a WITHDRAW or a revision. Just one side won each race.
 - 25 kills during writes, which lost no confirmed story. A journal that's cut short after a clean stop is refused, with exit code 4. If it's cut short by hand after a kill, the server logs that and starts with what's left.
 - The largest lists: 98,000 dates, about 100,000 mentions, a CONFLICT of 49,000 statements, and a cursor whose story is withdrawn.
+
+## 2027-01-07, again, at 7357f1d
+One more bug was found, also of speed, and less serious than the one above. That one is still there, and took 136 s. No wrong answer, panic or lost change was found.
+
+### Bug: CONSTRAINS takes over four minutes for a long draft among long stories
+**Input.** Accept these 49 stories, which have 49,000 statements. K runs from 0 to 23. Within a story, I runs from 0 to 999, and J from 0 to 998.
+- `war`: `event siege`, and then `event bJ`
+- `castK`: `character cI`
+- `rollK`: `war/siege during castK/cI`
+
+Then send `OPEN d`, one STATE of the 999 sentences `war/bJ at most 2 years after war/siege`, and `CONSTRAINS`.
+
+**The right answer** is one row, such as `war ann gap war/siege war/b0`, in well under a minute. README.md does warn of such a draft, but of 5 to 30 s, and 100 s at the worst. And the answer doesn't need minutes: with the same characters in stories of 50 statements (K up to 479, I up to 49), the same draft gets the same row in 17 s.
+
+**What it did.** It gave that row after 253 s in one run, and 283 s in another. WHEN took 20 ms there. With just the first 99 sentences it took 24 s, against 1.7 s among the short stories.
+
+### For the owner to decide
+README.md or NOTES.md allows each of these. Each was tried, and could hurt a writer.
+- **Rewording a statement can remove it.** `k#3` was `a before b`. After `REVISE k`, `STATE b after a` got `OK 3`, since it means the same. `RETRACT 3` and a plain SUBMIT then left the accepted story with neither wording. Only the number shows that STATE added nothing.
+- **OPEN resumes a forgotten revision without saying that it's one.** After `REVISE j`, `RETRACT 2` and `LEAVE`, `SHOW j` still has statement 2. But `OPEN j` gets `OK resumed`, and the next SUBMIT replaces the accepted story with one that lacks it.
+- **A draft can be slower than the 1.3 s a command that README.md gives.** The world had 1,400 reigns in a row, each with a scene `a` and a later scene `b` during it, and after them a family tree of 20,000 characters. A draft put `b` at least 2 years after `a` in the last 1,000 reigns. Each WHEN or STATE then took over 2 s, even `STATE event x`, which held up another writer's OPEN for 2 s. The slowest STATE in a world of that kind took 7.5 s, with three servers running at once.
+
+### What was tried
+- CONSTRAINS for 48,300 random drafts and revisions, in 1,932 worlds of 10 to 50 stories and up to 388 events, against a model that compares every gap. All the lists and examples agreed, and so did 9,386 refusals for a contradiction.
+- The time of about 1,700 long drafts that move much of a full world, and of commands in a chain of 10,000 stories. In the chain, CONSTRAINS took 3.7 s and the others at most 20 ms.
+- 19,500 revisions from four connections at once, through rewrites of the journal and 16 stops by SIGTERM or SIGKILL. None that was confirmed was lost, and neither memory nor the folder kept growing.
+- A write that really fails, and a data folder that's reached by a link, or replaced or removed while in use. Each change that couldn't be saved got `ERR down nothing was saved`, and writes worked again once there was room.
+- Data that the build of 0524f01 had saved, before there were revisions. It gave the same answers, and its story could be revised and withdrawn.
+- 20,000 random lists, FETCHes and CLOSEs on the built server, against a model of both limits on cursors, with lists of 100, 101 and 50,000 rows.
+- Whole sessions sent at once and then half closed, HELP's reply sent back as commands, a no-break space, a lone CR, a trailing semicolon, and empty, repeated or badly formed WRITERS.
