@@ -1068,6 +1068,36 @@ test "a line that's refused while the draft is gone is a slip, if the draft come
   })
 }
 
+const not_discarded =
+  "ERR incomplete a line was refused, so check the draft with SHOW and then write DISCARD anyway"
+
+test "a misspelled OPEN doesn't get the previous draft discarded, until its writer insists" {
+  with_server(() => {
+    expect send("ann", "OPEN b\nSTATE event x\nOPN c\nDISCARD")
+      == "OK new\nOK 1\nERR syntax there is no such command, and HELP lists them\n{not_discarded}"
+    expect send("ann", "DISCARD") == not_discarded
+    expect send("ann", "SHOW") == listing(["b#1 event x"])
+
+    expect send("ann", "discard ANYWAY") == "OK" and send("ann", "DRAFTS") == listing([])
+    for request in ["DISCARD", "DISCARD anyway"] {
+      expect send("ann", request) == "ERR no-draft you have no draft open"
+    }
+  })
+}
+
+test "a slip holds up DISCARD only on its own connection, until the draft is opened again or gone" {
+  with_server(() => {
+    expect send("ann", "OPEN c\nSTATE event X").starts_with("OK new\nERR syntax ")
+    expect send("ann", "OPEN c\nWHEN nobody\nDISCARD")
+      == "OK resumed\nERR missing there is no event c/nobody\nOK"
+
+    expect send("ann", "OPEN e\nOPN f").starts_with("OK new\nERR syntax ")
+    sign_in("laptop", "ann")
+    expect send("laptop", "OPEN e\nDISCARD") == "OK resumed\nOK"
+    expect send("ann", "DISCARD") == "ERR no-draft you have no draft open"
+  })
+}
+
 test "a plain SUBMIT is refused just when there has been a slip, however the lines arrive" {
   set_time_limit(120s)
   var seen = Set<Text>()
