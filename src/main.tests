@@ -1098,7 +1098,7 @@ test "a slip holds up DISCARD only on its own connection, until the draft is ope
   })
 }
 
-test "a plain SUBMIT is refused just when there has been a slip, however the lines arrive" {
+test "a plain SUBMIT or DISCARD is refused just when there was a slip, however the lines arrive" {
   set_time_limit(120s)
   var seen = Set<Text>()
   for seed in 0..40 {
@@ -1312,6 +1312,7 @@ test "two writers' random sessions get the replies that the model expects, acros
     "STATE conflicts",
     "SUBMIT conflicts",
     "SUBMIT follows a slip",
+    "DISCARD follows a slip",
     "a question conflicts",
     "RETRACT mends a draft",
     "STATE names a hidden event",

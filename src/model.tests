@@ -68,11 +68,7 @@ pub fn Model.take_turn(edit self, writer: Str, send: fn(Str) -> Text) {
     80..=85 | 100..=111 => @retract(name, send)
     86..=93 => @submit(writer, name, send)
     94..=98 => @open(writer, send)
-    else => {
-      expect send("DISCARD") == "OK"
-      _ = @drafts.swap_remove(name)
-      _ = @open_drafts.swap_remove(writer)
-    }
+    else => @discard(writer, name, send)
   }
 }
 
@@ -291,6 +287,20 @@ fn Model.submit(edit self, writer: Str, name: Str, send: fn(Str) -> Text) {
   } else {
     @check_conflict("SUBMIT", reply, lines)
   }
+}
+
+fn Model.discard(edit self, writer: Str, name: Str, send: fn(Str) -> Text) {
+  var reply = send("DISCARD")
+  if @slipped.has(name) {
+    expect reply.starts_with("ERR incomplete ")
+    expect send("SHOW") == listing(@drafts[name].lines.map(line => line.citation()))
+    @seen.add("DISCARD follows a slip")
+    reply = send("DISCARD anyway")
+  }
+
+  expect reply == "OK"
+  _ = @drafts.swap_remove(name)
+  _ = @open_drafts.swap_remove(writer)
 }
 
 // ## Questions

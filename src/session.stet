@@ -40,12 +40,7 @@ pub fn Session.respond(edit self, request: Request) -> Text {
       fail Refusal.incomplete
     }
     :submit | :submit_anyway => @submit()
-    :discard => {
-      name = @draft_name()
-      database.change(rules.no_caller(), (state, _) => state.discard(@writer, name))
-      @open_draft = none
-      "OK"
-    }
+    :discard => @discard()
     :withdraw(name) => {
       database.change(rules.no_caller(), (state, _) => state.withdraw(@writer, name))
       "OK withdrawn"
@@ -91,6 +86,13 @@ fn Session.submit(edit self) -> Text {
   was_revision = database.change(rules.no_caller(), (state, _) => state.submit(@writer, name))
   @open_draft = none
   if was_revision { "OK revised" } else { "OK accepted" }
+}
+
+fn Session.discard(edit self) -> Text {
+  name = @draft_name()
+  database.change(rules.no_caller(), (state, _) => state.discard(@writer, name))
+  @open_draft = none
+  "OK"
 }
 
 // A query reads the saved state at one moment, and other writers are served while it runs.

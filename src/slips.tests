@@ -1,5 +1,5 @@
-// Makes up a careless writer's lines, and judges each SUBMIT among them by the replies that came
-// before it. main.tests sends them to the real server.
+// Makes up a careless writer's lines, and judges each SUBMIT and DISCARD among them by the replies
+// that came before it. main.tests sends them to the real server.
 import random
 import ./facts { pick }
 
@@ -29,7 +29,7 @@ const arguments: List<Text> = [
 
 // Drafts are named after `at`, so that one is often opened again, and there's soon a new one.
 pub fn random_line(edit rng: random.Rng, at: Int) -> Text {
-  line = match rng.below(100) {
+  line = match rng.below(115) {
     0..=19 => "open s{at / 8}"
     20..=34 => "state event x; x after 2200"
     35..=54 => "submit"
@@ -37,6 +37,8 @@ pub fn random_line(edit rng: random.Rng, at: Int) -> Text {
     58..=61 => ""
     62..=64 => "revise s{rng.below(at / 8 + 1)}"
     65..=84 => "{pick(edit rng, harmless)} {pick(edit rng, arguments)}"
+    85..=97 => "discard"
+    98..=99 => "discard anyway"
     else => "{pick(edit rng, others)} {pick(edit rng, arguments)}"
   }
 
@@ -46,7 +48,7 @@ pub fn random_line(edit rng: random.Rng, at: Int) -> Text {
 }
 
 // `replies` has the first line of each reply. Returns what it saw, so that a test can tell what it
-// has covered: each command that was refused, if that alone decided a plain SUBMIT.
+// has covered: each plain SUBMIT or DISCARD that one refusal decided, and the command refused.
 pub fn judge(lines: [Text], replies: [Str]) -> Set<Text> {
   expect replies.size == lines.size
   var is_open = false, refused = List<Text>(), seen = Set<Text>()
@@ -55,17 +57,22 @@ pub fn judge(lines: [Text], replies: [Str]) -> Set<Text> {
     (request, reply) = (line.lower_ascii().words().list().join(" "), replies[at])
     (command, argument) = request.cut(' ')
     has_slip = refused.any(it => it != "" and not harmless.has(it))
-    if request == "submit" or request == "submit anyway" {
+    if command is "submit" | "discard" and (argument is none or argument == "anyway") {
       if not is_open {
         expect reply.starts_with("ERR no-draft ")
-      } else if has_slip and request == "submit" {
-        expect reply.starts_with("ERR incomplete ") and reply.contains("SUBMIT anyway")
+      } else if has_slip and argument is none {
+        expect reply.starts_with("ERR incomplete ")
+          and reply.contains("{command.upper_ascii()} anyway")
+      } else if command == "discard" {
+        expect reply == "OK"
       } else {
         success = if accepted.has(opened) { "OK revised" } else { "OK accepted" }
         expect reply == success or reply.starts_with("ERR empty ")
       }
 
-      if is_open and request == "submit" and refused.size == 1 { seen.add(refused[0]) }
+      if is_open and argument is none and refused.size == 1 {
+        seen.add("{command} after {refused[0]}")
+      }
     } else {
       expect reply is not ("OK accepted" | "OK revised")
         and not reply.starts_with("ERR incomplete ")
@@ -88,7 +95,8 @@ pub fn judge(lines: [Text], replies: [Str]) -> Set<Text> {
   seen
 }
 
-// A refused OPEN or REVISE leaves no draft to submit.
+// A refused OPEN or REVISE leaves no draft to submit or discard.
 pub fn all_there_is_to_see() -> Set<Text> {
-  Set.of<Text>(harmless + others.filter(it => it != "open" and it != "revise") + [""])
+  refused = harmless + others.filter(it => it != "open" and it != "revise") + [""]
+  Set.of<Text>(refused.flat_map(it => ["submit after {it}", "discard after {it}"]))
 }

@@ -26,8 +26,12 @@ pub fn handle_connection(edit connection: listener.Connection, tokens: config.To
   // A plain SUBMIT never accepts a draft after a slip.
   claim before Session.submit(_) { last protocol.parse returned :submit_anyway or has_no_slip() }
 
-  // No story is accepted, and no refusal is worded, in a way that the claim above wouldn't see.
+  // No draft is discarded after a slip.
+  claim before Session.discard(_) { has_no_slip() }
+
+  // No draft goes, and no refusal is worded, in a way that the claims above wouldn't see.
   claim never uses State.submit except [Session.submit]
+  claim never uses State.discard except [Session.discard]
   claim never uses Refusal.reply except [Session.refuse]
 
   writer = sign_in(edit connection, tokens) else return
