@@ -11,7 +11,7 @@
 5. The lists of who could be alive, and of whose stories I'd constrain, miss nobody and name nobody wrongly.
 6. What the server has confirmed is never lost. An accepted story changes only by its own writer's SUBMIT or WITHDRAW, wholly or not at all, even through a crash.
 7. Nobody else can read, change or submit my draft, or tell that my revision exists.
-8. A plain SUBMIT never accepts a draft after a slip, however the lines are timed or grouped. README.md says what a slip is.
+8. After a slip, a plain SUBMIT never accepts a draft and a plain DISCARD never deletes one, however the lines are timed or grouped. README.md says what a slip is.
 9. A cursor that stays open gives every row of its list once, in order.
 10. All that the accepted stories mention is declared in one of them, however commands are timed.
 11. Once a revision or a withdrawal is confirmed, nothing that it removed affects any new answer about the accepted stories.
@@ -44,8 +44,8 @@
 - A declaration can't be retracted while another statement uses it. An empty draft can't be submitted.
 - A refusal cites one contradiction, though there may be more.
 - A story that's accepted can contradict someone's draft. Until they retract enough of it, STATE, SUBMIT and each question about dates reply with the contradiction.
-- A refused OPEN or REVISE, a SUBMIT that succeeds and a DISCARD each leave no draft open. WITHDRAW doesn't change which draft is open.
-- After a slip, a plain SUBMIT replies `ERR no-draft` if the draft is gone, and otherwise `ERR incomplete`, before any other refusal. Every other command behind a slip is carried out as usual.
+- A refused OPEN or REVISE leaves no draft open, and so does a SUBMIT or DISCARD that succeeds. WITHDRAW doesn't change which draft is open.
+- After a slip, a plain SUBMIT or DISCARD replies `ERR no-draft` if the draft is gone, and otherwise `ERR incomplete`, before any other refusal. Every other command behind a slip is carried out as usual.
 - A slip belongs to its connection, and isn't saved. Only that connection's next OPEN or REVISE clears it, even of the same draft. A line that's refused while another connection has removed the open draft is a slip too, in case the draft is started again.
 - A connection knows its open draft by name. If another connection submits or discards it, changes and questions about dates reply `ERR no-draft`, until LEAVE, OPEN or REVISE, or until the writer has a draft of that name again.
 - SHOW can name any of the writer's drafts, but DATES only the open one. For a revision that isn't open, both use the accepted version.

@@ -97,7 +97,8 @@ A name is up to 48 of `a-z`, `0-9` and `-`, and starts with a letter. It belongs
 | `REVISE story` | Starts or resumes a revision of your accepted story. It counts as an OPEN. |
 | `WITHDRAW story` | Makes your accepted story a draft again, or leaves its revision as that draft. |
 | `STATE sentence[; sentence...]` | Adds all of them or none, and replies with their numbers. |
-| `RETRACT number`, `DISCARD` | Removes a statement, or the whole draft. |
+| `RETRACT number` | Removes a statement. |
+| `DISCARD [anyway]` | Removes the whole draft or revision. After a slip, it needs `anyway`. |
 | `SUBMIT [anyway]` | Accepts the draft or revision, if it still fits. After a slip, it needs `anyway`. |
 | `WHEN event` | `earliest latest` |
 | `DATES [story\|*]` | `event earliest latest`, for each event that the draft or a story declares or mentions, or for all. |
@@ -115,7 +116,7 @@ Questions are about the accepted stories together with your open draft, if there
 - `CONFLICT n`, and then n statements that can't all be true.
 - `ERR word explanation`. The word is `syntax`, `login`, `no-draft`, `missing`, `taken`, `accepted`, `not-yours`, `in-use`, `incomplete`, `empty`, `full`, `busy` or `down`.
 
-A *slip* is a line that's refused while a draft is open, including one that's no command. A blank line isn't a slip, and nor is a refused SUBMIT, FETCH, CLOSE, HELP or question (WHEN to SHOW above). From a slip until the connection's next OPEN or REVISE, a plain `SUBMIT` replies `ERR incomplete`, saves nothing and leaves the draft open. So a story that's sent all at once isn't accepted with a line missing.
+A *slip* is a line that's refused while a draft is open, including one that's no command. A blank line isn't a slip, and nor is a refused SUBMIT, FETCH, CLOSE, HELP or question (WHEN to SHOW above). From a slip until the connection's next OPEN or REVISE, a plain `SUBMIT` or `DISCARD` replies `ERR incomplete`, changes nothing and leaves the draft open. So a story that's sent all at once isn't accepted with a line missing, and a misspelled OPEN doesn't get the previous draft deleted.
 
 NOTES.md has the finer rules.
 
@@ -139,7 +140,7 @@ A *timeline* gives every event a day. src/timelines.stet says when a statement i
 - **Changes to accepted stories (6).** An accepted story changes only by its own writer's successful SUBMIT or WITHDRAW of it, and a story is accepted just as it was drafted. A withdrawn story becomes its writer's draft just as it was, unless it has a revision, which is left as it is.
 - **Changes to drafts (6).** STATE keeps a draft's lines, and adds only the sentences that it's given, in their own words. Each is in the draft under the number that STATE returns. RETRACT removes only its line. A new draft is empty, a new revision is a copy of its story, and reopening either leaves it as it was. No command changes any draft but the one that it's about.
 - **Privacy (7).** No command edits, removes or submits another writer's draft, and a draft never changes hands. What's in it makes no difference to any answer or refusal that others get, or to what their commands save. Its name isn't secret, since OPEN says that it's taken. Whether a story has a revision at all makes no difference to others either.
-- **Slips (8).** Once a connection has had a slip, only `SUBMIT anyway` gets a draft or a revision accepted on it, until its next OPEN or REVISE. Telling which lines are slips, and which say `SUBMIT anyway`, OPEN or REVISE, is only tested.
+- **Slips (8).** Once a connection has had a slip, only `SUBMIT anyway` gets a draft or a revision accepted on it, and only `DISCARD anyway` gets one discarded, until its next OPEN or REVISE. Telling which lines are slips, and which say `anyway`, OPEN or REVISE, is only tested.
 - **Cursors (9).** A list's first page begins it, each FETCH of an open cursor goes on from where its last page ended, and only the page with the last row says that there are no more. Starting, fetching or closing one cursor changes no other that stays open. A connection never has more than eight, and unless there's just one, their lists have at most 100,000 rows in all. That a cursor stays open until it has to close is only tested.
 
 **Checked on every call:** that a refusal's statements can't all be true (2). Each contradiction that's found goes through a check that's proved right. If it failed, the connection would end with no answer and nothing saved. From there it's proved that each citation quotes a line of the stories, and that no timeline makes all of those lines true. That takes each period and character to be what it's declared as, whether or not the declaration is cited.
@@ -160,7 +161,7 @@ When a draft moves much of the world, an unproved search proposes the timeline t
 - That MENTIONS has an `accepted` row just when WITHDRAW replies `ERR in-use` (13), at each WITHDRAW in the sessions below. They also check the order of its rows, and that a statement has only one.
 - Finding the statement that `ERR in-use` or `ERR missing` cites, and the order of those refusals. If a use were missed, the check before a save would still keep rule 10.
 - Whole sessions of two writers on the running server, against a model that predicts each reply or checks its citations and examples. It has every form of sentence, open ends, RETRACT, REVISE, WITHDRAW, MENTIONS, drafts that have been overtaken or mention what's gone, and a power failure. So it covers reading sentences, writing replies, and accepting what's valid.
-- Which lines are slips (8), and that SUBMIT replies `ERR incomplete` just when there has been one, in random sessions that arrive whole or in pieces.
+- Which lines are slips (8), and that SUBMIT and DISCARD reply `ERR incomplete` just when there has been one, in random sessions that arrive whole or in pieces.
 - That cursors are closed only when they must be, and stalest first, against a model with lists at and around the limit.
 - Refusals and answers in worlds of four days, against a model that tries every assignment.
 - That a writer who aims each command at another's draft gets the same replies, whether it's empty or has up to 1,000 statements, and whether or not a story has a revision.

@@ -105,7 +105,7 @@ test "HELP lists the commands, and sentences that can be read" {
     help = send("ann", "HELP")
     expect help.contains("\nORDER event event\n") and help.contains("\nSUBMIT [anyway]\n")
     expect help.contains("\nREVISE story\n") and help.contains("\nWITHDRAW story\n")
-    expect help.contains("\nMENTIONS story\n")
+    expect help.contains("\nMENTIONS story\n") and help.contains("\nDISCARD [anyway]\n")
     examples = help.lines().filter(line => line.starts_with("STATE ") and not line.has('['))
     expect examples.size == 14
 
@@ -247,7 +247,7 @@ test "a connection can't reach a draft whose name has passed to another writer" 
 
     for request in [
       "SUBMIT", "STATE event b", "RETRACT 1", "DISCARD", "SUBMIT", "SUBMIT anyway", "DATES *",
-      "WHEN secret", "CONSTRAINS",
+      "WHEN secret", "CONSTRAINS", "DISCARD anyway",
     ] {
       expect send("ann", request) == "ERR no-draft you have no draft open"
     }
@@ -270,7 +270,10 @@ fn prying() -> List<Text> {
   }
 
   changes.extend(["STATE exile/spy lives 3 years", "WITHDRAW exile"])
-  everything = questions + changes + questions + ["SUBMIT", "SUBMIT anyway", "DISCARD", "LEAVE"]
+  everything = questions
+    + changes
+    + questions
+    + ["SUBMIT", "SUBMIT anyway", "DISCARD", "DISCARD anyway", "LEAVE"]
   everything
     + ["OPEN exile"]
     + everything
@@ -723,7 +726,8 @@ fn try_to_drop_ada(ann: Str, bo: Str) {
 
   expect send(ann, "STATE character ada") == "OK 8"
   expect send(ann, "DATES").starts_with("ROWS 3 END\n")
-  expect send(ann, "DISCARD") == "OK" and shown_numbers(ann, "founding") == "1 2 4 6 7"
+  expect send(ann, "DISCARD") == not_discarded
+  expect send(ann, "DISCARD anyway") == "OK" and shown_numbers(ann, "founding") == "1 2 4 6 7"
 }
 
 fn withdraw_the_wake(ann: Str, bo: Str) {
@@ -1031,7 +1035,7 @@ test "a refused RETRACT or DISCARD is a slip" {
     expect send("ann", "SUBMIT") == incomplete
 
     write_draft("ann", "kept", "event x")
-    expect send("ann", "DISCARD kept") == "ERR syntax write DISCARD"
+    expect send("ann", "DISCARD kept") == "ERR syntax write DISCARD [anyway]"
     expect send("ann", "SUBMIT") == incomplete
   })
 }

@@ -57,7 +57,7 @@ fn carry_out(edit state: State, writer: Str, name: Name, request: Request) -> Re
     :state(sentences) => return :stated(state.add(writer, name, sentences))
     :retract(number) => state.retract(writer, name, number)
     :submit | :submit_anyway => return :submitted(state.submit(writer, name))
-    :discard => state.discard(writer, name)
+    :discard | :discard_anyway => state.discard(writer, name)
     :withdraw(_) => state.withdraw(writer, name)
     :leave | :query(_) | :fetch(_, _) | :close(_) | :help | :quit => {}
   }

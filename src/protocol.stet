@@ -26,6 +26,7 @@ pub type Request =
   | submit
   | submit_anyway
   | discard
+  | discard_anyway
   | withdraw(Name)
   | leave
   | query(Query)
@@ -41,7 +42,7 @@ table Command | arguments: Str            | can_slip: Bool {
   state       | "sentence[; sentence...]" | true
   retract     | "number"                  | true
   submit      | "[anyway]"                | false
-  discard     | ""                        | true
+  discard     | "[anyway]"                | true
   withdraw    | "story"                   | true
   leave       | ""                        | true
   stories     | ""                        | false
@@ -80,8 +81,9 @@ pub fn parse(line: [u8], open_draft: Name?) -> Request {
       :state(statements.parse_all(arguments.join(" "), open_draft else fail Refusal.no_draft))
     (:retract, [word]) if number(word) is some(line_number) => :retract(line_number)
     (:submit, []) => :submit
-    (:submit, [word]) if word.equals_no_case_ascii("anyway") => :submit_anyway
+    (:submit, [word]) if is_anyway(word) => :submit_anyway
     (:discard, []) => :discard
+    (:discard, [word]) if is_anyway(word) => :discard_anyway
     (:withdraw, [story]) => :withdraw(name(story))
     (:leave, []) => :leave
     (:stories, []) => :query(:stories)
@@ -113,6 +115,8 @@ pub fn can_slip(line: [u8]) -> Bool {
   command = Command.from_name(first.lower_ascii()) else return true
   command.can_slip
 }
+
+fn is_anyway(word: Str) -> Bool { word.equals_no_case_ascii("anyway") }
 
 fn number(word: Str) -> Int? { calendar.number_between(word, 1, Int.max_value()) }
 

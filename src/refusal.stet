@@ -14,7 +14,7 @@ pub type Refusal =
   | already_accepted(Name)
   | not_accepted(Name)
   | not_yours(Name)
-  | incomplete
+  | after_slip(command: Text)
   | empty_draft
   | declared_twice(Text)
   | no_story(Name)
@@ -44,8 +44,8 @@ pub fn Refusal.reply(self) -> Text {
       "ERR accepted {name} has been accepted, and only its writer can REVISE it"
     :not_accepted(name) => "ERR missing there is no accepted story {name}"
     :not_yours(name) => "ERR not-yours {name} is another writer's story"
-    :incomplete =>
-      "ERR incomplete a line was refused, so check the draft with SHOW and then write SUBMIT anyway"
+    :after_slip(command) => "ERR incomplete a line was refused, "
+      + "so check the draft with SHOW and then write {command} anyway"
     :empty_draft => "ERR empty the draft has no statements"
     :declared_twice(name) => "ERR taken {name} is already declared as something else"
     :no_story(name) => "ERR missing there is no story {name}"

@@ -34,13 +34,13 @@ pub fn Session.respond(edit self, request: Request) -> Text {
       database.change(rules.no_caller(), (state, _) => state.retract(@writer, name, number))
       "OK"
     }
-    :submit if @has_slip => {
+    :submit | :discard if @has_slip => {
       // Another connection may have submitted or discarded the draft, and that's reported first.
       if not database.state().draft_names(@writer).has(@draft_name()) { fail Refusal.no_draft }
-      fail Refusal.incomplete
+      fail Refusal.after_slip(if request is :submit { "SUBMIT" } else { "DISCARD" })
     }
     :submit | :submit_anyway => @submit()
-    :discard => @discard()
+    :discard | :discard_anyway => @discard()
     :withdraw(name) => {
       database.change(rules.no_caller(), (state, _) => state.withdraw(@writer, name))
       "OK withdrawn"

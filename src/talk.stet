@@ -23,11 +23,11 @@ pub const options: listener.Options = listener.Options {
 }
 
 pub fn handle_connection(edit connection: listener.Connection, tokens: config.Tokens) {
-  // A plain SUBMIT never accepts a draft after a slip.
+  // After a slip, a plain SUBMIT never accepts a draft, and a plain DISCARD never deletes one.
   claim before Session.submit(_) { last protocol.parse returned :submit_anyway or has_no_slip() }
-
-  // No draft is discarded after a slip.
-  claim before Session.discard(_) { has_no_slip() }
+  claim before Session.discard(_) {
+    last protocol.parse returned :discard_anyway or has_no_slip()
+  }
 
   // No draft goes, and no refusal is worded, in a way that the claims above wouldn't see.
   claim never uses State.submit except [Session.submit]

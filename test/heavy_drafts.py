@@ -81,7 +81,7 @@ def slowdown(client, sentences, least_days):
 
     # A second try keeps a pause of the machine from counting.
     took = max(min(client.seconds(*command) for _ in range(2)) for command in commands)
-    client.ok("DISCARD")
+    client.ok("DISCARD anyway")
     return took / usual
 
 
