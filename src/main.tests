@@ -227,6 +227,17 @@ test "several sentences in one STATE are added together or not at all" {
   })
 }
 
+test "each wording has its own number, and sending them again adds nothing, even after a restart" {
+  request = "STATE period p; p lasts 1 week; p lasts 7 days; w/p lasts 7 days"
+  with_server(() => {
+    expect send("ann", "OPEN w\n{request}") == "OK new\nOK 1 2 3 4"
+    (ann, _) = restart("again")
+    expect send(ann, "OPEN w\n{request}") == "OK resumed\nOK 1 2 3 4"
+    expect shown_numbers(ann, "w") == "1 2 3 4"
+    expect send(ann, "RETRACT 2\nRETRACT 3\nORDER p.start p.end") == "OK\nOK\nOK certain before 7 7"
+  })
+}
+
 test "after an OPEN that's refused, statements don't go to the previous draft" {
   with_server(() => {
     write_draft("bo", "siege", "event a")
@@ -520,6 +531,17 @@ test "a revision stands in for its story only where it's open, until it's submit
     expect send("ann", "OPEN other") == "OK new" and send("ann", questions) == before
     expect send("ann", "OPEN founding\nSUBMIT") == "OK resumed\nOK revised"
     expect send("bo", questions) == after and send("ann", "DRAFTS") == listing(["other"])
+  })
+}
+
+test "a statement that's reworded stays in the story, in its new words" {
+  with_server(() => {
+    publish("ann", "r", "event a; event b; a before b")
+    expect send("ann", "REVISE r\nSTATE a   before b") == "OK new\nOK 3"
+    expect send("ann", "STATE b after a; b after a") == "OK 4 4"
+    expect send("ann", "RETRACT 3\nSUBMIT") == "OK\nOK revised"
+    expect send("ann", "SHOW r") == listing(["r#1 event a", "r#2 event b", "r#4 b after a"])
+    expect send("ann", "ORDER r/a r/b") == "OK certain before 1 open"
   })
 }
 
