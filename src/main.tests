@@ -1336,6 +1336,7 @@ test "two writers' random sessions get the replies that the model expects, acros
   // The sessions have to reach each of these, or the test says less than it seems to.
   expect seen == Set.of<Text>([
     "STATE conflicts",
+    "STATE rewords",
     "SUBMIT conflicts",
     "SUBMIT follows a slip",
     "DISCARD follows a slip",

@@ -194,10 +194,12 @@ fn Model.state(edit self, name: Str, send: fn(Str) -> Text) {
     // A name in the draft may be written with or without its story.
     if @rng.below(2) == 0 { fact.text = fact.text.replace("{name}/", "") }
     texts.push(fact.text)
-    same = draft.lines.find_where(
-      it => it.fact.bounds == fact.bounds and it.fact.declared == fact.declared
-    )
+    same = draft.lines.find_where(it => it.fact.text == fact.text)
     if same is none {
+      if draft.lines.any(it => Fact { ..it.fact, text: fact.text } == fact) {
+        @seen.add("STATE rewords")
+      }
+
       draft.last_number += 1
       draft.lines.push(Line { story: name, number: draft.last_number, fact })
     }

@@ -18,8 +18,8 @@ pub data Story {
 
 pub fn Line.citation(self, story: Name) -> Text { "{story}#{@number} {@text}" }
 
-pub spec fn Story.says(self, number: Int, statement: Statement) -> Bool {
-  any line in @lines { line.number == number and line.statement == statement }
+pub spec fn Story.says(self, number: Int, sentence: Sentence) -> Bool {
+  any line in @lines { line.number == number and line.records(sentence) }
 }
 
 // It has the earlier story's lines, and under each of the numbers, the sentence that goes with it.
@@ -28,7 +28,7 @@ pub spec fn Story.extends(self, earlier: Story, sentences: [Sentence], numbers: 
   @writer == earlier.writer
     and earlier.lines.is_prefix_of(@lines)
     and numbers.size == sentences.size
-    and every at, sentence in sentences { @says(numbers[at], sentence.statement) }
+    and every at, sentence in sentences { @says(numbers[at], sentence) }
     and earlier.last_number <= @last_number
     and every at in earlier.lines.size..@lines.size {
       earlier.last_number < @lines[at].number <= @last_number
