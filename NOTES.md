@@ -17,6 +17,7 @@
 11. Once a revision or a withdrawal is confirmed, nothing that it removed affects any new answer about the accepted stories.
 12. MENTIONS changes nothing that's saved, and each row quotes a statement just as it stands when I ask.
 13. My story's MENTIONS has an `accepted` row exactly when WITHDRAW would reply `ERR in-use`.
+14. Each number that STATE gives me holds my sentence in my own words.
 
 ## Other rules
 - There's no editor. A writer submits their own draft, and the server accepts it if it fits, even when it constrains someone else's story.
@@ -39,7 +40,7 @@
 - Lengths can't be in months, since those differ. "At most 3 days before" includes the same day, and never means after.
 - Commands can be in any case. Sentences, names and the writers' names in WRITERS are in lower case.
 - A draft reserves its name, so other writers can tell that the name is in use. For a revision, they get `ERR accepted`, as they would without it.
-- Stating what the draft already says adds nothing, and replies with the existing number. So a STATE can be sent again after a lost reply.
+- Stating a sentence that the draft already has in the same words, spacing aside, adds nothing, and replies with the existing number. So a STATE can be sent again after a lost reply. Other words get a new number and count toward the quotas, even if they mean the same.
 - A statement's number is never reused, unless only a discarded revision had it. A refused statement is cited by the number that it would have had.
 - A declaration can't be retracted while another statement uses it. An empty draft can't be submitted.
 - A refusal cites one contradiction, though there may be more.

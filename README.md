@@ -138,7 +138,7 @@ A *timeline* gives every event a day. src/timelines.stet says when a statement i
 - **What's removed (11).** Once a revision is submitted it's the accepted story, and once a story is withdrawn there's none of that name. So the dates, orders and lifetimes above owe nothing to what was removed.
 - **What mentions a story (12).** MENTIONS is refused only if there's no accepted story of that name. Each row quotes a saved statement outside that story that uses a name in it, with the right writer, story, number and word `accepted` or `draft`. Every such statement of the accepted stories and of the asker's drafts has a row.
 - **Changes to accepted stories (6).** An accepted story changes only by its own writer's successful SUBMIT or WITHDRAW of it, and a story is accepted just as it was drafted. A withdrawn story becomes its writer's draft just as it was, unless it has a revision, which is left as it is.
-- **Changes to drafts (6).** STATE keeps a draft's lines, and adds only the sentences that it's given, in their own words. Each is in the draft under the number that STATE returns. RETRACT removes only its line. A new draft is empty, a new revision is a copy of its story, and reopening either leaves it as it was. No command changes any draft but the one that it's about.
+- **Changes to drafts (6, 14).** STATE keeps a draft's lines, and adds only the sentences that it's given. Each is in the draft in its own words, under the number that STATE returns. RETRACT removes only its line. A new draft is empty, a new revision is a copy of its story, and reopening either leaves it as it was. No command changes any draft but the one that it's about.
 - **Privacy (7).** No command edits, removes or submits another writer's draft, and a draft never changes hands. What's in it makes no difference to any answer or refusal that others get, or to what their commands save. Its name isn't secret, since OPEN says that it's taken. Whether a story has a revision at all makes no difference to others either.
 - **Slips (8).** Once a connection has had a slip, only `SUBMIT anyway` gets a draft or a revision accepted on it, and only `DISCARD anyway` gets one discarded, until its next OPEN or REVISE. Telling which lines are slips, and which say `anyway`, OPEN or REVISE, is only tested.
 - **Cursors (9).** A list's first page begins it, each FETCH of an open cursor goes on from where its last page ended, and only the page with the last row says that there are no more. Starting, fetching or closing one cursor changes no other that stays open. A connection never has more than eight, and unless there's just one, their lists have at most 100,000 rows in all. That a cursor stays open until it has to close is only tested.

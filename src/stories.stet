@@ -49,10 +49,13 @@ pub spec fn Story.omits(self, earlier: Story, number: Int) -> Bool {
     }
 }
 
-// Returns the statement's number. If the story already says the same thing, it's left as it is.
+// Returns the sentence's number. If the story already has it in the same words, it's left as it is.
 pub fn Story.add(edit self, sentence: Sentence) -> Int {
   Sentence { text, statement } = sentence
-  if @lines.first_where(line => line.statement == statement) is some(same) { return same.number }
+  if @lines.first_where(line => line.text == text and line.statement == statement) is some(same) {
+    return same.number
+  }
+
   if @lines.size >= max_statements {
     fail Refusal.full("a story may have {max_statements} statements")
   }

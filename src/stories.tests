@@ -4,8 +4,8 @@ fn declaration(name: Name) -> Sentence {
   Sentence { text: "event {name}", statement: :declare(:event, name) }
 }
 
-test "saying the same thing again adds nothing, and a retracted number isn't used again" {
-  var draft = story("s", "event a; event b; a before b; s/b after a")
+test "saying the same words again adds nothing, and a retracted number isn't used again" {
+  var draft = story("s", "event a; event b; a before b; a  before b")
   expect draft.lines.map(line => line.number) == [1, 2, 3]
 
   draft.retract("s", 3)
