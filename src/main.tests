@@ -555,6 +555,48 @@ test "a revision outlasts its story's withdrawal, as an ordinary draft" {
   })
 }
 
+fn would_lose(story: Str, citation: Str) -> Text {
+  "ERR incomplete write WITHDRAW {story} anyway to lose what its revision has retracted, "
+    + "starting with {citation}"
+}
+
+test "WITHDRAW doesn't lose what a forgotten revision has retracted, until its writer insists" {
+  with_server(() => {
+    publish("ann", "k", "event a; a in 2200; a after 2100")
+    expect send("ann", "REVISE k\nRETRACT 3\nRETRACT 2\nLEAVE") == "OK new\nOK\nOK\nOK"
+    expect send("ann", "WITHDRAW k") == would_lose("k", "k#2 a in 2200")
+    expect send("ann", "STORIES") == listing(["k 3 ann"])
+
+    publish("bo", "lean", "event x; x after k/a")
+    for request in ["WITHDRAW k", "WITHDRAW k anyway"] {
+      expect send("bo", request) == "ERR not-yours k is another writer's story"
+      expect send("ann", request) == "ERR in-use it is needed by lean#2 x after k/a"
+    }
+
+    expect send("bo", "WITHDRAW lean") == "OK withdrawn"
+    expect send("ann", "WITHDRAW k anyway") == "OK withdrawn"
+    expect send("ann", "SHOW k") == listing(["k#1 event a"])
+  })
+}
+
+test "a retracted statement holds up WITHDRAW even once it's stated again, and that's a slip" {
+  with_server(() => {
+    publish("ann", "k", "event a; a in 2200")
+    expect send("ann", "REVISE k\nRETRACT 2\nSTATE a in 2200") == "OK new\nOK\nOK 3"
+    expect send("ann", "WITHDRAW k") == would_lose("k", "k#2 a in 2200")
+    expect send("ann", "DISCARD") == not_discarded
+  })
+}
+
+test "a revision that has retracted only its own statement doesn't hold up WITHDRAW" {
+  with_server(() => {
+    publish("ann", "anyway", "event a")
+    expect send("ann", "REVISE anyway\nSTATE a in 2200; a before 2300") == "OK new\nOK 2 3"
+    expect send("ann", "RETRACT 3\nWITHDRAW anyway") == "OK\nOK withdrawn"
+    expect send("ann", "SHOW") == listing(["anyway#1 event a", "anyway#2 a in 2200"])
+  })
+}
+
 test "a revision can't retract what another story mentions, and is told that first" {
   with_server(() => {
     publish("ann", "old", "event a; event b; a before b")
