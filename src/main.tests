@@ -1408,6 +1408,8 @@ test "two writers' random sessions get the replies that the model expects, acros
     "WITHDRAW makes a draft",
     "WITHDRAW leaves a revision",
     "WITHDRAW gets in-use",
+    "WITHDRAW gets incomplete",
+    "WITHDRAW anyway loses a line",
     "RETRACT gets in-use",
     "STATE gets in-use",
     "SUBMIT gets in-use",

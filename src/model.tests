@@ -164,7 +164,8 @@ fn Model.revise(edit self, writer: Str, send: fn(Str) -> Text) {
 fn Model.withdraw(edit self, writer: Str, send: fn(Str) -> Text) {
   name = @random_name()
   is_leaned_on = send("MENTIONS {name}").lines()[1..].any(row => row.words().get(1) == "accepted")
-  reply = send("WITHDRAW {name}")
+  is_plain = @rng.below(4) > 0
+  reply = send(if is_plain { "WITHDRAW {name}" } else { "WITHDRAW {name} anyway" })
   if reply != "OK withdrawn" and @open_drafts.get(writer) is some(open) { @slipped.add(open) }
   tale = @own_story(writer, name, reply) else return
   expect is_leaned_on == reply.starts_with("ERR in-use ")
@@ -173,6 +174,17 @@ fn Model.withdraw(edit self, writer: Str, send: fn(Str) -> Text) {
     expect cites_one_of(reply, "in-use", users)
     @seen.add("WITHDRAW gets in-use")
     return
+  }
+
+  kept = (@drafts.get(name) else tale).lines.map(line => line.number)
+  retracted = tale.lines.filter(line => not kept.has(line.number))
+  if retracted.min_by(line => line.number) is some(lowest) {
+    @seen.add(if is_plain { "WITHDRAW gets incomplete" } else { "WITHDRAW anyway loses a line" })
+    if is_plain {
+      expect cites_one_of(reply, "incomplete", [lowest])
+      expect reply.contains("WITHDRAW {name} anyway")
+      return
+    }
   }
 
   expect reply == "OK withdrawn"

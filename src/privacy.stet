@@ -108,6 +108,25 @@ pub fn only_its_writer_changes_a_story(
   proof_only(may_change or identical(state.accepted.row(watched), some(story)))
 }
 
+// Only SUBMIT loses an accepted statement. After any other request, it's still in the story, or in
+// the draft that the story has become.
+pub fn no_accepted_line_is_lost(
+  edit state: State,
+  writer: Str,
+  name: Name,
+  request: Request,
+  watched: Name,
+) -> ProofOnly<Bool> fails nothing {
+  claim result
+
+  story = state.accepted.get(watched) else return proof_only(true)
+  if request is :submit | :submit_anyway { return proof_only(true) }
+
+  _ = reply_to(edit state, writer, name, request)
+  kept = state.accepted.get(watched) else state.drafts.get(watched) else return proof_only(false)
+  proof_only(kept.writer == story.writer and every line in story.lines { kept.lines.has(line) })
+}
+
 // What's in someone else's draft makes no difference to a change's reply, or to anything else that
 // it saves. Only the draft's name gets out, since it's taken. A revision's name is taken anyway, so
 // there it makes no difference whether it exists.
