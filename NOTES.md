@@ -18,12 +18,14 @@
 12. MENTIONS changes nothing that's saved, and each row quotes a statement just as it stands when I ask.
 13. My story's MENTIONS has an `accepted` row exactly when WITHDRAW would reply `ERR in-use`.
 14. Each number that STATE gives me holds my sentence in my own words.
+15. A plain WITHDRAW that succeeds leaves me a draft with every statement that the accepted story had.
 
 ## Other rules
 - There's no editor. A writer submits their own draft, and the server accepts it if it fits, even when it constrains someone else's story.
 - A revision is a draft that has the name of its writer's accepted story. It stands in for that story only on a connection that has it open.
-- REVISE and WITHDRAW reply `ERR missing` or `ERR not-yours` before any other refusal, unless the name is badly formed. WITHDRAW then replies `ERR in-use` before `ERR full`.
+- REVISE and WITHDRAW reply `ERR missing` or `ERR not-yours` before any other refusal, unless the name is badly formed. WITHDRAW then replies `ERR in-use` before `ERR full` or `ERR incomplete`.
 - A withdrawn story is its writer's draft again, unless it has a revision, which is then that draft.
+- A plain WITHDRAW is held up by an accepted statement that the revision has retracted, even if it has been stated again, and cites the lowest-numbered one. Like any refused WITHDRAW, that's a slip.
 - What another accepted story mentions can't go, even if both stories have one writer, and can't become another kind of thing. WITHDRAW or RETRACT cites that story's statement, in preference to one of the draft's own.
 - If a story that's accepted later mentions what a revision has dropped, then STATE, SUBMIT and questions about dates reply `ERR in-use`, until one STATE declares all of it again, as the same kind.
 - Drafts never hold up a revision or a withdrawal. While a draft mentions what's gone, STATE, SUBMIT and questions about dates reply `ERR missing`, citing the statement. Whatever is accepted later under that name brings it back, if it's of a kind that the statement can use.

@@ -61,7 +61,7 @@ Lines after `>` are the writer's.
     > SUBMIT
     OK revised
 
-A *revision* is a private draft that starts as a copy of your accepted story. While it's open, your commands use it in place of that story, apart from STORIES. Everyone else sees the accepted version until you submit it. WITHDRAW takes a story out altogether.
+A *revision* is a private draft that starts as a copy of your accepted story. While it's open, your commands use it in place of that story, apart from STORIES. Everyone else sees the accepted version until you submit it. WITHDRAW takes a story out altogether. If that would lose a statement that your revision has retracted, it replies `ERR incomplete` and cites the statement, until you add `anyway`.
 
 Neither can remove an event, a period or a character that another accepted story mentions, and `ERR in-use` cites the statement that does. Drafts hold up nothing. One that mentions what's gone gets `ERR missing`, citing the statement, until that's retracted or the thing is back.
 
@@ -95,7 +95,7 @@ A name is up to 48 of `a-z`, `0-9` and `-`, and starts with a letter. It belongs
 | `LOGIN token` | Has to be the first line. |
 | `OPEN story`, `LEAVE` | Starts or resumes a draft, or sets it aside. Drafts are saved, and private. |
 | `REVISE story` | Starts or resumes a revision of your accepted story. It counts as an OPEN. |
-| `WITHDRAW story` | Makes your accepted story a draft again, or leaves its revision as that draft. |
+| `WITHDRAW story [anyway]` | Makes your accepted story a draft again, or leaves its revision as that draft. If that has retracted an accepted statement, it needs `anyway`. |
 | `STATE sentence[; sentence...]` | Adds all of them or none, and replies with their numbers. |
 | `RETRACT number` | Removes a statement. |
 | `DISCARD [anyway]` | Removes the whole draft or revision. After a slip, it needs `anyway`. |
@@ -138,6 +138,7 @@ A *timeline* gives every event a day. src/timelines.stet says when a statement i
 - **What's removed (11).** Once a revision is submitted it's the accepted story, and once a story is withdrawn there's none of that name. So the dates, orders and lifetimes above owe nothing to what was removed.
 - **What mentions a story (12).** MENTIONS is refused only if there's no accepted story of that name. Each row quotes a saved statement outside that story that uses a name in it, with the right writer, story, number and word `accepted` or `draft`. Every such statement of the accepted stories and of the asker's drafts has a row.
 - **Changes to accepted stories (6).** An accepted story changes only by its own writer's successful SUBMIT or WITHDRAW of it, and a story is accepted just as it was drafted. A withdrawn story becomes its writer's draft just as it was, unless it has a revision, which is left as it is.
+- **Accepted words (15).** Only SUBMIT or `WITHDRAW story anyway` can lose an accepted statement. After any other command it's still in the story, or in the draft that a plain WITHDRAW has left its writer. Telling the two forms of WITHDRAW apart is only tested.
 - **Changes to drafts (6, 14).** STATE keeps a draft's lines, and adds only the sentences that it's given. Each is in the draft in its own words, under the number that STATE returns. RETRACT removes only its line. A new draft is empty, a new revision is a copy of its story, and reopening either leaves it as it was. No command changes any draft but the one that it's about.
 - **Privacy (7).** No command edits, removes or submits another writer's draft, and a draft never changes hands. What's in it makes no difference to any answer or refusal that others get, or to what their commands save. Its name isn't secret, since OPEN says that it's taken. Whether a story has a revision at all makes no difference to others either.
 - **Slips (8).** Once a connection has had a slip, only `SUBMIT anyway` gets a draft or a revision accepted on it, and only `DISCARD anyway` gets one discarded, until its next OPEN or REVISE. Telling which lines are slips, and which say `anyway`, OPEN or REVISE, is only tested.
@@ -159,7 +160,7 @@ When a draft moves much of the world, an unproved search proposes the timeline t
 **Only tested:**
 - Whose stories a draft or a revision would constrain (5), in the sessions below, and against a slow search that compares every gap. Drafts are tried in the worlds of four days too.
 - That MENTIONS has an `accepted` row just when WITHDRAW replies `ERR in-use` (13), at each WITHDRAW in the sessions below. They also check the order of its rows, and that a statement has only one.
-- Finding the statement that `ERR in-use` or `ERR missing` cites, and the order of those refusals. If a use were missed, the check before a save would still keep rule 10.
+- Finding the statement that `ERR in-use`, `ERR missing` or WITHDRAW's `ERR incomplete` cites, and the order of those refusals. If a use were missed, the check before a save would still keep rule 10.
 - Whole sessions of two writers on the running server, against a model that predicts each reply or checks its citations and examples. It has every form of sentence, open ends, RETRACT, REVISE, WITHDRAW, MENTIONS, drafts that have been overtaken or mention what's gone, and a power failure. So it covers reading sentences, writing replies, and accepting what's valid.
 - Which lines are slips (8), and that SUBMIT and DISCARD reply `ERR incomplete` just when there has been one, in random sessions that arrive whole or in pieces.
 - That cursors are closed only when they must be, and stalest first, against a model with lists at and around the limit.

@@ -104,7 +104,7 @@ test "HELP lists the commands, and sentences that can be read" {
   with_server(() => {
     help = send("ann", "HELP")
     expect help.contains("\nORDER event event\n") and help.contains("\nSUBMIT [anyway]\n")
-    expect help.contains("\nREVISE story\n") and help.contains("\nWITHDRAW story\n")
+    expect help.contains("\nREVISE story\n") and help.contains("\nWITHDRAW story [anyway]\n")
     expect help.contains("\nMENTIONS story\n") and help.contains("\nDISCARD [anyway]\n")
     examples = help.lines().filter(line => line.starts_with("STATE ") and not line.has('['))
     expect examples.size == 14
@@ -280,7 +280,7 @@ fn prying() -> List<Text> {
     }
   }
 
-  changes.extend(["STATE exile/spy lives 3 years", "WITHDRAW exile"])
+  changes.extend(["STATE exile/spy lives 3 years", "WITHDRAW exile", "WITHDRAW exile anyway"])
   everything = questions
     + changes
     + questions
@@ -594,6 +594,19 @@ test "a revision that has retracted only its own statement doesn't hold up WITHD
     expect send("ann", "REVISE anyway\nSTATE a in 2200; a before 2300") == "OK new\nOK 2 3"
     expect send("ann", "RETRACT 3\nWITHDRAW anyway") == "OK\nOK withdrawn"
     expect send("ann", "SHOW") == listing(["anyway#1 event a", "anyway#2 a in 2200"])
+  })
+}
+
+test "a RETRACT that races a plain WITHDRAW either holds it up, or changes the draft that it leaves" {
+  with_server(() => {
+    publish("ann", "k", "event a; a in 2200")
+    sign_in("laptop", "ann")
+    expect send("laptop", "REVISE k") == "OK new"
+    requests = [("ann", "WITHDRAW k"), ("laptop", "RETRACT 2")]
+    replies = simulate(only: [], () => tasks.map(requests, it => send(it.0, it.1)))
+    stories = send("ann", "STORIES")
+    expect (replies == [would_lose("k", "k#2 a in 2200"), "OK"] and stories == listing(["k 2 ann"]))
+      or (replies == ["OK withdrawn", "OK"] and stories == listing([]))
   })
 }
 

@@ -58,7 +58,7 @@ fn carry_out(edit state: State, writer: Str, name: Name, request: Request) -> Re
     :retract(number) => state.retract(writer, name, number)
     :submit | :submit_anyway => return :submitted(state.submit(writer, name))
     :discard | :discard_anyway => state.discard(writer, name)
-    :withdraw(_) => state.withdraw(writer, name)
+    :withdraw(_, may_lose_lines) => state.withdraw(writer, name, may_lose_lines)
     :leave | :query(_) | :fetch(_, _) | :close(_) | :help | :quit => {}
   }
 
@@ -103,13 +103,13 @@ pub fn only_its_writer_changes_a_story(
   reply = reply_to(edit state, writer, name, request)
   may_change = story.writer == writer
     and name == watched
-    and request is :submit | :submit_anyway | :withdraw(_)
+    and request is :submit | :submit_anyway | :withdraw(_, _)
     and reply is :replied(_)
   proof_only(may_change or identical(state.accepted.row(watched), some(story)))
 }
 
-// Only SUBMIT loses an accepted statement. After any other request, it's still in the story, or in
-// the draft that the story has become.
+// Only SUBMIT or WITHDRAW anyway loses an accepted statement. After any other request, it's still
+// in the story, or in the draft that the story has become.
 pub fn no_accepted_line_is_lost(
   edit state: State,
   writer: Str,
@@ -120,7 +120,7 @@ pub fn no_accepted_line_is_lost(
   claim result
 
   story = state.accepted.get(watched) else return proof_only(true)
-  if request is :submit | :submit_anyway { return proof_only(true) }
+  if request is :submit | :submit_anyway | :withdraw(_, true) { return proof_only(true) }
 
   _ = reply_to(edit state, writer, name, request)
   kept = state.accepted.get(watched) else state.drafts.get(watched) else return proof_only(false)

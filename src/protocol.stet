@@ -27,7 +27,7 @@ pub type Request =
   | submit_anyway
   | discard
   | discard_anyway
-  | withdraw(Name)
+  | withdraw(story: Name, may_lose_lines: Bool)
   | leave
   | query(Query)
   | fetch(cursor: Int, size: PageSize)
@@ -43,7 +43,7 @@ table Command | arguments: Str            | can_slip: Bool {
   retract     | "number"                  | true
   submit      | "[anyway]"                | false
   discard     | "[anyway]"                | true
-  withdraw    | "story"                   | true
+  withdraw    | "story [anyway]"          | true
   leave       | ""                        | true
   stories     | ""                        | false
   drafts      | ""                        | false
@@ -84,7 +84,8 @@ pub fn parse(line: [u8], open_draft: Name?) -> Request {
     (:submit, [word]) if is_anyway(word) => :submit_anyway
     (:discard, []) => :discard
     (:discard, [word]) if is_anyway(word) => :discard_anyway
-    (:withdraw, [story]) => :withdraw(name(story))
+    (:withdraw, [story]) => :withdraw(name(story), may_lose_lines: false)
+    (:withdraw, [story, word]) if is_anyway(word) => :withdraw(name(story), may_lose_lines: true)
     (:leave, []) => :leave
     (:stories, []) => :query(:stories)
     (:drafts, []) => :query(:drafts)

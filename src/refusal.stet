@@ -15,6 +15,7 @@ pub type Refusal =
   | not_accepted(Name)
   | not_yours(Name)
   | after_slip(command: Text)
+  | would_lose(story: Name, citation: Text)
   | empty_draft
   | declared_twice(Text)
   | no_story(Name)
@@ -46,6 +47,8 @@ pub fn Refusal.reply(self) -> Text {
     :not_yours(name) => "ERR not-yours {name} is another writer's story"
     :after_slip(command) => "ERR incomplete a line was refused, "
       + "so check the draft with SHOW and then write {command} anyway"
+    :would_lose(story, citation) => "ERR incomplete write WITHDRAW {story} anyway "
+      + "to lose what its revision has retracted, starting with {citation}"
     :empty_draft => "ERR empty the draft has no statements"
     :declared_twice(name) => "ERR taken {name} is already declared as something else"
     :no_story(name) => "ERR missing there is no story {name}"

@@ -1,5 +1,6 @@
 // What it takes to replace or remove an accepted story, when the others may rest on it.
 import ./names { Kind, Name }
+import ./refusal { Refusal }
 import ./stories { Line, Story }
 import ./world { Entry }
 
@@ -22,6 +23,14 @@ pub fn dropped(accepted: Story, revision: Story) -> List<(Kind, Name)> {
 pub fn check_can_retract(others: [Entry], name: Name, accepted: Story, line: Line) {
   :declare(kind, declared) = line.statement else return
   check_can_go(others, name, accepted.declarations().filter(it => it == (kind, declared)))
+}
+
+// Fails if the revision lacks a line of the accepted version. Those are in order of number, so it
+// cites the lowest. A sentence that's stated again is a different line, since it has a new number.
+pub fn check_none_retracted(name: Name, accepted: Story, revision: Story) {
+  if accepted.lines.first_where(line => not revision.lines.has(line)) is some(retracted) {
+    fail Refusal.would_lose(name, retracted.citation(name))
+  }
 }
 
 // Where the solver should start a revision's events. Each keeps its accepted day, which fits every

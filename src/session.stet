@@ -41,8 +41,11 @@ pub fn Session.respond(edit self, request: Request) -> Text {
     }
     :submit | :submit_anyway => @submit()
     :discard | :discard_anyway => @discard()
-    :withdraw(name) => {
-      database.change(rules.no_caller(), (state, _) => state.withdraw(@writer, name))
+    :withdraw(name, may_lose_lines) => {
+      database.change(rules.no_caller(), (state, _) => {
+        state.withdraw(@writer, name, may_lose_lines)
+      })
+
       "OK withdrawn"
     }
     :leave => {

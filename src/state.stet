@@ -349,7 +349,7 @@ pub fn State.discard(edit self, writer: Str, name: Name) {
 }
 
 // The other stories' witnesses still hold, since they have fewer statements to satisfy.
-pub fn State.withdraw(edit self, writer: Str, name: Name) {
+pub fn State.withdraw(edit self, writer: Str, name: Name, may_lose_lines: Bool = false) {
   claim @keeps_other_drafts(old self, name)
   claim if succeeds {
     (old @accepted).row(name) is some(story)
@@ -359,7 +359,11 @@ pub fn State.withdraw(edit self, writer: Str, name: Name) {
 
   story = @own_story(writer, name)
   revisions.check_can_go(@accepted_entries(left_out: name), name, story.declarations())
-  _ = @start_draft(name, story)
+  has_revision = not @start_draft(name, story)
+  if has_revision and not may_lose_lines {
+    revisions.check_none_retracted(name, story, @draft(writer, name))
+  }
+
   @accepted.remove(name)
   @witnesses.remove(name)
 }
