@@ -1,7 +1,9 @@
 """What the scripts share. PROGRAM is the built server, and PORT a free port."""
 import os
 import socket
+import statistics
 import subprocess
+import tempfile
 import time
 
 MONTHS = [31, 28, 31, 30, 31, 30, 31, 31, 30, 31, 30, 31]
@@ -65,6 +67,29 @@ def timed(label, work):
     result = work()
     print(f"{time.monotonic() - began:8.3f} s  {label}", flush=True)
     return result
+
+
+def constrains_within(max_slowdown, label, stories, requests):
+    """Returns the rows of CONSTRAINS, on a new server that has had these stories and requests.
+
+    It may take only so many times as long as a WHEN does there, which holds on a slow machine too.
+    """
+    server = start_server(tempfile.mkdtemp(dir="."))
+    try:
+        client = Client("ann")
+        for name, sentences in stories:
+            client.publish(name, sentences)
+        for request in requests:
+            client.ok(request)
+
+        question = f"WHEN {client.ok('DATES')[0][0]}"
+        usual = statistics.median(client.seconds(question, ["OK"]) for _ in range(9))
+        print(f"{max_slowdown * usual:8.3f} s  allowed for {label}", flush=True)
+        client.socket.settimeout(max_slowdown * usual)
+        return [" ".join(row) for row in timed("taken", lambda: client.ok("CONSTRAINS"))]
+    finally:
+        server.kill()
+        server.wait()
 
 
 def day_of(date):
