@@ -10,6 +10,7 @@
 //   accepted event at which it last leaves the draft, which is called its crossing here.
 // - It has to be tighter than every old chain, such as those through events that have already been
 //   searched from, which are called landmarks.
+import ./doubts { Chains, Doubt }
 import ./limits { Limit }
 import ./network { Direction, Network }
 import ./world { World, epoch }
@@ -52,20 +53,7 @@ pub fn narrowings(
 
   for event in crossings {
     if findings.by_story.all(found => found is not none) { break }
-    crossing = graph.survey(event)
-    for story in 0..draft {
-      for first in shared[story] {
-        if not crossing.backward.narrows(first) { continue }
-        for second in shared[story] {
-          if findings.by_story[story] is not none or findings.is_surveyed[first] { break }
-          if not findings.is_in_doubt(first, second, crossing) { continue }
-
-          // Either end would settle it, but the one nearer the draft tends to be in more doubts.
-          end = if crossing.width(first) <= crossing.width(second) { first } else { second }
-          findings.record(end, graph.survey(end), users[end].filter(it => it != draft), shared)
-        }
-      }
-    }
+    findings.cross_at(event, graph, users, shared)
   }
 
   findings.by_story
@@ -128,25 +116,100 @@ pub fn Baseline.of(accepted: World, revised: World) -> Baseline {
 data Findings {
   by_story: List<Narrowing?>,
   is_surveyed: List<Bool>,
-  landmarks: List<Landmark>,  // The one that was found or useful most recently comes first.
+  // These are without the draft. The one that was useful most recently comes first.
+  landmarks: List<Chains>,
   max_landmarks: Size,
 }
 
-// How far each event can be before and after one event, without the draft.
-data Landmark { backward: List<Int?>, forward: List<Int?> }
+// Finds the stories with a gap that narrows by way of this crossing.
+fn Findings.cross_at(
+  edit self,
+  event: Size,
+  graph: Graph,
+  users: [List<Size>],
+  shared: [List<Size>],
+) {
+  backward = graph.reach(event, :backward)
+  var doubts = List<Doubt>()
+  for story, found in reverse @by_story {  // They're settled from the end of the list.
+    if found is not none { continue }
+    firsts = shared[story].filter(it => backward.narrows(it) and not @is_surveyed[it])
+    if not firsts.is_empty() { doubts.push(Doubt { story, firsts, seconds: [] }) }
+  }
+
+  if doubts.is_empty() { return }
+  crossing = Chains { backward: backward.drafted, forward: graph.with_draft(event, :forward) }
+  for edit doubt in doubts {
+    doubt.seconds =
+      shared[doubt.story].filter(it => crossing.forward[it] is not none and not @is_surveyed[it])
+    @trim(edit doubt, crossing)
+  }
+
+  while edit doubts.last() is some(doubt) {
+    (first, second) = @next_pair(edit doubt, crossing) else {
+      doubts.pop()
+      continue
+    }
+
+    // Either end would settle it, but the one nearer the draft tends to be in more doubts.
+    end = if width(crossing, first) <= width(crossing, second) { first } else { second }
+    survey = graph.survey(end)
+    @record(end, survey, users[end].filter(it => it < @by_story.size), shared)
+    @add_landmark(survey.landmark(), edit doubts, crossing)
+  }
+}
+
+// How loosely an event is tied to a crossing.
+fn width(crossing: Chains, event: Size) -> Int {
+  crossing.between(event, event) else Int.max_value()
+}
+
+fn Findings.trim(edit self, edit doubt: Doubt, crossing: Chains) {
+  for at in 0..@landmarks.size {
+    pairs = doubt.pair_count()
+    if pairs == 0 { return }
+    doubt.trim(@landmarks[at], crossing)
+    if doubt.pair_count() < pairs { @prefer(at) }
+  }
+}
+
+// Returns a pair of events that's still in doubt, and drops the firsts that it has passed.
+fn Findings.next_pair(edit self, edit doubt: Doubt, crossing: Chains) -> (Size, Size)? {
+  for at in 0..doubt.firsts.size {
+    first = doubt.firsts[at]
+    second = doubt.seconds.first_where(it => @is_in_doubt(first, it, crossing)) else continue
+    doubt.firsts.remove_range(0, at)
+    return (first, second)
+  }
+
+  none
+}
 
 // Whether the chain between two events through a crossing might be tighter than any old one.
-fn Findings.is_in_doubt(edit self, first: Size, second: Size, crossing: Survey) -> Bool {
+fn Findings.is_in_doubt(edit self, first: Size, second: Size, crossing: Chains) -> Bool {
   if first == second or @is_surveyed[first] or @is_surveyed[second] { return false }
-  chain =
-    total(crossing.backward.drafted[first], crossing.forward.drafted[second]) else return false
-  useful = @landmarks.find_where(it => {
-    total(it.backward[first], it.forward[second]) is some(known) and known <= chain
-  }) else return true
-
-  // It will probably serve for the story's next pair too.
-  if useful > 0 { @landmarks.insert(0, @landmarks.remove(useful)) }
+  @prefer(@landmarks.find_where(it => it.rules_out(crossing, first, second)) else return true)
   false
+}
+
+// A landmark that has just served will probably serve again.
+fn Findings.prefer(edit self, useful: Size) {
+  if useful > 0 { @landmarks.insert(0, @landmarks.remove(useful)) }
+}
+
+// It's tried on all of the doubts at once, since it may be gone before their turn comes.
+fn Findings.add_landmark(
+  edit self,
+  take landmark: Chains,
+  edit doubts: List<Doubt>,
+  crossing: Chains,
+) {
+  for edit doubt in doubts { doubt.trim(landmark, crossing) }
+  doubts.retain(it => @by_story[it.story] is none and it.pair_count() > 0)
+
+  // It goes in the middle, so that a run of new ones can't push out those that serve most often.
+  @landmarks.insert(min(@landmarks.size, @max_landmarks / 2), landmark)
+  @landmarks.truncate(@max_landmarks)
 }
 
 // `stories` are the accepted ones that use the event that was surveyed.
@@ -158,8 +221,6 @@ fn Findings.record(edit self, event: Size, survey: Survey, stories: [Size], shar
   }
 
   @is_surveyed[event] = true
-  @landmarks.insert(0, survey.landmark())
-  @landmarks.truncate(@max_landmarks)
 }
 
 // ## Searching with and without the draft
@@ -173,11 +234,16 @@ data Reach { accepted: List<Int?>, drafted: List<Int?> }
 
 data Survey { backward: Reach, forward: Reach }
 
+fn Graph.without_draft(self, source: Size, direction: Direction) -> List<Int?> {
+  @accepted.furthest(source, direction, @accepted_limits)
+}
+
+fn Graph.with_draft(self, source: Size, direction: Direction) -> List<Int?> {
+  @drafted.furthest(source, direction, @drafted.limits.size)
+}
+
 fn Graph.reach(self, source: Size, direction: Direction) -> Reach {
-  Reach {
-    accepted: @accepted.furthest(source, direction, @accepted_limits),
-    drafted: @drafted.furthest(source, direction, @drafted.limits.size),
-  }
+  Reach { accepted: @without_draft(source, direction), drafted: @with_draft(source, direction) }
 }
 
 fn Graph.survey(self, source: Size) -> Survey {
@@ -196,13 +262,6 @@ fn Survey.narrowed_date(self, events: [Size]) -> Narrowing? {
   Narrowing.dates(try events.first_where(event => @narrows(event)))
 }
 
-// How loosely an event is tied to the one that was surveyed.
-fn Survey.width(self, event: Size) -> Int {
-  total(@backward.drafted[event], @forward.drafted[event]) else Int.max_value()
+fn Survey.landmark(take self) -> Chains {
+  Chains { backward: @backward.accepted, forward: @forward.accepted }
 }
-
-fn Survey.landmark(self) -> Landmark {
-  Landmark { backward: @backward.accepted, forward: @forward.accepted }
-}
-
-fn total(first: Int?, second: Int?) -> Int? { (try first) + (try second) }

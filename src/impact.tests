@@ -140,6 +140,30 @@ fn loses_a_value(before: Gap, after: Gap) -> Bool {
     or (after.most else 100) < (before.most else 100)
 }
 
+// For each two events of `revised`, whether their gap loses a value. A new event has no row.
+fn every_loss(accepted: World, revised: World) -> List<List<Bool>> {
+  numbers = revised.catalog.event_names.map(name => accepted.catalog.event_names.find(name))
+  List.filled_by(numbers.size, a => {
+    before = accepted.network.gaps_from(numbers[a] else return List<Bool>())
+    after = revised.network.gaps_from(a)
+    List.filled_by(
+      numbers.size,
+      b => numbers[b] is some(it) and loses_a_value(before[it], after[b]),
+    )
+  })
+}
+
+fn expect_just(loses: [List<Bool>], revised: World, by_story: [Narrowing?]) {
+  for at, found in by_story {
+    own = revised.events_of(at)
+    match found {
+      some(:dates(event)) => expect own.has(event) and loses[epoch][event]
+      some(:gap(a, b)) => expect own.has(a) and own.has(b) and loses[a][b]
+      none => expect own.all(a => (own + [epoch]).all(b => not loses[a][b]))
+    }
+  }
+}
+
 test "for a revision too, the shortcuts find just what comparing every gap does" {
   set_time_limit(120s)
   max_landmarks: Size = each(0, 2, 32)
@@ -147,23 +171,56 @@ test "for a revision too, the shortcuts find just what comparing every gap does"
     var rng = random.new(-1 - seed)
     accepted = random_world(seed)
     revised = random_revision(edit rng, accepted)
-    numbers = revised.catalog.event_names.map(name => accepted.catalog.event_names.find(name))
-    loses = List.filled_by(numbers.size, a => {
-      before = accepted.network.gaps_from(numbers[a] else return List<Bool>())
-      after = revised.network.gaps_from(a)
-      List.filled_by(
-        numbers.size,
-        b => numbers[b] is some(it) and loses_a_value(before[it], after[b]),
-      )
+    found = narrowings(revised, Baseline.of(accepted, revised), max_landmarks)
+    expect_just(every_loss(accepted, revised), revised, found)
+  }
+}
+
+// The old are born before one of two wars, and the young after a peace. Other stories relate them,
+// so many chains of limits share a few events.
+fn crowded_stories(edit rng: random.Rng) -> List<Entry> {
+  var history = "event envoy; event treaty; event war0; event war1; event peace0; event peace1"
+  for at in 0..2 {
+    history += "; envoy after war{at}; treaty before peace{at}"
+    for war in 0..2 {
+      history += "; peace{at} {2 + rng.below(4)} to 20 days after war{war}"
+    }
+  }
+
+  var stories: List<(Name, Text)> = [("w", history)]
+  for k in 0..3 {
+    var elders = List<Text>(), youths = List<Text>(), kin = List<Text>()
+    for i in 0..4 {
+      elders.push("event c{i}; c{i} {rng.below(3)} to 30 days before w/war{rng.below(2)}")
+      youths.push("event c{i}; c{i} {rng.below(3)} to 30 days after w/peace{rng.below(2)}")
+      kin.push("young{k}/c{i} at least {rng.below(12)} days after old{k}/c{rng.below(4)}")
+    }
+
+    for (name, sentences) in [("old", elders), ("young", youths), ("kin", kin)] {
+      stories.push(("{name}{k}", sentences.join(";")))
+    }
+  }
+
+  rng.shuffle(edit stories)
+  stories.map(((name, text)) => Entry { name, story: story(name, text) })
+}
+
+test "in crowded worlds too, the shortcuts find just what comparing every gap does" {
+  set_time_limit(120s)
+  is_revision = each(false, true)
+  for seed in 0..300 {
+    var rng = random.new(seed)
+    others = crowded_stories(edit rng)
+    versions = List.filled_by(2, _ => {
+      sentence = "w/envoy at least {rng.below(8)} days before w/treaty"
+      World.of(others + [Entry { name: "d", story: story("d", sentence) }])
     })
 
-    for at, found in narrowings(revised, Baseline.of(accepted, revised), max_landmarks) {
-      own = revised.events_of(at)
-      match found {
-        some(:dates(event)) => expect own.has(event) and loses[epoch][event]
-        some(:gap(a, b)) => expect own.has(a) and own.has(b) and loses[a][b]
-        none => expect own.all(a => (own + [epoch]).all(b => not loses[a][b]))
-      }
+    (accepted, drafted) = (if is_revision { versions[0] } else { World.of(others) }, versions[1])
+    baseline = if is_revision { some(Baseline.of(accepted, drafted)) } else { none }
+    loses = every_loss(accepted, drafted)
+    for max_landmarks in [0, 2, 32] {
+      expect_just(loses, drafted, narrowings(drafted, baseline, max_landmarks))
     }
   }
 }
