@@ -3,6 +3,8 @@
 
 The draft puts every old character before every young one, which was true already.
 """
+import random
+
 from harness import constrains_within
 
 MAX_SLOWDOWN = 150
@@ -33,6 +35,42 @@ def check_a_full_world(label, world="world", is_dated=True, others=()):
     assert rows == [f"{world} ann {loss}"], rows
 
 
+def drawn_history(rng, eras):
+    """Each war leads up to the envoy, and the treaty to each peace, by way of some other events."""
+    steps = rng.choice([1, 2, 40])
+    sentences = [f"event {it}{at}" for it in ["envoy", "treaty"] for at in range(steps)]
+    for at in range(1, steps):
+        sentences += [f"envoy{at} before envoy{at - 1}", f"treaty{at} after treaty{at - 1}"]
+    for era in range(eras):
+        sentences += [f"event war{era}", f"war{era} before envoy{steps - 1}"]
+        sentences += [f"event peace{era}", f"peace{era} after treaty{steps - 1}"]
+        sentences += [f"peace{era} 5 to 9 years after war{other}" for other in range(eras)]
+    return sentences + rng.choice([[], ["war0 between 2200 and 2300"]])
+
+
+def check_a_drawn_world(seed):
+    rng = random.Random(seed)
+    world, eras = rng.choice(["annals", "lore", "world", "zodiac"]), rng.choice([1, 3, 20])
+    size, children = rng.choice([30, 150, 500]), rng.choice([0, 0, 1, 2, 10])
+
+    def birth_of(side, i):
+        order, hub = ("before", "war") if side == "old" else ("after", "peace")
+        if children and i > 0:
+            return f"{order} c{(i - 1) // children}.birth"
+        return f"{order} {world}/{hub}{rng.randrange(eras)}"
+
+    stories = [(world, drawn_history(rng, eras)), ("note", ["event x"])]
+    for k in range(3_000 // size):
+        stories += generations(k, size, birth_of)
+
+    opening = rng.choice(["OPEN d", "REVISE note"])
+    requests = [opening, f"STATE {world}/envoy0 before {world}/treaty0"]
+    rows = constrains_within(MAX_SLOWDOWN, f"world {seed}, {opening}", stories, requests)
+    assert [row.split()[0] for row in rows] == [world], rows
+
+
+for number in range(12):
+    check_a_drawn_world(number)
 check_a_full_world("a full world")
 check_a_full_world("another name", world="founding")
 check_a_full_world("no date", is_dated=False)

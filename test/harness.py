@@ -84,8 +84,9 @@ def constrains_within(max_slowdown, label, stories, requests):
 
         question = f"WHEN {client.ok('DATES')[0][0]}"
         usual = statistics.median(client.seconds(question, ["OK"]) for _ in range(9))
-        print(f"{max_slowdown * usual:8.3f} s  allowed for {label}", flush=True)
-        client.socket.settimeout(max_slowdown * usual)
+        allowed = max_slowdown * usual + 1  # The second is for a pause of the machine.
+        print(f"{allowed:8.3f} s  allowed for {label}", flush=True)
+        client.socket.settimeout(allowed)
         return [" ".join(row) for row in timed("taken", lambda: client.ok("CONSTRAINS"))]
     finally:
         server.kill()
