@@ -21,6 +21,8 @@ pub data Doubt { story: Size, firsts: List<Size>, seconds: List<Size> }
 
 pub fn Doubt.pair_count(self) -> Int { @firsts.size * @seconds.size }
 
+pub fn Doubt.event_count(self) -> Int { @firsts.size + @seconds.size }
+
 // Drops each event whose pairs the landmark rules out. There can be a million pairs, so it tries an
 // event only with the partner for which the landmark is furthest out of the way.
 pub fn Doubt.trim(edit self, landmark: Chains, crossing: Chains) {

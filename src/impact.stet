@@ -9,21 +9,27 @@
 // - The new chain passes through the draft. So it also narrows the gap from its first event to the
 //   accepted event at which it last leaves the draft, which is called its crossing here.
 // - It has to be tighter than every old chain, such as those through events that have already been
-//   searched from, which are called landmarks.
+//   searched from, which are called landmarks. The best are hubs, which many old chains share.
+import random
 import ./doubts { Chains, Doubt }
 import ./limits { Limit }
 import ./network { Direction, Network }
 import ./world { World, epoch }
 
+// A hub costs as much as a survey, which settles a pair. So it has to clear at least two.
+const min_events_cleared = 4
+
 // One example of what a story would lose.
 pub type Narrowing = dates(event: Size) | gap(first: Size, second: Size)
 
 // The draft is the last of the world's entries, and this returns an item for each of the others. A
-// revision needs a baseline. More landmarks would save some searches, and take more memory.
+// revision needs a baseline. More landmarks would save some searches, and take more memory. Most
+// questions need no hub, so the first waits for `alarms_per_hub` searches that find nothing.
 pub fn narrowings(
   combined: World,
   baseline: Baseline? = none,
   max_landmarks: Size = 32,
+  alarms_per_hub: Int = 16,
 ) -> List<Narrowing?> {
   draft = combined.entries.size - 1
   events = List.filled_by(combined.entries.size, at => combined.events_of(at))
@@ -49,6 +55,7 @@ pub fn narrowings(
     is_surveyed: List.filled(users.size, false),
     landmarks: [dates.landmark()],
     max_landmarks,
+    alarms_per_hub,
   }
 
   for event in crossings {
@@ -119,6 +126,9 @@ data Findings {
   // These are without the draft. The one that was useful most recently comes first.
   landmarks: List<Chains>,
   max_landmarks: Size,
+  false_alarms: Int = 0,  // The surveys since the last hub that found nothing for their story.
+  alarms_per_hub: Int,
+  rng: random.Rng = random.new(0),  // The same question always gets the same examples.
 }
 
 // Finds the stories with a gap that narrows by way of this crossing.
@@ -151,12 +161,44 @@ fn Findings.cross_at(
       continue
     }
 
+    story = doubt.story
+
     // Either end would settle it, but the one nearer the draft tends to be in more doubts.
     end = if width(crossing, first) <= width(crossing, second) { first } else { second }
     survey = graph.survey(end)
     @record(end, survey, users[end].filter(it => it < @by_story.size), shared)
     @add_landmark(survey.landmark(), edit doubts, crossing)
+    if @by_story[story] is none { @try_hub(graph, first, second, edit doubts, crossing) }
   }
+}
+
+// This pair's gap didn't narrow, so some old chain between them is as tight as the crossing's. If
+// thousands of others share part of that chain, a landmark there settles them all.
+fn Findings.try_hub(
+  edit self,
+  graph: Graph,
+  first: Size,
+  second: Size,
+  edit doubts: List<Doubt>,
+  crossing: Chains,
+) {
+  doubted = doubts.sum(it => it.event_count())
+  if doubted < min_events_cleared { return }
+  @false_alarms += 1
+  if @false_alarms < @alarms_per_hub { return }
+
+  hub = graph.hub_between(first, second, crossing, edit @rng)
+  landmark = Chains {
+    backward: graph.without_draft(hub, :backward),
+    forward: graph.without_draft(hub, :forward),
+  }
+
+  @add_landmark(landmark, edit doubts, crossing)
+
+  // Some worlds have no hubs, so each poor one doubles the wait for the next.
+  cleared = doubted - doubts.sum(it => it.event_count())
+  @alarms_per_hub = if cleared < min_events_cleared { 2 * @alarms_per_hub } else { 1 }
+  @false_alarms = 0
 }
 
 // How loosely an event is tied to a crossing.
@@ -248,6 +290,27 @@ fn Graph.reach(self, source: Size, direction: Direction) -> Reach {
 
 fn Graph.survey(self, source: Size) -> Survey {
   Survey { backward: @reach(source, :backward), forward: @reach(source, :forward) }
+}
+
+// Picks an event that would rule out this pair if it were a landmark. Its chance goes by its number
+// of limits, which favors hubs. A fixed choice could be poor every time, just for how the stories
+// are named.
+fn Graph.hub_between(
+  self,
+  first: Size,
+  second: Size,
+  crossing: Chains,
+  edit rng: random.Rng,
+) -> Size {
+  chain = crossing.between(first, second) else panic("only a chain can put a pair in doubt")
+  (from_first, to_second) = (@without_draft(first, :forward), @without_draft(second, :backward))
+  on_the_way = @accepted.limits[..@accepted_limits].filter(limit => {
+    from_first[limit.from] is some(there)
+      and to_second[limit.from] is some(rest)
+      and there + rest <= chain
+  })
+
+  rng.choice(on_the_way)?.from else panic("a gap that didn't narrow has an old chain")
 }
 
 fn Reach.narrows(self, event: Size) -> Bool {

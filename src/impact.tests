@@ -219,8 +219,8 @@ test "in crowded worlds too, the shortcuts find just what comparing every gap do
     (accepted, drafted) = (if is_revision { versions[0] } else { World.of(others) }, versions[1])
     baseline = if is_revision { some(Baseline.of(accepted, drafted)) } else { none }
     loses = every_loss(accepted, drafted)
-    for max_landmarks in [0, 2, 32] {
-      expect_just(loses, drafted, narrowings(drafted, baseline, max_landmarks))
+    for (max_landmarks, alarms_per_hub) in [(0, 1), (2, 1), (32, 1), (0, 16), (2, 16), (32, 16)] {
+      expect_just(loses, drafted, narrowings(drafted, baseline, max_landmarks, alarms_per_hub))
     }
   }
 }
