@@ -25,11 +25,11 @@ pub fn check_can_retract(others: [Entry], name: Name, accepted: Story, line: Lin
   check_can_go(others, name, accepted.declarations().filter(it => it == (kind, declared)))
 }
 
-// Fails if the revision lacks a line of the accepted version. Those are in order of number, so it
-// cites the lowest. A sentence that's stated again is a different line, since it has a new number.
+// Fails if the revision has retracted a line of the accepted version, and cites the lowest. It
+// keeps the rest in order, ahead of any new ones, so that's the first line that's out of place.
 pub fn check_none_retracted(name: Name, accepted: Story, revision: Story) {
-  if accepted.lines.first_where(line => not revision.lines.has(line)) is some(retracted) {
-    fail Refusal.would_lose(name, retracted.citation(name))
+  for at, line in accepted.lines {
+    if revision.lines.get(at) != line { fail Refusal.would_lose(name, line.citation(name)) }
   }
 }
 

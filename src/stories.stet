@@ -52,7 +52,7 @@ pub spec fn Story.omits(self, earlier: Story, number: Int) -> Bool {
 // Returns the sentence's number. If the story already has it in the same words, it's left as it is.
 pub fn Story.add(edit self, sentence: Sentence) -> Int {
   Sentence { text, statement } = sentence
-  if @lines.first_where(line => line.text == text and line.statement == statement) is some(same) {
+  if @lines.first_where(line => line.statement == statement and line.text == text) is some(same) {
     return same.number
   }
 
