@@ -19,7 +19,10 @@ pub fn Chains.rules_out(self, crossing: Chains, first: Size, second: Size) -> Bo
 // The gap from any of a story's `firsts` to any of its `seconds` might narrow.
 pub data Doubt { story: Size, firsts: List<Size>, seconds: List<Size> }
 
-pub fn Doubt.pair_count(self) -> Int { @firsts.size * @seconds.size }
+// A lone event has no gap that could narrow.
+pub fn Doubt.pair_count(self) -> Int {
+  if @firsts.size == 1 and @firsts == @seconds { 0 } else { @firsts.size * @seconds.size }
+}
 
 pub fn Doubt.event_count(self) -> Int { @firsts.size + @seconds.size }
 

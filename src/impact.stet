@@ -16,8 +16,12 @@ import ./limits { Limit }
 import ./network { Direction, Network }
 import ./world { World, epoch }
 
-// A hub costs as much as a survey, which settles a pair. So it has to clear at least two.
-const min_events_cleared = 4
+// A hub costs as much as a survey, so it has to clear more events than one short story has.
+const min_events_cleared = 8
+
+// A survey settles its event for every crossing, and a hub only until it's pushed out. So a hub has
+// to clear this many more for each time that it has been found before.
+const events_per_repeat = 64
 
 // One example of what a story would lose.
 pub type Narrowing = dates(event: Size) | gap(first: Size, second: Size)
@@ -123,12 +127,13 @@ pub fn Baseline.of(accepted: World, revised: World) -> Baseline {
 data Findings {
   by_story: List<Narrowing?>,
   is_surveyed: List<Bool>,
-  // These are without the draft. The one that was useful most recently comes first.
+  // They're never tighter than a story's old gaps. The one that was useful last comes first.
   landmarks: List<Chains>,
   max_landmarks: Size,
   false_alarms: Int = 0,  // The surveys since the last hub that found nothing for their story.
   alarms_per_hub: Int,
-  rng: random.Rng = random.new(0),  // The same question always gets the same examples.
+  times_found: Map<Size, Int> = Map(),  // This is by hub.
+  rng: random.Rng = random.new(0),      // The same question always gets the same examples.
 }
 
 // Finds the stories with a gap that narrows by way of this crossing.
@@ -155,6 +160,7 @@ fn Findings.cross_at(
     @trim(edit doubt, crossing)
   }
 
+  var has_searched = false
   while edit doubts.last() is some(doubt) {
     (first, second) = @next_pair(edit doubt, crossing) else {
       doubts.pop()
@@ -169,7 +175,12 @@ fn Findings.cross_at(
     @record(end, survey, users[end].filter(it => it < @by_story.size), shared)
     @add_landmark(survey.landmark(), edit doubts, crossing)
     if @by_story[story] is none { @try_hub(graph, first, second, edit doubts, crossing) }
+    has_searched = true
   }
+
+  // No story that's left loses anything by this crossing's new chains. So they can serve as a
+  // landmark, which spares those searches at each later crossing that's no tighter.
+  if has_searched { @keep(Chains { ..crossing, backward: backward.narrowed() }) }
 }
 
 // This pair's gap didn't narrow, so some old chain between them is as tight as the crossing's. If
@@ -197,8 +208,10 @@ fn Findings.try_hub(
 
   // Some worlds have no hubs, so each poor one doubles the wait for the next.
   cleared = doubted - doubts.sum(it => it.event_count())
-  @alarms_per_hub = if cleared < min_events_cleared { 2 * @alarms_per_hub } else { 1 }
+  needed = min_events_cleared + events_per_repeat * (@times_found.get(hub) else 0)
+  @alarms_per_hub = if cleared < needed { 2 * @alarms_per_hub } else { 1 }
   @false_alarms = 0
+  @times_found.increment(hub)
 }
 
 // How loosely an event is tied to a crossing.
@@ -248,8 +261,11 @@ fn Findings.add_landmark(
 ) {
   for edit doubt in doubts { doubt.trim(landmark, crossing) }
   doubts.retain(it => @by_story[it.story] is none and it.pair_count() > 0)
+  @keep(landmark)
+}
 
-  // It goes in the middle, so that a run of new ones can't push out those that serve most often.
+// It goes in the middle, so that a run of new ones can't push out those that serve most often.
+fn Findings.keep(edit self, take landmark: Chains) {
   @landmarks.insert(min(@landmarks.size, @max_landmarks / 2), landmark)
   @landmarks.truncate(@max_landmarks)
 }
@@ -316,6 +332,11 @@ fn Graph.hub_between(
 fn Reach.narrows(self, event: Size) -> Bool {
   most = @drafted[event] else return false
   most < (@accepted[event] else return true)
+}
+
+// How far each event can be with the draft, if that narrows it.
+fn Reach.narrowed(self) -> List<Int?> {
+  List.filled_by(@drafted.size, event => if @narrows(event) { @drafted[event] } else { none })
 }
 
 fn Survey.narrows(self, event: Size) -> Bool { @backward.narrows(event) or @forward.narrows(event) }

@@ -212,8 +212,10 @@ test "in crowded worlds too, the shortcuts find just what comparing every gap do
     var rng = random.new(seed)
     others = crowded_stories(edit rng)
     versions = List.filled_by(2, _ => {
-      sentence = "w/envoy at least {rng.below(8)} days before w/treaty"
-      World.of(others + [Entry { name: "d", story: story("d", sentence) }])
+      sentences = [("envoy", "treaty"), ("war0", "treaty"), ("envoy", "peace1")][..=rng.below(
+        3
+      )].map(((a, b)) => "w/{a} at least {rng.below(8)} days before w/{b}")
+      World.of(others + [Entry { name: "d", story: story("d", sentences.join(";")) }])
     })
 
     (accepted, drafted) = (if is_revision { versions[0] } else { World.of(others) }, versions[1])

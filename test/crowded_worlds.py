@@ -1,7 +1,7 @@
 #!/usr/bin/env python3
-"""Times CONSTRAINS for a draft of one line, where thousands of characters are tied to a few events.
+"""Times CONSTRAINS in worlds where thousands of characters are tied to a few events.
 
-The draft puts every old character before every young one, which was true already.
+Each draft puts the old before the young, which was true already. All but the last have one line.
 """
 import random
 
@@ -69,9 +69,25 @@ def check_a_drawn_world(seed):
     assert [row.split()[0] for row in rows] == [world], rows
 
 
+def check_a_long_draft():
+    """Each sentence reaches more wars than there's room to keep as landmarks."""
+    history, stories = ["event envoy", "event treaty"], []
+    for k in range(60):
+        history += [f"event war{k}; event peace{k}; peace{k} 5 to 9 years after war{k}"]
+        history += [f"envoy after war{k}; treaty before peace{k}"]
+        births = {"old": f"before world/war{k}", "young": f"after world/peace{k}"}
+        stories += generations(k, 100, lambda side, _: births[side])
+
+    history += [f"event a{j}; a{j} after envoy; event b{j}; b{j} before treaty" for j in range(100)]
+    requests = ["OPEN d", "STATE " + "; ".join(f"world/a{j} before world/b{j}" for j in range(100))]
+    rows = constrains_within(500, "a long draft", [("world", history), *stories], requests)
+    assert [row.split()[0] for row in rows] == ["world"], rows
+
+
 for number in range(12):
     check_a_drawn_world(number)
 check_a_full_world("a full world")
 check_a_full_world("another name", world="founding")
 check_a_full_world("no date", is_dated=False)
 check_a_full_world("an aside", others=[("aside", ["world/war before world/peace"])])
+check_a_long_draft()
