@@ -1,7 +1,7 @@
 # Notes
 
 ## Open questions
-- Should MENTIONS say anything of other writers' drafts? Its ticket says that drafts count, "so I know whom to talk to". But a row would quote someone's private draft, or show that their revision exists, and rule 7 forbids both. So it lists only the asker's own drafts, and a writer isn't warned that a withdrawal would break someone else's. Even a name or a count would need rule 7 to change.
+None.
 
 ## Rules that must always hold
 1. The accepted stories never contradict each other, however commands are timed: some assignment of whole days satisfies every statement.
@@ -30,7 +30,7 @@
 - If a story that's accepted later mentions what a revision has dropped, then STATE, SUBMIT and questions about dates reply `ERR in-use`, until one STATE declares all of it again, as the same kind.
 - Drafts never hold up a revision or a withdrawal. While a draft mentions what's gone, STATE, SUBMIT and questions about dates reply `ERR missing`, citing the statement. Whatever is accepted later under that name brings it back, if it's of a kind that the statement can use.
 - That `ERR in-use` comes before that `ERR missing`, and both before a CONFLICT. `ERR empty`, and a STATE's `ERR syntax` or `ERR full`, come before all three. `ERR taken`, for a name that's declared twice, comes between the first two.
-- MENTIONS lists each statement that uses a name with that story in front, whether or not the story still declares it. It looks in every other accepted story, and in the asker's other drafts and revisions, open or not.
+- MENTIONS lists each statement that uses a name with that story in front, whether or not the story still declares it. It looks in every other accepted story, and in the asker's other drafts and revisions, open or not. It says nothing of other writers' drafts, not even a count.
 - MENTIONS replies `ERR missing` for any name but an accepted story's, even the asker's own draft's, and `ERR syntax` for one that's badly formed. The open draft makes no difference to it, and a refused one isn't a slip.
 - A draft constrains a story when it rules out some way of dating the events that the story declares or mentions. A new link between two stories that leaves each of them, taken alone, as free as it was constrains neither.
 - A revision constrains another story when it rules out a way of dating those events that's possible now. So loosening alone constrains nobody, and the revised story is never listed.

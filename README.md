@@ -96,7 +96,7 @@ A name is up to 48 of `a-z`, `0-9` and `-`, and starts with a letter. It belongs
 | `OPEN story`, `LEAVE` | Starts or resumes a draft, or sets it aside. Drafts are saved, and private. |
 | `REVISE story` | Starts or resumes a revision of your accepted story. It counts as an OPEN. |
 | `WITHDRAW story [anyway]` | Makes your accepted story a draft again, or leaves its revision as that draft. If that has retracted an accepted statement, it needs `anyway`. |
-| `STATE sentence[; sentence...]` | Adds all of them or none, and replies with their numbers. |
+| `STATE sentence[; sentence...]` | Adds all of them or none, and replies with their numbers. One that the draft has in the same words keeps its number. |
 | `RETRACT number` | Removes a statement. |
 | `DISCARD [anyway]` | Removes the whole draft or revision. After a slip, it needs `anyway`. |
 | `SUBMIT [anyway]` | Accepts the draft or revision, if it still fits. After a slip, it needs `anyway`. |
@@ -158,7 +158,7 @@ When a draft moves much of the world, an unproved search proposes the timeline t
 - The proofs of privacy, and of who changes a story, cover every question, and OPEN, REVISE, STATE, RETRACT, SUBMIT, DISCARD and WITHDRAW. They trust sign-in and the session to pass the real writer and to send only those results, and say nothing of timing.
 
 **Only tested:**
-- Whose stories a draft or a revision would constrain (5), in the sessions below, and against a slow search that compares every gap. Drafts are tried in the worlds of four days too.
+- Whose stories a draft or a revision would constrain (5), in the sessions below, and against a slow search that compares every gap. Drafts are tried in the worlds of four days too. One step is proved: where it rules out many gaps at once, it drops none that it would keep if it tried them one by one.
 - That MENTIONS has an `accepted` row just when WITHDRAW replies `ERR in-use` (13), at each WITHDRAW in the sessions below. They also check the order of its rows, and that a statement has only one.
 - Finding the statement that `ERR in-use`, `ERR missing` or WITHDRAW's `ERR incomplete` cites, and the order of those refusals. If a use were missed, the check before a save would still keep rule 10.
 - Whole sessions of two writers on the running server, against a model that predicts each reply or checks its citations and examples. It has every form of sentence, open ends, RETRACT, REVISE, WITHDRAW, MENTIONS, drafts that have been overtaken or mention what's gone, and a power failure. So it covers reading sentences, writing replies, and accepting what's valid.
@@ -171,7 +171,8 @@ When a draft moves much of the world, an unproved search proposes the timeline t
 
 ## Speed
 In a full world of 50,000 statements, most commands take 10 to 100 ms. MENTIONS took 7 ms for 50,000 rows, as did `DATES *` in that world, and 16 ms for the longest list that there can be. These cost more:
-- **CONSTRAINS,** for a draft that mentions hundreds of accepted events, took 5 to 30 s, and 100 s where 49 long stories retell each other scene by scene. Other writers carry on, but it runs to its end even if the asker hangs up.
+- **CONSTRAINS** took 0.1 to 0.3 s for a draft of one line, where 19,000 characters hang on one war and one peace, and 4 s with 240 separate wars. For a draft that mentions hundreds of accepted events it took up to 7 s, among long stories or short. Other writers carry on, but it runs to its end even if the asker hangs up.
+- **The slowest CONSTRAINS that's known took two minutes, and that's no limit.** Its draft had 500 gaps, each tighter than the last, and each reaching the characters of 95 separate wars. A draft of one line took 80 s, where 9,500 stories of one statement each needed a search of their own.
 - **A draft that moves much of the world** is usually as quick as any other. The slowest that was found, 999 gaps across a tangled world, took 1.3 s a command, and its STATE held up other writers' changes for that long.
 - **A revision** costs about what a draft of its size does, and its CONSTRAINS up to about twice as much. Among 2,500 short stories, rewriting one that hundreds rest on took 17 s for CONSTRAINS, where a draft with those statements took 9 s.
 - **Cursors** keep their rows in memory, so a new one closes a connection's stalest if there would be over eight, or over 100,000 rows in all. That many rows of DATES, with the longest names, took 15 MB for each connection. That many of MENTIONS, with the longest names and sentences, took 40 MB.
@@ -181,7 +182,7 @@ In a full world of 50,000 statements, most commands take 10 to 100 ms. MENTIONS 
 - **state, stories, revisions, witnesses:** what's saved, the rules for changing it, and the check of its days.
 - **names, calendar, statements, refusal:** the words that writers send and get back.
 - **world, catalog:** turn stories into limits. **limits, network, sweep, gaps:** solve those.
-- **queries, possibilities, lifetimes, impact, mentions, cursors:** the answers.
+- **queries, possibilities, lifetimes, impact, doubts, mentions, cursors:** the answers.
 - **timelines, privacy, proofs/:** what statements mean, the proofs about drafts and mentions, and lemmas. None of it runs.
 - model.tests, facts.tests and slips.tests are the models that main.tests runs against the server.
-- test/full_world.py, test/idle_cursors.py and slow/many_stories.sh run the built server at full size. test/heavy_drafts.py, test/many_links.py, test/revised_world.py and test/many_mentions.py limit the time that hard drafts, revisions and MENTIONS take.
+- test/full_world.py, test/idle_cursors.py and slow/many_stories.sh run the built server at full size. test/heavy_drafts.py, test/many_links.py, test/crowded_worlds.py, test/long_stories.py, test/revised_world.py and test/many_mentions.py limit the time that hard drafts, CONSTRAINS, revisions and MENTIONS take.
