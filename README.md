@@ -171,7 +171,7 @@ When a draft moves much of the world, an unproved search proposes the timeline t
 
 ## Speed
 In a full world of 50,000 statements, most commands take 10 to 100 ms. MENTIONS took 7 ms for 50,000 rows, as did `DATES *` in that world, and 16 ms for the longest list that there can be. These cost more:
-- **CONSTRAINS** took 0.1 to 0.3 s for a draft of one line, where 19,000 characters hang on one war and one peace, and 4 s with 240 separate wars. For a draft that mentions hundreds of accepted events it took up to 7 s, among long stories or short. Other writers carry on, but it runs to its end even if the asker hangs up.
+- **CONSTRAINS** took 0.1 to 0.3 s for a draft of one line, where 19,000 characters hang on one war and one peace, and 4 s with 240 separate wars. For a draft that mentions hundreds of accepted events it usually took 2 to 10 s, among long stories or short. Other writers carry on, but it runs to its end even if the asker hangs up.
 - **The slowest CONSTRAINS that's known took two minutes, and that's no limit.** Its draft had 500 gaps, each tighter than the last, and each reaching the characters of 95 separate wars. A draft of one line took 80 s, where 9,500 stories of one statement each needed a search of their own.
 - **A draft that moves much of the world** is usually as quick as any other. The slowest that was found, 999 gaps across a tangled world, took 1.3 s a command, and its STATE held up other writers' changes for that long.
 - **A revision** costs about what a draft of its size does, and its CONSTRAINS up to about twice as much. Among 2,500 short stories, rewriting one that hundreds rest on took 17 s for CONSTRAINS, where a draft with those statements took 9 s.
