@@ -61,7 +61,7 @@ Lines after `>` are the writer's.
     > SUBMIT
     OK revised
 
-A *revision* is a private draft that starts as a copy of your accepted story. While it's open, your commands use it in place of that story, apart from STORIES. Everyone else sees the accepted version until you submit it. WITHDRAW takes a story out altogether. If that would lose a statement that your revision has retracted, it replies `ERR incomplete` and cites the statement, until you add `anyway`.
+A *revision* is a private draft that has the name of your accepted story, and starts as a copy of it. On a connection that has it open, your commands use it in place of that story, apart from STORIES. Everyone else sees the accepted version until you submit it. WITHDRAW takes a story out altogether. If that would lose a statement that your revision has retracted, it replies `ERR incomplete` and cites the statement, until you add `anyway`.
 
 Neither can remove an event, a period or a character that another accepted story mentions, and `ERR in-use` cites the statement that does. Drafts hold up nothing. One that mentions what's gone gets `ERR missing`, citing the statement, until that's retracted or the thing is back.
 
@@ -71,7 +71,7 @@ To see what leans on a story before you change it, ask:
     ROWS 1 END
     ann draft exile#6 meeting before founding/coronation
 
-It lists the statements outside that story that mention anything of it, even what a revision has removed. They come from the accepted stories and from your own drafts and revisions. Other writers' drafts are private, so they aren't listed, though your change may break one. An `accepted` row means that WITHDRAW would be refused.
+It lists the statements outside that story that mention anything of it, even what a revision has removed. They come from the accepted stories and from your own drafts and revisions, open or not. Other writers' drafts are private, so they aren't listed, though your change may break one. An `accepted` row means that WITHDRAW would be refused.
 
 ## Sentences
 | Sentence | Meaning |
@@ -121,7 +121,9 @@ A *slip* is a line that's refused while a draft is open, including one that's no
 NOTES.md has the finer rules.
 
 ## Limits
-A story may have 1,000 statements, a writer 50 drafts, and the accepted stories 50,000 statements in all. The server takes it that the writers trust one another:
+A story may have 1,000 statements, a writer 50 drafts, and the accepted stories 50,000 statements in all. A connection may have eight cursors, with 100,000 rows in all. A new cursor that would pass either limit closes the others, from the one that was used longest ago, until it fits or is alone.
+
+The server takes it that the writers trust one another:
 - **The 50,000 are shared.** One writer can use them up in seconds, and then nobody can add more until a story is withdrawn or shortened by its own writer.
 - **Nothing limits a writer's connections,** and each has cursors of its own, which take memory.
 - **Nothing limits the time of a CONSTRAINS.** Speed, below, says what these two can cost.
@@ -175,7 +177,7 @@ In a full world of 50,000 statements, most commands take 10 to 100 ms. MENTIONS 
 - **The slowest CONSTRAINS that's known took two minutes, and that's no limit.** Its draft had 500 gaps, each tighter than the last, and each reaching the characters of 95 separate wars. A draft of one line took 80 s, where 9,500 stories of one statement each needed a search of their own.
 - **A draft that moves much of the world** is usually as quick as any other. The slowest that was found, 999 gaps across a tangled world, took 1.3 s a command, and its STATE held up other writers' changes for that long.
 - **A revision** costs about what a draft of its size does, and its CONSTRAINS up to about twice as much. Among 2,500 short stories, rewriting one that hundreds rest on took 17 s for CONSTRAINS, where a draft with those statements took 9 s.
-- **Cursors** keep their rows in memory, so a new one closes a connection's stalest if there would be over eight, or over 100,000 rows in all. That many rows of DATES, with the longest names, took 15 MB for each connection. That many of MENTIONS, with the longest names and sentences, took 40 MB.
+- **Cursors** keep their rows in memory, and 100,000 rows of DATES, with the longest names, took 15 MB for each connection. That many of MENTIONS, with the longest names and sentences, took 40 MB.
 
 ## The code
 - **main, talk, protocol, session:** the listener, one connection, its requests, and carrying them out.
