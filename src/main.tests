@@ -91,6 +91,21 @@ test "a line that's cut off by a lost connection isn't run" {
   })
 }
 
+test "a line that takes over 30 s closes its connection and isn't run, but silence may last longer" {
+  with_server(() => {
+    expect send("ann", "OPEN slow") == "OK new"
+    waiting = write_bytes("ann", "STATE event a", 29s)
+    expect waiting.bytes().is_empty() and not waiting.is_closed()
+    too_late = write_bytes("ann", "", 2s)
+    expect too_late.bytes().is_empty() and too_late.is_closed()
+
+    wait(10s)
+    sign_in("later", "ann")
+    expect send("later", "SHOW slow") == listing([])
+    expect send("bo", "DRAFTS") == listing([])
+  })
+}
+
 test "a reply doesn't wait for a slow command that was sent behind it" {
   with_server(() => {
     expect send("ann", "OPEN exile") == "OK new"
@@ -235,6 +250,20 @@ test "each wording has its own number, and sending them again adds nothing, even
     expect send(ann, "OPEN w\n{request}") == "OK resumed\nOK 1 2 3 4"
     expect shown_numbers(ann, "w") == "1 2 3 4"
     expect send(ann, "RETRACT 2\nRETRACT 3\nORDER p.start p.end") == "OK\nOK\nOK certain before 7 7"
+  })
+}
+
+test "a full draft takes only the words that it has, and says so before any contradiction" {
+  events = List.filled_by(999, at => "event e{at + 1}")
+  with_server(() => {
+    expect send("ann", "OPEN big") == "OK new"
+    expect send("ann", "STATE {events.join(";")}; e1 before e2").ends_with(" 999 1000")
+    expect send("ann", "STATE e1 before e2") == "OK 1000"
+    for request in ["STATE e2 after e1", "STATE e2 before e1"] {
+      expect send("ann", request) == "ERR full a story may have 1000 statements"
+    }
+
+    expect send("ann", "RETRACT 1000\nSTATE e2 after e1") == "OK\nOK 1001"
   })
 }
 
@@ -478,6 +507,21 @@ test "a draft works again once what it mentions is back, and a mistake in a STAT
     expect send("bo", "STATE old/p in 2241") == "ERR missing there is no event old/p"
     expect send("bo", "STATE x during x") == "ERR missing there is no period or character new/x"
     expect send("bo", "SUBMIT anyway") == "OK accepted"
+  })
+}
+
+test "a new story of the same name brings back what's gone, if it's of a kind that the draft can use" {
+  with_server(() => {
+    publish("ann", "f", "period e")
+    write_draft("bo", "lean", "event x; x during f/e")
+    expect send("ann", "WITHDRAW f\nOPEN f\nDISCARD") == "OK withdrawn\nOK resumed\nOK"
+    publish("ann", "f", "event e")
+    expect send("bo", "WHEN x") == gone("f/e", "lean#2 x during f/e")
+    expect send("bo", "STATE period x") == "ERR taken lean/x is already declared as something else"
+
+    expect send("ann", "REVISE f\nRETRACT 1\nSTATE character e\nSUBMIT")
+      == "OK new\nOK\nOK 2\nOK revised"
+    expect send("bo", "ALIVE x") == listing(["f/e certainly"])
   })
 }
 
@@ -1222,6 +1266,17 @@ test "a writer can read the accepted stories and their own drafts, and no other 
   })
 }
 
+test "SHOW can name a draft that isn't open, but a question about dates can't" {
+  with_server(() => {
+    write_draft("ann", "one", "event a")
+    expect send("ann", "OPEN two") == "OK new"
+    expect send("ann", "SHOW one") == listing(["one#1 event a"])
+    expect send("ann", "DATES one") == "ERR missing there is no story one"
+    expect send("ann", "WHEN one/a") == "ERR missing there is no event one/a"
+    expect send("ann", "DATES two") == listing([])
+  })
+}
+
 test "a cursor belongs to its connection, and keeps its rows while the story changes" {
   with_server(() => {
     write_draft("ann", "saga", List.filled_by(103, at => "event e{at + 1}").join(";"))
@@ -1267,6 +1322,17 @@ test "a draft's dates follow from the accepted stories, and it narrows theirs on
     expect send("ann", "DATES *") == accepted and send("ann", "DATES founding") == accepted
     expect send("ann", "DATES exile") == "ERR missing there is no story exile"
     expect send("ann", "WHEN exile/meeting") == "ERR missing there is no event exile/meeting"
+  })
+}
+
+test "a date that's worked out can be before the year 0, or later than any that can be stated" {
+  sentences = "event a; event b; event c; a on 0-01-01; b 1 day before a; c 999999 years after a"
+  with_server(() => {
+    expect send("ann", "OPEN far\nSTATE {sentences}") == "OK new\nOK 1 2 3 4 5 6"
+    expect send("ann", "WHEN b") == "OK -0001-12-31 -0001-12-31"
+    expect send("ann", "STATE event d; d 1 year after c") == "OK 7 8"
+    expect send("ann", "WHEN d") == "OK 1000000-01-01 1000000-01-01"
+    expect send("ann", "STATE d in 1000000").starts_with("ERR syntax ")
   })
 }
 
