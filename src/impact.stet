@@ -11,9 +11,10 @@
 // - It has to be tighter than every old chain, such as those through events that have already been
 //   searched from, which are called landmarks. The best are hubs, which many old chains share.
 import random
-import ./doubts { Chains, Doubt }
+import ./impact/doubts { Chains, Doubt }
+import ./impact/searches { Graph, Survey }
 import ./limits { Limit }
-import ./network { Direction, Network }
+import ./network { Network }
 import ./world { World, epoch }
 
 // A hub costs as much as a survey, so it has to clear more events than one short story has.
@@ -55,9 +56,11 @@ pub fn narrowings(
 
   dates = graph.survey(epoch)
   var findings = Findings {
-    by_story: events[..draft].map(own => dates.narrowed_date(own)),
+    by_story: events[..draft].map(
+      own => own.first_where(it => dates.narrows(it)).map(it => Narrowing.dates(it))
+    ),
     is_surveyed: List.filled(users.size, false),
-    landmarks: [dates.landmark()],
+    landmarks: [dates.old_chains()],
     max_landmarks,
     alarms_per_hub,
   }
@@ -173,7 +176,7 @@ fn Findings.cross_at(
     end = if width(crossing, first) <= width(crossing, second) { first } else { second }
     survey = graph.survey(end)
     @record(end, survey, users[end].filter(it => it < @by_story.size), shared)
-    @add_landmark(survey.landmark(), edit doubts, crossing)
+    @add_landmark(survey.old_chains(), edit doubts, crossing)
     if @by_story[story] is none { @try_hub(graph, first, second, edit doubts, crossing) }
     has_searched = true
   }
@@ -198,13 +201,12 @@ fn Findings.try_hub(
   @false_alarms += 1
   if @false_alarms < @alarms_per_hub { return }
 
-  hub = graph.hub_between(first, second, crossing, edit @rng)
-  landmark = Chains {
-    backward: graph.without_draft(hub, :backward),
-    forward: graph.without_draft(hub, :forward),
-  }
-
-  @add_landmark(landmark, edit doubts, crossing)
+  // An event's chance goes by its number of limits, which favors hubs. A fixed choice could be poor
+  // every time, just for how the stories are named.
+  most = crossing.between(first, second) else panic("only a chain can put a pair in doubt")
+  hub = @rng.choice(graph.limits_on_the_way(first, second, most))?.from
+    else panic("a gap that didn't narrow has an old chain")
+  @add_landmark(graph.old_chains(hub), edit doubts, crossing)
 
   // Some worlds have no hubs, so each poor one doubles the wait for the next.
   cleared = doubted - doubts.sum(it => it.event_count())
@@ -279,73 +281,4 @@ fn Findings.record(edit self, event: Size, survey: Survey, stories: [Size], shar
   }
 
   @is_surveyed[event] = true
-}
-
-// ## Searching with and without the draft
-
-// The first limits of `accepted` are the accepted stories'. A draft that only adds to them needs no
-// second network.
-data Graph { drafted: read Network, accepted: read Network, accepted_limits: Size }
-
-// How far each event can be from one event in one direction, without the draft and with it.
-data Reach { accepted: List<Int?>, drafted: List<Int?> }
-
-data Survey { backward: Reach, forward: Reach }
-
-fn Graph.without_draft(self, source: Size, direction: Direction) -> List<Int?> {
-  @accepted.furthest(source, direction, @accepted_limits)
-}
-
-fn Graph.with_draft(self, source: Size, direction: Direction) -> List<Int?> {
-  @drafted.furthest(source, direction, @drafted.limits.size)
-}
-
-fn Graph.reach(self, source: Size, direction: Direction) -> Reach {
-  Reach { accepted: @without_draft(source, direction), drafted: @with_draft(source, direction) }
-}
-
-fn Graph.survey(self, source: Size) -> Survey {
-  Survey { backward: @reach(source, :backward), forward: @reach(source, :forward) }
-}
-
-// Picks an event that would rule out this pair if it were a landmark. Its chance goes by its number
-// of limits, which favors hubs. A fixed choice could be poor every time, just for how the stories
-// are named.
-fn Graph.hub_between(
-  self,
-  first: Size,
-  second: Size,
-  crossing: Chains,
-  edit rng: random.Rng,
-) -> Size {
-  chain = crossing.between(first, second) else panic("only a chain can put a pair in doubt")
-  (from_first, to_second) = (@without_draft(first, :forward), @without_draft(second, :backward))
-  on_the_way = @accepted.limits[..@accepted_limits].filter(limit => {
-    from_first[limit.from] is some(there)
-      and to_second[limit.from] is some(rest)
-      and there + rest <= chain
-  })
-
-  rng.choice(on_the_way)?.from else panic("a gap that didn't narrow has an old chain")
-}
-
-fn Reach.narrows(self, event: Size) -> Bool {
-  most = @drafted[event] else return false
-  most < (@accepted[event] else return true)
-}
-
-// How far each event can be with the draft, if that narrows it.
-fn Reach.narrowed(self) -> List<Int?> {
-  List.filled_by(@drafted.size, event => if @narrows(event) { @drafted[event] } else { none })
-}
-
-fn Survey.narrows(self, event: Size) -> Bool { @backward.narrows(event) or @forward.narrows(event) }
-
-// This is for the epoch's survey.
-fn Survey.narrowed_date(self, events: [Size]) -> Narrowing? {
-  Narrowing.dates(try events.first_where(event => @narrows(event)))
-}
-
-fn Survey.landmark(take self) -> Chains {
-  Chains { backward: @backward.accepted, forward: @forward.accepted }
 }
