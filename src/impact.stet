@@ -11,11 +11,10 @@
 // - It has to be tighter than every old chain, such as those through events that have already been
 //   searched from, which are called landmarks. The best are hubs, which many old chains share.
 import random
+import ./impact/comparison { Comparison }
 import ./impact/doubts { Chains, Doubt }
 import ./impact/searches { Graph, Survey }
-import ./limits { Limit }
-import ./network { Network }
-import ./world { World, epoch }
+import ./world { epoch }
 
 // A hub costs as much as a survey, so it has to clear more events than one short story has.
 const min_events_cleared = 8
@@ -27,36 +26,18 @@ const events_per_repeat = 64
 // One example of what a story would lose.
 pub type Narrowing = dates(event: Size) | gap(first: Size, second: Size)
 
-// The draft is the last of the world's entries, and this returns an item for each of the others. A
-// revision needs a baseline. More landmarks would save some searches, and take more memory. Most
-// questions need no hub, so the first waits for `alarms_per_hub` searches that find nothing.
+// Returns what each story would lose. More landmarks would save some searches, and take more
+// memory. Most questions need no hub, so the first waits for `alarms_per_hub` searches that find
+// nothing.
 pub fn narrowings(
-  combined: World,
-  baseline: Baseline? = none,
+  compared: Comparison,
   max_landmarks: Size = 32,
   alarms_per_hub: Int = 16,
 ) -> List<Narrowing?> {
-  draft = combined.entries.size - 1
-  events = List.filled_by(combined.entries.size, at => combined.events_of(at))
-  users = users_of(events, combined.catalog.event_names.size)
-  var shared = events.map(own => own.filter(event => users[event].size > 1))
-  drafted = combined.network
-  graph = match baseline {
-    none => Graph { drafted, accepted: drafted, accepted_limits: combined.limits_before(draft) }
-    some(now) => Graph { drafted, accepted: now.network, accepted_limits: now.network.limits.size }
-  }
-
-  var crossings = shared[draft]
-  if baseline is some(now) {
-    if now.touched.size < crossings.size { crossings = now.touched }
-
-    // The revised story's events are numbered last, but one survey of them may settle many stories.
-    for edit own in shared { own.reverse() }
-  }
-
+  Comparison { graph, events, shared, users, crossings } = compared
   dates = graph.survey(epoch)
   var findings = Findings {
-    by_story: events[..draft].map(
+    by_story: events.map(
       own => own.first_where(it => dates.narrows(it)).map(it => Narrowing.dates(it))
     ),
     is_surveyed: List.filled(users.size, false),
@@ -71,57 +52,6 @@ pub fn narrowings(
   }
 
   findings.by_story
-}
-
-// For each event, the positions of the stories that declare or mention it.
-fn users_of(events: [List<Size>], event_count: Size) -> List<List<Size>> {
-  var users = List.filled(event_count, List<Size>())
-  for story, own in events {
-    for event in own { users[event].push(story) }
-  }
-
-  users
-}
-
-// ## What a revision is compared with
-
-// The accepted stories' limits, between events that are numbered as they are with the revision.
-// Those that it drops come after the rest.
-pub type Baseline {
-  network: Network,
-  // The accepted events that the revision's new limits touch. A tighter chain has to use one of
-  // those limits, so these can serve as the crossings too.
-  touched: List<Size>,
-}
-
-// The revision is the last of `revised`'s entries.
-pub fn Baseline.of(accepted: World, revised: World) -> Baseline {
-  var numbers: List<Size> = [epoch], days = List.filled(revised.network.days.size, 0)
-  for name in accepted.catalog.event_names[epoch + 1..] {
-    numbers.push(revised.catalog.event(name) catch _ {
-      days.push(0)
-      days.size - 1
-    })
-  }
-
-  for event, day in accepted.network.days { days[numbers[event]] = day }
-  all = accepted.network.limits.map(it => Limit {
-    ..it,
-    from: numbers[it.from],
-    to: numbers[it.to],
-  })
-
-  revision = revised.entries.size - 1
-  replaced = accepted.entries.find_where(it => it.name == revised.entries[revision].name)
-    else panic("a revision has the name of an accepted story")
-  earlier = all[accepted.limits_before(replaced)..accepted.limits_before(replaced + 1)]
-  added =
-    revised.network.limits[revised.limits_before(revision)..].filter(it => not earlier.has(it))
-  ends = Set.of(added.flat_map(limit => [limit.from, limit.to]))
-  Baseline {
-    network: network.solve(all, days) catch _ { panic("the accepted stories can all be true") },
-    touched: numbers[epoch + 1..].filter(event => ends.has(event)),
-  }
 }
 
 // ## What's known so far
@@ -175,7 +105,7 @@ fn Findings.cross_at(
     // Either end would settle it, but the one nearer the draft tends to be in more doubts.
     end = if width(crossing, first) <= width(crossing, second) { first } else { second }
     survey = graph.survey(end)
-    @record(end, survey, users[end].filter(it => it < @by_story.size), shared)
+    @record(end, survey, users[end], shared)
     @add_landmark(survey.old_chains(), edit doubts, crossing)
     if @by_story[story] is none { @try_hub(graph, first, second, edit doubts, crossing) }
     has_searched = true

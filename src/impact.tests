@@ -2,7 +2,7 @@ import random
 import ./gaps { Gap }
 import ./names { Name }
 import ./samples { story }
-import ./world { Entry }
+import ./world { Entry, World }
 
 // The last story is the draft, or a revision of one before it. Returns what each of the others
 // loses.
@@ -11,11 +11,8 @@ fn losses(stories: [(Name, Str)]) -> List<Text> {
   (accepted, draft) = (entries[..entries.size - 1], entries[entries.size - 1])
   others = accepted.filter(entry => entry.name != draft.name)
   combined = World.of(others + [draft])
-  var baseline: Baseline? = none
-  if others.size < accepted.size { baseline = Baseline.of(World.of(copy accepted), combined) }
-
   event_names = combined.catalog.event_names
-  narrowings(combined, baseline).map(found => match found {
+  narrowings(Comparison.of(combined, copy accepted)).map(found => match found {
     some(:dates(event)) => "dates {event_names[event]}"
     some(:gap(first, second)) => "gap {event_names[first]} {event_names[second]}"
     none => "nothing"
@@ -104,7 +101,7 @@ test "the shortcuts find just what comparing every gap in two separate worlds do
     accepted = World.of(copy combined.entries[..5])
     before = List.filled_by(11, event => accepted.network.gaps_from(event))
     after = List.filled_by(11, event => combined.network.gaps_from(event))
-    for at, found in narrowings(combined, none, max_landmarks) {
+    for at, found in narrowings(Comparison.of(combined, accepted.entries), max_landmarks) {
       own = accepted.events_of(at)
       match found {
         some(:dates(event)) => expect own.has(event) and before[epoch][event] != after[epoch][event]
@@ -171,7 +168,7 @@ test "for a revision too, the shortcuts find just what comparing every gap does"
     var rng = random.new(-1 - seed)
     accepted = random_world(seed)
     revised = random_revision(edit rng, accepted)
-    found = narrowings(revised, Baseline.of(accepted, revised), max_landmarks)
+    found = narrowings(Comparison.of(revised, accepted.entries), max_landmarks)
     expect_just(every_loss(accepted, revised), revised, found)
   }
 }
@@ -219,10 +216,10 @@ test "in crowded worlds too, the shortcuts find just what comparing every gap do
     })
 
     (accepted, drafted) = (if is_revision { versions[0] } else { World.of(others) }, versions[1])
-    baseline = if is_revision { some(Baseline.of(accepted, drafted)) } else { none }
+    compared = Comparison.of(drafted, accepted.entries)
     loses = every_loss(accepted, drafted)
     for (max_landmarks, alarms_per_hub) in [(0, 1), (2, 1), (32, 1), (0, 16), (2, 16), (32, 16)] {
-      expect_just(loses, drafted, narrowings(drafted, baseline, max_landmarks, alarms_per_hub))
+      expect_just(loses, drafted, narrowings(compared, max_landmarks, alarms_per_hub))
     }
   }
 }

@@ -1,7 +1,8 @@
 // Answers the requests that change nothing.
 import ./calendar
 import ./gaps { Gap, Order }
-import ./impact { Baseline }
+import ./impact
+import ./impact/comparison { Comparison }
 import ./lifetimes
 import ./names { Name }
 import ./protocol { Query }
@@ -44,15 +45,9 @@ pub fn answer(state: State, asker: Asker, query: Query) -> Answer {
 }
 
 fn constrained(combined: World, take accepted: List<Entry>) -> List<Text> {
-  draft = combined.entries[combined.entries.size - 1]
-  var baseline: Baseline? = none
-  if accepted.any(entry => entry.name == draft.name) {
-    baseline = Baseline.of(World.of(accepted), combined)
-  }
-
   event_names = combined.catalog.event_names
   var rows = List<Text>()
-  for at, found in impact.narrowings(combined, baseline) {
+  for at, found in impact.narrowings(Comparison.of(combined, accepted)) {
     loss = match found else continue {
       :dates(event) => "dates {event_names[event]}"
       :gap(first, second) => "gap {event_names[first]} {event_names[second]}"

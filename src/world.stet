@@ -136,12 +136,15 @@ pub fn World.limits_before(self, entry: Size) -> Size {
   @sources.partition_point(source => source.entry < entry)
 }
 
+// The limits that come from the story at this position.
+pub fn World.limits_of(self, entry: Size) -> [Limit] {
+  @network.limits[@limits_before(entry)..@limits_before(entry + 1)]
+}
+
 // The events that the story at this position declares or mentions, in rising order.
 pub fn World.events_of(self, entry: Size) -> List<Size> {
   var events = @catalog.declared_by(entry)
-  for limit in @network.limits[@limits_before(entry)..@limits_before(entry + 1)] {
-    events.extend([limit.from, limit.to])
-  }
+  for limit in @limits_of(entry) { events.extend([limit.from, limit.to]) }
 
   events.retain(event => event != epoch)
   events.sort()

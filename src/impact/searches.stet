@@ -4,9 +4,8 @@ import ../limits { Limit }
 import ../network { Direction, Network }
 import ./doubts { Chains }
 
-// The first limits of `accepted` are the accepted stories'. A draft that only adds to them needs no
-// second network.
-pub data Graph { drafted: read Network, accepted: read Network, accepted_limits: Size }
+// The accepted stories' limits are the first so many of the baseline's, or else of `drafted`'s.
+pub type Graph { drafted: read Network, baseline: Network?, accepted_limits: Size }
 
 // How far each event can be from one event in one direction, without the draft and with it.
 pub data Reach { accepted: List<Int?>, drafted: List<Int?> }
@@ -14,8 +13,18 @@ pub data Reach { accepted: List<Int?>, drafted: List<Int?> }
 // An event's reach in both directions, which shows each of its gaps that narrows.
 pub data Survey { backward: Reach, forward: Reach }
 
+pub fn Graph.of_draft(drafted: Network, accepted_limits: Size) -> Graph {
+  Graph { drafted, baseline: none, accepted_limits }
+}
+
+pub fn Graph.of_revision(drafted: Network, take baseline: Network) -> Graph {
+  Graph { drafted, accepted_limits: baseline.limits.size, baseline }
+}
+
+fn Graph.accepted(self) -> read Network { @baseline else @drafted }
+
 fn Graph.without_draft(self, source: Size, direction: Direction) -> List<Int?> {
-  @accepted.furthest(source, direction, @accepted_limits)
+  @accepted().furthest(source, direction, @accepted_limits)
 }
 
 pub fn Graph.with_draft(self, source: Size, direction: Direction) -> List<Int?> {
@@ -38,7 +47,7 @@ pub fn Graph.old_chains(self, source: Size) -> Chains {
 // `first`.
 pub fn Graph.limits_on_the_way(self, first: Size, second: Size, most: Int) -> List<Limit> {
   (from_first, to_second) = (@without_draft(first, :forward), @without_draft(second, :backward))
-  @accepted.limits[..@accepted_limits].filter(limit => {
+  @accepted().limits[..@accepted_limits].filter(limit => {
     from_first[limit.from] is some(there)
       and to_second[limit.from] is some(rest)
       and there + rest <= most
