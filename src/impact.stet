@@ -10,30 +10,24 @@
 //   accepted event at which it last leaves the draft, which is called its crossing here.
 // - It has to be tighter than every old chain, such as those through events that have already been
 //   searched from, which are called landmarks. The best are hubs, which many old chains share.
-import random
 import ./impact/comparison { Comparison }
 import ./impact/doubts { Chains, Doubt }
+import ./impact/hubs { Hubs }
+import ./impact/landmarks { Landmarks }
 import ./impact/searches { Graph, Survey }
 import ./world { epoch }
-
-// A hub costs as much as a survey, so it has to clear more events than one short story has.
-const min_events_cleared = 8
-
-// A survey settles its event for every crossing, and a hub only until it's pushed out. So a hub has
-// to clear this many more for each time that it has been found before.
-const events_per_repeat = 64
 
 // One example of what a story would lose.
 pub type Narrowing = dates(event: Size) | gap(first: Size, second: Size)
 
-// Returns what each story would lose. More landmarks would save some searches, and take more
-// memory. Most questions need no hub, so the first waits for `alarms_per_hub` searches that find
-// nothing.
-pub fn narrowings(
-  compared: Comparison,
-  max_landmarks: Size = 32,
-  alarms_per_hub: Int = 16,
-) -> List<Narrowing?> {
+// These can change the time that it takes and the examples, but not which stories are found.
+pub data Tuning {
+  max_landmarks: Size = 32,           // More would save some searches, and take more memory.
+  alarms_before_first_hub: Int = 16,  // Most questions need no hub.
+}
+
+// Returns what each story would lose.
+pub fn narrowings(compared: Comparison, tuning: Tuning = Tuning {}) -> List<Narrowing?> {
   Comparison { graph, events, shared, users, crossings } = compared
   dates = graph.survey(epoch)
   var findings = Findings {
@@ -41,9 +35,8 @@ pub fn narrowings(
       own => own.first_where(it => dates.narrows(it)).map(it => Narrowing.dates(it))
     ),
     is_surveyed: List.filled(users.size, false),
-    landmarks: [dates.old_chains()],
-    max_landmarks,
-    alarms_per_hub,
+    landmarks: Landmarks(dates.old_chains(), tuning.max_landmarks),
+    hubs: Hubs(tuning.alarms_before_first_hub),
   }
 
   for event in crossings {
@@ -60,13 +53,8 @@ pub fn narrowings(
 data Findings {
   by_story: List<Narrowing?>,
   is_surveyed: List<Bool>,
-  // They're never tighter than a story's old gaps. The one that was useful last comes first.
-  landmarks: List<Chains>,
-  max_landmarks: Size,
-  false_alarms: Int = 0,  // The surveys since the last hub that found nothing for their story.
-  alarms_per_hub: Int,
-  times_found: Map<Size, Int> = Map(),  // This is by hub.
-  rng: random.Rng = random.new(0),      // The same question always gets the same examples.
+  landmarks: Landmarks,
+  hubs: Hubs,
 }
 
 // Finds the stories with a gap that narrows by way of this crossing.
@@ -90,7 +78,7 @@ fn Findings.cross_at(
   for edit doubt in doubts {
     doubt.seconds =
       shared[doubt.story].filter(it => crossing.forward[it] is not none and not @is_surveyed[it])
-    @trim(edit doubt, crossing)
+    @landmarks.trim(edit doubt, crossing)
   }
 
   var has_searched = false
@@ -113,7 +101,9 @@ fn Findings.cross_at(
 
   // No story that's left loses anything by this crossing's new chains. So they can serve as a
   // landmark, which spares those searches at each later crossing that's no tighter.
-  if has_searched { @keep(Chains { ..crossing, backward: backward.narrowed() }) }
+  if has_searched {
+    @landmarks.keep(Chains { ..crossing, backward: backward.narrowed() })
+  }
 }
 
 // This pair's gap didn't narrow, so some old chain between them is as tight as the crossing's. If
@@ -127,37 +117,17 @@ fn Findings.try_hub(
   crossing: Chains,
 ) {
   doubted = doubts.sum(it => it.event_count())
-  if doubted < min_events_cleared { return }
-  @false_alarms += 1
-  if @false_alarms < @alarms_per_hub { return }
+  if not @hubs.count_false_alarm(doubted) { return }
 
-  // An event's chance goes by its number of limits, which favors hubs. A fixed choice could be poor
-  // every time, just for how the stories are named.
   most = crossing.between(first, second) else panic("only a chain can put a pair in doubt")
-  hub = @rng.choice(graph.limits_on_the_way(first, second, most))?.from
-    else panic("a gap that didn't narrow has an old chain")
+  hub = @hubs.pick(graph.limits_on_the_way(first, second, most))
   @add_landmark(graph.old_chains(hub), edit doubts, crossing)
-
-  // Some worlds have no hubs, so each poor one doubles the wait for the next.
-  cleared = doubted - doubts.sum(it => it.event_count())
-  needed = min_events_cleared + events_per_repeat * (@times_found.get(hub) else 0)
-  @alarms_per_hub = if cleared < needed { 2 * @alarms_per_hub } else { 1 }
-  @false_alarms = 0
-  @times_found.increment(hub)
+  @hubs.schedule_next(hub, events_cleared: doubted - doubts.sum(it => it.event_count()))
 }
 
 // How loosely an event is tied to a crossing.
 fn width(crossing: Chains, event: Size) -> Int {
   crossing.between(event, event) else Int.max_value()
-}
-
-fn Findings.trim(edit self, edit doubt: Doubt, crossing: Chains) {
-  for at in 0..@landmarks.size {
-    pairs = doubt.pair_count()
-    if pairs == 0 { return }
-    doubt.trim(@landmarks[at], crossing)
-    if doubt.pair_count() < pairs { @prefer(at) }
-  }
 }
 
 // Returns a pair of events that's still in doubt, and drops the firsts that it has passed.
@@ -175,13 +145,7 @@ fn Findings.next_pair(edit self, edit doubt: Doubt, crossing: Chains) -> (Size, 
 // Whether the chain between two events through a crossing might be tighter than any old one.
 fn Findings.is_in_doubt(edit self, first: Size, second: Size, crossing: Chains) -> Bool {
   if first == second or @is_surveyed[first] or @is_surveyed[second] { return false }
-  @prefer(@landmarks.find_where(it => it.rules_out(crossing, first, second)) else return true)
-  false
-}
-
-// A landmark that has just served will probably serve again.
-fn Findings.prefer(edit self, useful: Size) {
-  if useful > 0 { @landmarks.insert(0, @landmarks.remove(useful)) }
+  not @landmarks.rule_out(crossing, first, second)
 }
 
 // It's tried on all of the doubts at once, since it may be gone before their turn comes.
@@ -193,13 +157,7 @@ fn Findings.add_landmark(
 ) {
   for edit doubt in doubts { doubt.trim(landmark, crossing) }
   doubts.retain(it => @by_story[it.story] is none and it.pair_count() > 0)
-  @keep(landmark)
-}
-
-// It goes in the middle, so that a run of new ones can't push out those that serve most often.
-fn Findings.keep(edit self, take landmark: Chains) {
-  @landmarks.insert(min(@landmarks.size, @max_landmarks / 2), landmark)
-  @landmarks.truncate(@max_landmarks)
+  @landmarks.keep(landmark)
 }
 
 // `stories` are the accepted ones that use the event that was surveyed.

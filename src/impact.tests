@@ -101,7 +101,9 @@ test "the shortcuts find just what comparing every gap in two separate worlds do
     accepted = World.of(copy combined.entries[..5])
     before = List.filled_by(11, event => accepted.network.gaps_from(event))
     after = List.filled_by(11, event => combined.network.gaps_from(event))
-    for at, found in narrowings(Comparison.of(combined, accepted.entries), max_landmarks) {
+    for at, found in narrowings(Comparison.of(combined, accepted.entries), Tuning {
+      max_landmarks,
+    }) {
       own = accepted.events_of(at)
       match found {
         some(:dates(event)) => expect own.has(event) and before[epoch][event] != after[epoch][event]
@@ -168,7 +170,7 @@ test "for a revision too, the shortcuts find just what comparing every gap does"
     var rng = random.new(-1 - seed)
     accepted = random_world(seed)
     revised = random_revision(edit rng, accepted)
-    found = narrowings(Comparison.of(revised, accepted.entries), max_landmarks)
+    found = narrowings(Comparison.of(revised, accepted.entries), Tuning { max_landmarks })
     expect_just(every_loss(accepted, revised), revised, found)
   }
 }
@@ -218,8 +220,9 @@ test "in crowded worlds too, the shortcuts find just what comparing every gap do
     (accepted, drafted) = (if is_revision { versions[0] } else { World.of(others) }, versions[1])
     compared = Comparison.of(drafted, accepted.entries)
     loses = every_loss(accepted, drafted)
-    for (max_landmarks, alarms_per_hub) in [(0, 1), (2, 1), (32, 1), (0, 16), (2, 16), (32, 16)] {
-      expect_just(loses, drafted, narrowings(compared, max_landmarks, alarms_per_hub))
+    for (max_landmarks, alarms) in [(0, 1), (2, 1), (32, 1), (0, 16), (2, 16), (32, 16)] {
+      tuning = Tuning { max_landmarks, alarms_before_first_hub: alarms }
+      expect_just(loses, drafted, narrowings(compared, tuning))
     }
   }
 }
