@@ -1,5 +1,5 @@
 // Keeps track of which gaps in a story might narrow by way of one crossing. impact.stet says what
-// crossings and landmarks are.
+// chains, crossings, doubts and landmarks are.
 
 // The chains of limits that pass through one event. It's at most `backward[e]` days after the event
 // e, and e is at most `forward[e]` days after it.
@@ -23,8 +23,6 @@ pub data Doubt { story: Size, firsts: List<Size>, seconds: List<Size> }
 pub fn Doubt.pair_count(self) -> Int {
   if @firsts.size == 1 and @firsts == @seconds { 0 } else { @firsts.size * @seconds.size }
 }
-
-pub fn Doubt.event_count(self) -> Int { @firsts.size + @seconds.size }
 
 // Drops each event whose pairs the landmark rules out. There can be a million pairs, so it tries an
 // event only with the partner for which the landmark is furthest out of the way.
@@ -70,3 +68,16 @@ spec fn is_within(landmark: [Int?], crossing: [Int?], event: Size, worst: Int) -
 fn makes_up(own_detour: Int?, other_detour: Int) -> Bool {
   own_detour is some(days) and days + other_detour <= 0
 }
+
+// The chains through one crossing, and the doubts about them that haven't been settled.
+pub data Crossing { chains: Chains, doubts: List<Doubt> }
+
+pub fn Crossing.events_in_doubt(self) -> Int { @doubts.sum(it => it.firsts.size + it.seconds.size) }
+
+// Whichever of two events is tied to the crossing more tightly.
+pub fn Crossing.nearer(self, first: Size, second: Size) -> Size {
+  if @width(first) <= @width(second) { first } else { second }
+}
+
+// By how many days an event's gap from the crossing can vary.
+fn Crossing.width(self, event: Size) -> Int { @chains.between(event, event) else Int.max_value() }
