@@ -56,9 +56,9 @@ fn carry_out(edit state: State, writer: Str, name: Name, request: Request) -> Re
     :revise(_) => return :opened(state.revise(writer, name))
     :state(sentences) => return :stated(state.add(writer, name, sentences))
     :retract(number) => state.retract(writer, name, number)
-    :submit | :submit_anyway => return :submitted(state.submit(writer, name))
-    :discard | :discard_anyway => state.discard(writer, name)
-    :withdraw(_, may_lose_lines) => state.withdraw(writer, name, may_lose_lines)
+    :submit(_) => return :submitted(state.submit(writer, name))
+    :discard(_) => state.discard(writer, name)
+    :withdraw(_, form) => state.withdraw(writer, name, form)
     :leave | :query(_) | :fetch(_, _) | :close(_) | :help | :quit => {}
   }
 
@@ -103,7 +103,7 @@ pub fn only_its_writer_changes_a_story(
   reply = reply_to(edit state, writer, name, request)
   may_change = story.writer == writer
     and name == watched
-    and request is :submit | :submit_anyway | :withdraw(_, _)
+    and request is :submit(_) | :withdraw(_, _)
     and reply is :replied(_)
   proof_only(may_change or identical(state.accepted.row(watched), some(story)))
 }
@@ -120,7 +120,7 @@ pub fn no_accepted_line_is_lost(
   claim result
 
   story = state.accepted.get(watched) else return proof_only(true)
-  if request is :submit | :submit_anyway | :withdraw(_, true) { return proof_only(true) }
+  if request is :submit(_) | :withdraw(_, :anyway) { return proof_only(true) }
 
   _ = reply_to(edit state, writer, name, request)
   kept = state.accepted.get(watched) else state.drafts.get(watched) else return proof_only(false)

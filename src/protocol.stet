@@ -18,16 +18,18 @@ pub type Query =
   | constrains
   | mentions(story: Name)
 
+// Whether a command ends with the word anyway. A plain one is refused with ERR incomplete if it
+// might lose words by accident.
+pub type Form = plain | anyway
+
 pub type Request =
   | open(Name?)  // It's none for a bad name, since even that closes the previous draft.
   | revise(Name?)
   | state(List<Sentence>)
   | retract(Int)
-  | submit
-  | submit_anyway
-  | discard
-  | discard_anyway
-  | withdraw(story: Name, may_lose_lines: Bool)
+  | submit(Form)
+  | discard(Form)
+  | withdraw(story: Name, form: Form)
   | leave
   | query(Query)
   | fetch(cursor: Int, size: PageSize)
@@ -80,12 +82,10 @@ pub fn parse(line: [u8], open_draft: Name?) -> Request {
     (:state, [_, ..]) =>
       :state(statements.parse_all(arguments.join(" "), open_draft else fail Refusal.no_draft))
     (:retract, [word]) if number(word) is some(line_number) => :retract(line_number)
-    (:submit, []) => :submit
-    (:submit, [word]) if is_anyway(word) => :submit_anyway
-    (:discard, []) => :discard
-    (:discard, [word]) if is_anyway(word) => :discard_anyway
-    (:withdraw, [story]) => :withdraw(name(story), may_lose_lines: false)
-    (:withdraw, [story, word]) if is_anyway(word) => :withdraw(name(story), may_lose_lines: true)
+    (:submit, _) if form_of(arguments) is some(form) => :submit(form)
+    (:discard, _) if form_of(arguments) is some(form) => :discard(form)
+    (:withdraw, [story, ..]) if form_of(arguments[1..]) is some(form) =>
+      :withdraw(name(story), form)
     (:leave, []) => :leave
     (:stories, []) => :query(:stories)
     (:drafts, []) => :query(:drafts)
@@ -117,7 +117,14 @@ pub fn can_slip(line: [u8]) -> Bool {
   command.can_slip
 }
 
-fn is_anyway(word: Str) -> Bool { word.equals_no_case_ascii("anyway") }
+// Reads the words that follow a command's other arguments.
+fn form_of(rest: [Str]) -> Form? {
+  match rest {
+    [] => :plain
+    [word] if word.equals_no_case_ascii("anyway") => :anyway
+    else => none
+  }
+}
 
 fn number(word: Str) -> Int? { calendar.number_between(word, 1, Int.max_value()) }
 

@@ -10,8 +10,10 @@ expect parse("STATE  event \t duel", "exile")
 expect parse("STATE event duel", none) fails :no_draft
 expect parse(each("RETRACT", "RETRACT 0", "RETRACT x"), "exile") fails :usage("RETRACT number")
 
-expect parse("WITHDRAW anyway", none) == :withdraw("anyway", may_lose_lines: false)
-expect parse("withdraw anyway AnyWay", none) == :withdraw("anyway", may_lose_lines: true)
+expect parse("SUBMIT", "s") == :submit(:plain) and parse("DISCARD anyway", "s") == :discard(:anyway)
+expect parse(each("SUBMIT now", "DISCARD anyway anyway", "WITHDRAW K now"), "s") fails :usage(_)
+expect parse("WITHDRAW anyway", none) == :withdraw("anyway", :plain)
+expect parse("withdraw anyway AnyWay", none) == :withdraw("anyway", :anyway)
 expect parse(each("WITHDRAW anyway k", "WITHDRAW k anyway now"), none) fails :usage(_)
 
 expect parse("FETCH 2 1000", none) == :fetch(2, 1_000)

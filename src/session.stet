@@ -3,7 +3,7 @@ import cores
 import server/rules
 import ./cursors { Cursors }
 import ./names { Name }
-import ./protocol { Query, Request }
+import ./protocol { Form, Query, Request }
 import ./queries { Asker }
 import ./refusal { Refusal }
 import ./state { database }
@@ -34,18 +34,16 @@ pub fn Session.respond(edit self, request: Request) -> Text {
       database.change(rules.no_caller(), (state, _) => state.retract(@writer, name, number))
       "OK"
     }
-    :submit | :discard if @has_slip => {
-      // Another connection may have submitted or discarded the draft, and that's reported first.
-      if not database.state().draft_names(@writer).has(@draft_name()) { fail Refusal.no_draft }
-      fail Refusal.after_slip(if request is :submit { "SUBMIT" } else { "DISCARD" })
+    :submit(form) => {
+      @check_for_slip("SUBMIT", form)
+      @submit()
     }
-    :submit | :submit_anyway => @submit()
-    :discard | :discard_anyway => @discard()
-    :withdraw(name, may_lose_lines) => {
-      database.change(rules.no_caller(), (state, _) => {
-        state.withdraw(@writer, name, may_lose_lines)
-      })
-
+    :discard(form) => {
+      @check_for_slip("DISCARD", form)
+      @discard()
+    }
+    :withdraw(name, form) => {
+      database.change(rules.no_caller(), (state, _) => state.withdraw(@writer, name, form))
       "OK withdrawn"
     }
     :leave => {
@@ -82,6 +80,15 @@ fn Session.open(edit self, wanted: Name?, is_revising: Bool) -> Text {
 
   @open_draft = name
   if is_new { "OK new" } else { "OK resumed" }
+}
+
+// After a slip, the open draft may not be what its writer meant, so a plain command fails.
+fn Session.check_for_slip(self, command: Str, form: Form) {
+  if form is :anyway or not @has_slip { return }
+
+  // Another connection may have submitted or discarded the draft, and that's reported first.
+  if not database.state().draft_names(@writer).has(@draft_name()) { fail Refusal.no_draft }
+  fail Refusal.after_slip(command)
 }
 
 fn Session.submit(edit self) -> Text {

@@ -5,7 +5,7 @@ import server/saved_state
 import server/store
 import ./mentions { Version }
 import ./names { Kind, Name }
-import ./protocol { Query, Request }
+import ./protocol { Form, Query, Request }
 import ./queries { Answer, Asker }
 import ./refusal { Refusal }
 import ./revisions
@@ -349,7 +349,7 @@ pub fn State.discard(edit self, writer: Str, name: Name) {
 }
 
 // The other stories' witnesses still hold, since they have fewer statements to satisfy.
-pub fn State.withdraw(edit self, writer: Str, name: Name, may_lose_lines: Bool = false) {
+pub fn State.withdraw(edit self, writer: Str, name: Name, form: Form = :plain) {
   claim @keeps_other_drafts(old self, name)
   claim if succeeds {
     (old @accepted).row(name) is some(story)
@@ -360,7 +360,7 @@ pub fn State.withdraw(edit self, writer: Str, name: Name, may_lose_lines: Bool =
   story = @own_story(writer, name)
   revisions.check_can_go(@accepted_entries(left_out: name), name, story.declarations())
   has_revision = not @start_draft(name, story)
-  if has_revision and not may_lose_lines {
+  if has_revision and form is :plain {
     revisions.check_none_retracted(name, story, @draft(writer, name))
   }
 

@@ -24,9 +24,12 @@ pub const options: listener.Options = listener.Options {
 
 pub fn handle_connection(edit connection: listener.Connection, tokens: config.Tokens) {
   // After a slip, a plain SUBMIT never accepts a draft, and a plain DISCARD never deletes one.
-  claim before Session.submit(_) { last protocol.parse returned :submit_anyway or has_no_slip() }
+  claim before Session.submit(_) {
+    last protocol.parse returned :submit(:anyway) or has_no_slip()
+  }
+
   claim before Session.discard(_) {
-    last protocol.parse returned :discard_anyway or has_no_slip()
+    last protocol.parse returned :discard(:anyway) or has_no_slip()
   }
 
   // No draft goes, and no refusal is worded, in a way that the claims above wouldn't see.
