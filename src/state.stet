@@ -242,7 +242,7 @@ pub fn State.open_draft(edit self, writer: Str, name: Name) -> Bool {
     fail Refusal.already_accepted(name)
   }
 
-  @start_draft(name, Story { writer })
+  @start_or_resume(name, Story { writer })
 }
 
 // Starts a revision, unless the story already has one. Returns true if it's new.
@@ -254,22 +254,26 @@ pub fn State.revise(edit self, writer: Str, name: Name) -> Bool {
       and @drafts.row(name) == ((old @drafts).row(name) else story)
   }
 
-  @start_draft(name, @own_story(writer, name))
+  @start_or_resume(name, @own_story(writer, name))
 }
 
 // Makes the story a draft, unless its writer already has one of that name. Returns true if it did.
-fn State.start_draft(edit self, name: Name, story: Story) -> Bool {
+fn State.start_or_resume(edit self, name: Name, story: Story) -> Bool {
   if @drafts.get(name) is some(draft) {
     if draft.writer != story.writer { fail Refusal.story_name_taken(name) }
     return false
   }
 
+  @insert_draft(name, story)
+  true
+}
+
+fn State.insert_draft(edit self, name: Name, story: Story) {
   if @drafts.count_by(it => it.writer, story.writer) >= max_drafts_per_writer {
     fail Refusal.full("a writer may have {max_drafts_per_writer} drafts")
   }
 
   @drafts.insert(name, story)
-  true
 }
 
 // Adds all of the sentences to a draft if everything can still be true, or else none. Returns their
@@ -359,9 +363,11 @@ pub fn State.withdraw(edit self, writer: Str, name: Name, form: Form = :plain) {
 
   story = @own_story(writer, name)
   revisions.check_can_go(@accepted_entries(left_out: name), name, story.declarations())
-  has_revision = not @start_draft(name, story)
-  if has_revision and form is :plain {
-    revisions.check_none_retracted(name, story, @draft(writer, name))
+  if @drafts.has(name) {
+    revision = @draft(writer, name)  // It's left as it is, and becomes an ordinary draft.
+    if form is :plain { revisions.check_none_retracted(name, story, revision) }
+  } else {
+    @insert_draft(name, story)
   }
 
   @accepted.remove(name)
