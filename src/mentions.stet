@@ -64,7 +64,7 @@ fn Version.rows(self, story: Name) -> List<Text> {
 
   var found = List<Text>()
   for line in @story.lines {
-    if line.statement.mentions(story) {
+    if line.statement.uses_anything_in(story) {
       found.push("{@story.writer} {@stage.name} {line.citation(@name)}")
     }
   }

@@ -52,7 +52,7 @@ type Receipt =
 // Makes the call that a session does for each request. `name` is the story that it's about.
 fn carry_out(edit state: State, writer: Str, name: Name, request: Request) -> Receipt {
   match request {
-    :open(_) => return :opened(state.open_draft(writer, name))
+    :open(_) => return :opened(state.open(writer, name))
     :revise(_) => return :opened(state.revise(writer, name))
     :state(sentences) => return :stated(state.add(writer, name, sentences))
     :retract(number) => state.retract(writer, name, number)

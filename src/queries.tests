@@ -141,7 +141,7 @@ fn check_random_world(seed: Int, all: [List<Int>]) {
   var rng = random.new(seed), trial = Trial { state: State(), facts: Map(), possible: copy all }
   var accepted = copy all, mentions = List<List<Int>>()
   for (story, declaration, first, last) in plan {
-    _ = trial.state.open_draft("ann", story)
+    _ = trial.state.open("ann", story)
     var facts: List<Fact> = [:declared(declaration, first, last)]
     for event in first..=last { facts.push(:between(event, 0, day_count - 1)) }
     for _ in 0..rng.below(4) { facts.push(random_fact(edit rng, last)) }

@@ -75,7 +75,7 @@ fn Session.open(edit self, wanted: Name?, is_revising: Bool) -> Text {
   @has_slip = false
   name = wanted else fail Refusal.bad_name
   is_new = database.change(rules.no_caller(), (state, _) => {
-    if is_revising { state.revise(@writer, name) } else { state.open_draft(@writer, name) }
+    if is_revising { state.revise(@writer, name) } else { state.open(@writer, name) }
   })
 
   @open_draft = name

@@ -216,7 +216,7 @@ fn State.world_with(self, name: Name, draft: Story, saved: Story) -> World {
   }
 
   World.of(others + [Entry { name, story: draft, days }]) catch refusal {
-    fail saved.explain(name, refusal)
+    fail saved.recast_missing_as_gone(name, refusal)
   }
 }
 
@@ -229,7 +229,7 @@ spec fn State.keeps_other_drafts(self, before: State, name: Name) -> Bool {
 }
 
 // Starts a draft, unless the writer already has one of that name. Returns true if it's new.
-pub fn State.open_draft(edit self, writer: Str, name: Name) -> Bool {
+pub fn State.open(edit self, writer: Str, name: Name) -> Bool {
   claim @keeps_other_drafts(old self, name)
   claim if succeeds { @drafts.row(name)?.writer == writer }
   claim if (old @drafts).row(name) is some(draft) { @drafts.row(name) == draft }

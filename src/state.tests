@@ -8,17 +8,17 @@ fn State.accept(edit self, name: Name, sentences: Str) {
 
 test "each writer has a quota of drafts" {
   var state = State()
-  for number in 0..50 { expect state.open_draft("ann", "draft-{number}") }
-  expect state.open_draft("ann", "one-more") fails :full(_)
-  expect not state.open_draft("ann", "draft-0")
-  expect state.open_draft("bo", "one-more")
+  for number in 0..50 { expect state.open("ann", "draft-{number}") }
+  expect state.open("ann", "one-more") fails :full(_)
+  expect not state.open("ann", "draft-0")
+  expect state.open("bo", "one-more")
 }
 
 test "a withdrawn story needs room among its writer's drafts" {
   var state = State()
   state.accept("old", "event a")
   state.accept("sequel", "old/a in 2241")
-  for number in 0..50 { expect state.open_draft("ann", "draft-{number}") }
+  for number in 0..50 { expect state.open("ann", "draft-{number}") }
   expect state.withdraw("ann", "old") fails :in_use("sequel#1 old/a in 2241")
   expect state.withdraw("ann", "sequel") fails :full(_)
 
@@ -30,9 +30,9 @@ test "a revision is one of its writer's drafts, and needs no more room to be res
   var state = State()
   state.accept("first", "event a")
   state.accept("second", "event a")
-  for number in 0..49 { expect state.open_draft("ann", "draft-{number}") }
+  for number in 0..49 { expect state.open("ann", "draft-{number}") }
   expect state.revise("ann", "first")
-  expect state.open_draft("ann", "one-more") fails :full(_)
+  expect state.open("ann", "one-more") fails :full(_)
   expect state.revise("ann", "second") fails :full(_)
   expect state.revise("ann", "third") fails :not_accepted("third")
 

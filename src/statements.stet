@@ -14,34 +14,31 @@ pub type Statement =
   | apart(earlier: Text, later: Text, gap: Gap)
   | during(event: Text, span: Text)
 
-// Whether it uses any of these events, periods and characters, other than by declaring it.
-pub fn Statement.refers_to(self, things: Set<Text>) -> Bool {
+// Where a name stands in a sentence. A span is a whole period or lifetime, as in "during ada".
+pub type Role = event | span
+
+// Whether any name that it uses passes the test. To declare a name isn't to use it.
+fn Statement.uses(self, is_wanted: fn(Str, Role) -> Bool) -> Bool {
   match self {
     :declare(_, _) => false
-    :dated(only, _) => things.has(names.thing_of(only))
-    :apart(first, second, _) | :during(first, second) =>
-      things.has(names.thing_of(first)) or things.has(names.thing_of(second))
+    :dated(only, _) => is_wanted(only, :event)
+    :apart(earlier, later, _) => is_wanted(earlier, :event) or is_wanted(later, :event)
+    :during(inside, span) => is_wanted(inside, :event) or is_wanted(span, :span)
   }
 }
 
-// Whether it uses any of the story's events, periods and characters, other than by declaring it.
-pub fn Statement.mentions(self, story: Name) -> Bool {
-  match self {
-    :declare(_, _) => false
-    :dated(only, _) => names.belongs_to(only, story)
-    :apart(first, second, _) | :during(first, second) =>
-      names.belongs_to(first, story) or names.belongs_to(second, story)
-  }
+// It has to be just this name, so ada.birth doesn't count for ada.
+pub fn Statement.uses_name_as(self, wanted: Str, wanted_role: Role) -> Bool {
+  @uses((name, role) => role == wanted_role and name == wanted)
 }
 
-// Whether it needs just this event. Using the period or character that it's an end of doesn't
-// count.
-pub fn Statement.names_event(self, event: Str) -> Bool {
-  match self {
-    :declare(_, _) => false
-    :dated(only, _) | :during(only, _) => only == event
-    :apart(first, second, _) => first == event or second == event
-  }
+// A thing is what one sentence declares, so here ada.birth does count for ada.
+pub fn Statement.uses_any_part_of(self, things: Set<Text>) -> Bool {
+  @uses((name, _) => things.has(names.thing_of(name)))
+}
+
+pub fn Statement.uses_anything_in(self, story: Name) -> Bool {
+  @uses((name, _) => names.belongs_to(name, story))
 }
 
 const some_time: Gap = Gap { least: 1, most: none }

@@ -35,6 +35,14 @@ expect read(each("v lasts 5 to 3 years", "a between 5 and 3")) fails :backwards_
 expect parse_all(" event  a;a in 2", "s").map(it => it.text) == ["event a", "a in 2"]
 expect parse_all(each("event a;", "a in {"0".repeat(300)}"), "s") fails :bad_sentence
 
+test "a statement uses its names, the things that those are part of, and their stories" {
+  statement = read("t/ada.birth during war")
+  expect statement.uses_name_as("t/ada.birth", :event) and statement.uses_name_as("s/war", :span)
+  expect not statement.uses_name_as(each("t/ada", "s/war", "s/war.start"), :event)
+  expect statement.uses_any_part_of(Set.of<Text>(["t/ada"])) and statement.uses_anything_in("t")
+  expect not read("event a").uses_anything_in("s")
+}
+
 const vocabulary = "a t/b.end 3 999999 2-02 to at least years before after lasts in between and"
 
 test "any run of words is read or refused, and no gap is empty" (choices: List<u8>) {

@@ -2,7 +2,7 @@
 // and a revision is a draft that would replace the accepted story of the same name.
 import ./names { Kind, Name }
 import ./refusal { Refusal }
-import ./statements { Sentence, Statement }
+import ./statements { Role, Sentence, Statement }
 
 const max_statements = 1_000
 
@@ -83,29 +83,26 @@ pub fn Story.declarations(self) -> List<(Kind, Name)> {
 
 // Fails if a statement uses any of these things. Here and below, `name` is the story's own.
 pub fn Story.check_unused(self, name: Name, things: Set<Text>) {
-  if @lines.first_where(line => line.statement.refers_to(things)) is some(user) {
+  if @lines.first_where(line => line.statement.uses_any_part_of(things)) is some(user) {
     fail Refusal.in_use(user.citation(name))
   }
 }
 
 // All that a saved line mentions was once there. So if the refusal is for the lack of such a thing,
 // this says that it's gone, and cites the line.
-pub fn Story.explain(self, name: Name, take refusal: Refusal) -> Refusal {
+pub fn Story.recast_missing_as_gone(self, name: Name, take refusal: Refusal) -> Refusal {
   claim if result is :contradiction(_) or (old refusal) is :contradiction(_) {
     result == old refusal
   }
 
-  for line in @lines {
-    match (refusal, line.statement) {
-      (:no_event(event), statement) if statement.names_event(event) =>
-        return :gone(event, line.citation(name))
-      (:no_span(lacking), :during(_, span)) if span == lacking =>
-        return :gone(span, line.citation(name))
-      else => {}
-    }
+  (missing, role) = match refusal {
+    :no_event(event) => (event, Role.event)
+    :no_span(span) => (span, Role.span)
+    else => return refusal
   }
 
-  refusal
+  user = @lines.first_where(line => line.statement.uses_name_as(missing, role)) else return refusal
+  :gone(missing, user.citation(name))
 }
 
 pub fn Story.retract(edit self, name: Name, number: Int) {
