@@ -1,5 +1,5 @@
 // The saved data, and the ways in which it can change.
-part privacy, proofs/mentions
+part proofs/accepted, proofs/mentions, proofs/privacy, proofs/requests
 
 import server/saved_state
 import server/store
@@ -158,7 +158,7 @@ pub fn State.accepted_entries(self, left_out: Name? = none) -> List<Entry> {
   entries_of(@accepted, @witnesses, left_out)
 }
 
-// This and `record_days` aren't given the drafts, which is what lets privacy.stet be proved.
+// This and `record_days` aren't given the drafts, which is what lets proofs/privacy.stet be proved.
 fn entries_of(
   accepted: store.Table<Name, Story>,
   saved: store.Table<Name, Witness>,

@@ -1,5 +1,5 @@
 // Checks the days that are saved with the accepted stories. It reads each statement for itself, and
-// mustn't use the catalog, its limits or the solver, or one slip there would fool this check too.
+// mustn't use the catalog, its limits or the solver, or one bug there would fool this check too.
 import ./gaps { Gap, allows }
 import ./names { Kind, Name }
 import ./statements { Statement }
