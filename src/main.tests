@@ -5,46 +5,13 @@ import server/scenarios {
   checkpoint, close, power_loss, send_sigterm, set_disk_fault, start, wait, write_bytes,
 }
 import ./model { Model }
+import ./scenes/harness {
+  all_rows, gone, listing, not_discarded, not_submitted, publish, restart, send, shown_numbers,
+  sign_in, token_of, with_server, write_draft,
+}
 import ./slips
 
 with scenarios
-
-fn token_of(writer: Str) -> Text { "{writer}-0123456789abcdef" }
-
-// Starts the server, with a connection named after each writer, who has signed in on it.
-fn with_server(scenario: fn()) {
-  writers = "WRITERS=ann:{token_of("ann")},bo:{token_of("bo")}"
-  scenarios.run(main, settings: ["--listen", "127.0.0.1:8090", writers], () => {
-    for writer in ["ann", "bo"] { sign_in(writer, writer) }
-    scenario()
-  })
-}
-
-fn sign_in(connection: Str, writer: Str) {
-  expect send(connection, "LOGIN {token_of(writer)}") == "OK {writer}"
-}
-
-// Sends a request on the named connection, which stays open. Returns the reply, which is empty if
-// there wasn't one.
-fn send(connection: Str, request: Str) -> Text {
-  write_bytes(connection, "{request}\n", 10s).bytes().utf8_lossy().trim_end()
-}
-
-// Starts a draft, and states sentences that are separated by semicolons.
-fn write_draft(connection: Str, name: Str, sentences: Str) {
-  expect send(connection, "OPEN {name}") == "OK new"
-  for at, sentence in sentences.split(';').list() {
-    expect send(connection, "STATE {sentence}") == "OK {at + 1}"
-  }
-}
-
-fn publish(connection: Str, name: Str, sentences: Str) {
-  write_draft(connection, name, sentences)
-  expect send(connection, "SUBMIT") == "OK accepted"
-}
-
-// The reply for a list that fits on one page.
-fn listing(rows: [Str]) -> Text { "ROWS {rows.size} END\n{rows.join("\n")}".trim_end() }
 
 // ## Connections
 
@@ -143,11 +110,9 @@ test "a shutdown doesn't wait for an idle writer" {
 test "a draft stays its writer's after a power failure" {
   with_server(() => {
     expect send("ann", "OPEN exile") == "OK new"
-    power_loss()
-    start([])
-    for writer in ["ann", "bo"] { sign_in("{writer}-again", writer) }
-    expect send("bo-again", "OPEN exile") == "ERR taken another story or draft is called exile"
-    expect send("ann-again", "OPEN exile") == "OK resumed"
+    restart()
+    expect send("bo", "OPEN exile") == "ERR taken another story or draft is called exile"
+    expect send("ann", "OPEN exile") == "OK resumed"
   })
 }
 
@@ -192,10 +157,8 @@ test "a statement that can't be saved isn't confirmed or seen, and reads go on" 
     set_disk_fault(:ok)
     expect send("later", "OPEN exile") == "OK resumed"
     expect send("later", "STATE a in 2250") == "OK 2"
-    power_loss()
-    start([])
-    sign_in("last", "ann")
-    expect send("last", "SHOW exile") == listing(["exile#1 event a", "exile#2 a in 2250"])
+    restart()
+    expect send("ann", "SHOW exile") == listing(["exile#1 event a", "exile#2 a in 2250"])
   })
 }
 
@@ -216,11 +179,9 @@ test "whatever fails, a change to a draft is made whole or not at all, and a con
     write_draft("ann", "exile", "event a")
     unchanged = send("ann", "SHOW {name}")
     reply = simulate(() => send("ann", request))
-    power_loss()
-    start([])
+    restart()
 
-    sign_in("later", "ann")
-    shown = send("later", "SHOW {name}")
+    shown = send("ann", "SHOW {name}")
     if reply.starts_with("OK") {
       expect shown == changed
     } else if reply == "ERR down nothing was saved" {
@@ -246,10 +207,11 @@ test "each wording has its own number, and sending them again adds nothing, even
   request = "STATE period p; p lasts 1 week; p lasts 7 days; w/p lasts 7 days"
   with_server(() => {
     expect send("ann", "OPEN w\n{request}") == "OK new\nOK 1 2 3 4"
-    (ann, _) = restart("again")
-    expect send(ann, "OPEN w\n{request}") == "OK resumed\nOK 1 2 3 4"
-    expect shown_numbers(ann, "w") == "1 2 3 4"
-    expect send(ann, "RETRACT 2\nRETRACT 3\nORDER p.start p.end") == "OK\nOK\nOK certain before 7 7"
+    restart()
+    expect send("ann", "OPEN w\n{request}") == "OK resumed\nOK 1 2 3 4"
+    expect shown_numbers("ann", "w") == "1 2 3 4"
+    expect send("ann", "RETRACT 2\nRETRACT 3\nORDER p.start p.end")
+      == "OK\nOK\nOK certain before 7 7"
   })
 }
 
@@ -455,8 +417,11 @@ test "a story can't be withdrawn while another mentions it, even its own writer'
 }
 
 test "WITHDRAW leaves the open draft open, and a refused one is a slip" {
-  (request, submitted) =
-    each(("WITHDRAW old", "OK accepted"), ("WITHDRAW odl", incomplete), ("WITHDRAW", incomplete))
+  (request, submitted) = each(
+    ("WITHDRAW old", "OK accepted"),
+    ("WITHDRAW odl", not_submitted),
+    ("WITHDRAW", not_submitted),
+  )
 
   with_server(() => {
     publish("ann", "old", "event a")
@@ -464,10 +429,6 @@ test "WITHDRAW leaves the open draft open, and a refused one is a slip" {
     _ = send("ann", request)
     expect send("ann", "SHOW") == listing(["new#1 event b"]) and send("ann", "SUBMIT") == submitted
   })
-}
-
-fn gone(what: Str, citation: Str) -> Text {
-  "ERR missing {what} is gone, and is needed by {citation}"
 }
 
 // The requests that need the open draft to fit the accepted stories. It has to declare `x`.
@@ -542,12 +503,10 @@ test "whatever fails, a story is withdrawn whole or stays accepted, and a confir
     publish("ann", "founding", "event vote; vote in 2241")
     shown = send("ann", "SHOW founding")
     reply = simulate(() => send("ann", "WITHDRAW founding"))
-    power_loss()
-    start([])
+    restart()
 
-    sign_in("later", "ann")
-    expect send("later", "SHOW founding") == shown
-    lists = ["STORIES", "DRAFTS", "DATES *"].map(request => all_rows("later", request).join(","))
+    expect send("ann", "SHOW founding") == shown
+    lists = ["STORIES", "DRAFTS", "DATES *"].map(request => all_rows("ann", request).join(","))
     if lists == ["", "founding", ""] {
       expect reply is "OK withdrawn" | "" | "ERR down it may have been saved"
     } else {
@@ -721,27 +680,25 @@ test "whatever fails, a revision replaces its story whole or stays a draft, and 
     expect send("ann", "REVISE founding\nRETRACT 2\nSTATE vote in 2250") == "OK new\nOK\nOK 3"
     revised = send("ann", "SHOW")
     reply = simulate(() => send("ann", "SUBMIT"))
-    power_loss()
-    start([])
+    restart()
 
-    sign_in("later", "ann")
-    if send("later", "DRAFTS") == listing([]) {
+    if send("ann", "DRAFTS") == listing([]) {
       expect reply is "OK revised" | "" | "ERR down it may have been saved"
     } else {
       expect reply == "" or reply.starts_with("ERR down ")
-      expect send("later", "WHEN exile/duel") == "OK 2241-01-01 2241-12-31"
-      expect send("later", "OPEN founding\nSUBMIT") == "OK resumed\nOK revised"
+      expect send("ann", "WHEN exile/duel") == "OK 2241-01-01 2241-12-31"
+      expect send("ann", "OPEN founding\nSUBMIT") == "OK resumed\nOK revised"
     }
 
-    expect send("later", "SHOW founding") == revised
-    expect send("later", "WHEN exile/duel") == "OK 2250-01-01 2250-12-31"
+    expect send("ann", "SHOW founding") == revised
+    expect send("ann", "WHEN exile/duel") == "OK 2250-01-01 2250-12-31"
   })
 }
 
 test "REVISE clears a slip, and a revision with one needs SUBMIT anyway" {
   with_server(() => {
     publish("ann", "founding", "event vote")
-    expect send("ann", "REVISE founding\nRETRACT 9\nSUBMIT").ends_with(incomplete)
+    expect send("ann", "REVISE founding\nRETRACT 9\nSUBMIT").ends_with(not_submitted)
     expect send("ann", "REVISE founding\nSUBMIT") == "OK resumed\nOK revised"
   })
 }
@@ -755,7 +712,7 @@ test "a connection whose draft was submitted elsewhere has none, until there's o
     expect send("ann", "STATE event x") == "ERR no-draft you have no draft open"
 
     expect send("laptop", "REVISE founding") == "OK new"
-    expect send("ann", "STATE event x\nSUBMIT") == "OK 2\n{incomplete}"
+    expect send("ann", "STATE event x\nSUBMIT") == "OK 2\n{not_submitted}"
   })
 }
 
@@ -789,18 +746,6 @@ test "nothing that a writer is told depends on whether another's story has a rev
 // ## Two writers correct their stories
 // Each function carries on from the one before it.
 
-// Restarts the server. Returns the names of new connections for Ann and Bo.
-fn restart(label: Str) -> (Text, Text) {
-  power_loss()
-  start([])
-  for writer in ["ann", "bo"] { sign_in("{writer}-{label}", writer) }
-  ("ann-{label}", "bo-{label}")
-}
-
-fn shown_numbers(connection: Str, story: Str) -> Text {
-  all_rows(connection, "SHOW {story}").map(row => row.cut(' ').0.trim_prefix("{story}#")).join(" ")
-}
-
 fn start_to_mend_a_lifetime() {
   expect send("ann", "REVISE founding\nRETRACT 3\nSTATE ada lives 60 to 80 years\nWHEN ada.death")
     == "OK new\nOK\nOK 6\nOK 2260-01-01 2280-12-31"
@@ -809,81 +754,82 @@ fn start_to_mend_a_lifetime() {
   expect send("bo", "REVISE founding").starts_with("ERR not-yours ")
 }
 
-fn finish_mending_it(ann: Str, bo: Str) {
-  expect send(ann, "DRAFTS") == listing(["founding"])
-  expect shown_numbers(ann, "founding") == "1 2 3 4 5"
-  expect send(ann, "REVISE founding") == "OK resumed"
-  expect shown_numbers(ann, "founding") == "1 2 4 5 6"
-  expect send(ann, "SUBMIT") == "OK revised"
-  expect send(bo, "WHEN founding/ada.death") == "OK 2260-01-01 2280-12-31"
-  expect send(bo, "STORIES") == listing(["exile 3 bo", "founding 5 ann"])
+fn finish_mending_it() {
+  expect send("ann", "DRAFTS") == listing(["founding"])
+  expect shown_numbers("ann", "founding") == "1 2 3 4 5"
+  expect send("ann", "REVISE founding") == "OK resumed"
+  expect shown_numbers("ann", "founding") == "1 2 4 5 6"
+  expect send("ann", "SUBMIT") == "OK revised"
+  expect send("bo", "WHEN founding/ada.death") == "OK 2260-01-01 2280-12-31"
+  expect send("bo", "STORIES") == listing(["exile 3 bo", "founding 5 ann"])
 }
 
-fn move_the_coronation(ann: Str) {
-  expect send(ann, "REVISE founding\nRETRACT 5") == "OK new\nOK"
-  expect send(ann, "WHEN coronation") == "OK 2242-01-02 open"
-  expect send(ann, "CONSTRAINS") == listing([])
-  expect send(ann, "STATE coronation in 2241") == """
+fn move_the_coronation() {
+  expect send("ann", "REVISE founding\nRETRACT 5") == "OK new\nOK"
+  expect send("ann", "WHEN coronation") == "OK 2242-01-02 open"
+  expect send("ann", "CONSTRAINS") == listing([])
+  expect send("ann", "STATE coronation in 2241") == """
     CONFLICT 3
     exile#2 duel before founding/coronation
     exile#3 duel after 2241
     founding#7 coronation in 2241
     """
-  expect send(ann, "STATE coronation in 2250") == "OK 7"
-  expect send(ann, "CONSTRAINS") == listing(["exile bo dates founding/coronation"])
-  expect send(ann, "SUBMIT") == incomplete and send(ann, "SUBMIT anyway") == "OK revised"
-  expect send(ann, "WHEN exile/duel") == "OK 2242-01-01 2250-12-30"
+  expect send("ann", "STATE coronation in 2250") == "OK 7"
+  expect send("ann", "CONSTRAINS") == listing(["exile bo dates founding/coronation"])
+  expect send("ann", "SUBMIT") == not_submitted and send("ann", "SUBMIT anyway") == "OK revised"
+  expect send("ann", "WHEN exile/duel") == "OK 2242-01-01 2250-12-30"
 }
 
-fn try_to_drop_ada(ann: Str, bo: Str) {
-  expect send(ann, "REVISE founding\nRETRACT 7") == "OK new\nOK"
-  expect send(ann, "RETRACT 4")
+fn try_to_drop_ada() {
+  expect send("ann", "REVISE founding\nRETRACT 7") == "OK new\nOK"
+  expect send("ann", "RETRACT 4")
     == "ERR in-use it is needed by exile#2 duel before founding/coronation"
-  expect send(ann, "RETRACT 2\nRETRACT 6\nRETRACT 1") == "OK\nOK\nOK"
-  publish(bo, "wake", "event toast; toast after founding/ada.death")
+  expect send("ann", "RETRACT 2\nRETRACT 6\nRETRACT 1") == "OK\nOK\nOK"
+  publish("bo", "wake", "event toast; toast after founding/ada.death")
   for request in ["DATES", "STATE event y", "SUBMIT anyway"] {
-    expect send(ann, request) == "ERR in-use it is needed by wake#2 toast after founding/ada.death"
+    expect send("ann", request)
+      == "ERR in-use it is needed by wake#2 toast after founding/ada.death"
   }
 
-  expect send(ann, "STATE character ada") == "OK 8"
-  expect send(ann, "DATES").starts_with("ROWS 3 END\n")
-  expect send(ann, "DISCARD") == not_discarded
-  expect send(ann, "DISCARD anyway") == "OK" and shown_numbers(ann, "founding") == "1 2 4 6 7"
+  expect send("ann", "STATE character ada") == "OK 8"
+  expect send("ann", "DATES").starts_with("ROWS 3 END\n")
+  expect send("ann", "DISCARD") == not_discarded
+  expect send("ann", "DISCARD anyway") == "OK" and shown_numbers("ann", "founding") == "1 2 4 6 7"
 }
 
-fn withdraw_the_wake(ann: Str, bo: Str) {
-  expect send(bo, "WITHDRAW founding").starts_with("ERR not-yours ")
-  expect send(ann, "WITHDRAW founding").starts_with("ERR in-use ")
-  write_draft(ann, "sequel", "event x; x after wake/toast")
-  expect send(bo, "WITHDRAW wake") == "OK withdrawn"
-  expect send(bo, "WITHDRAW wake").starts_with("ERR missing ")
-  expect send(bo, "STORIES") == listing(["exile 3 bo", "founding 5 ann"])
-  expect send(bo, "DRAFTS") == listing(["wake"])
-  expect send(ann, "SHOW wake").starts_with("ERR missing ")
-  expect send(ann, "WHEN x") == gone("wake/toast", "sequel#2 x after wake/toast")
-  expect send(bo, "OPEN wake\nSUBMIT") == "OK resumed\nOK accepted"
-  expect send(ann, "WHEN x") == "OK 2260-01-03 open"
+fn withdraw_the_wake() {
+  expect send("bo", "WITHDRAW founding").starts_with("ERR not-yours ")
+  expect send("ann", "WITHDRAW founding").starts_with("ERR in-use ")
+  write_draft("ann", "sequel", "event x; x after wake/toast")
+  expect send("bo", "WITHDRAW wake") == "OK withdrawn"
+  expect send("bo", "WITHDRAW wake").starts_with("ERR missing ")
+  expect send("bo", "STORIES") == listing(["exile 3 bo", "founding 5 ann"])
+  expect send("bo", "DRAFTS") == listing(["wake"])
+  expect send("ann", "SHOW wake").starts_with("ERR missing ")
+  expect send("ann", "WHEN x") == gone("wake/toast", "sequel#2 x after wake/toast")
+  expect send("bo", "OPEN wake\nSUBMIT") == "OK resumed\nOK accepted"
+  expect send("ann", "WHEN x") == "OK 2260-01-03 open"
 }
 
-fn misspell_a_revision(ann: Str) {
+fn misspell_a_revision() {
   no_draft = "ERR no-draft you have no draft open"
-  expect send(ann, "REVISE fonding\nSTATE event y\nSUBMIT")
+  expect send("ann", "REVISE fonding\nSTATE event y\nSUBMIT")
     == "ERR missing there is no accepted story fonding\n{no_draft}\n{no_draft}"
-  expect send(ann, "DRAFTS") == listing(["sequel"]) and shown_numbers(ann, "sequel") == "1 2"
+  expect send("ann", "DRAFTS") == listing(["sequel"]) and shown_numbers("ann", "sequel") == "1 2"
 }
 
 const needed_by_founding = "ERR in-use it is needed by founding#8 ada.birth before exile/duel"
 
-fn mention_each_other(ann: Str, bo: Str) {
-  expect send(ann, "REVISE founding\nSTATE ada.birth before exile/duel\nSUBMIT")
+fn mention_each_other() {
+  expect send("ann", "REVISE founding\nSTATE ada.birth before exile/duel\nSUBMIT")
     == "OK new\nOK 8\nOK revised"
-  expect send(bo, "WITHDRAW exile") == needed_by_founding
+  expect send("bo", "WITHDRAW exile") == needed_by_founding
 }
 
-fn race_over_the_coronation(ann: Str, bo: Str) {
-  expect send(ann, "REVISE founding\nRETRACT 7\nSTATE coronation in 2243") == "OK new\nOK\nOK 9"
-  write_draft(bo, "feast", "founding/coronation in 2250-06")
-  replies = simulate(only: [], () => tasks.map([ann, bo], it => send(it, "SUBMIT")))
+fn race_over_the_coronation() {
+  expect send("ann", "REVISE founding\nRETRACT 7\nSTATE coronation in 2243") == "OK new\nOK\nOK 9"
+  write_draft("bo", "feast", "founding/coronation in 2250-06")
+  replies = simulate(only: [], () => tasks.map(["ann", "bo"], it => send(it, "SUBMIT")))
   (revision, feast) = ("founding#9 coronation in 2243", "feast#1 founding/coronation in 2250-06")
   expect replies == ["OK revised", "CONFLICT 2\n{revision}\n{feast}"]
     or replies == ["CONFLICT 2\n{feast}\n{revision}", "OK accepted"]
@@ -901,17 +847,17 @@ test "two writers revise and withdraw stories that rest on each other" {
     publish("bo", "exile", "event duel; duel before founding/coronation; duel after 2241")
     start_to_mend_a_lifetime()
 
-    (ann, bo) = restart("again")
-    finish_mending_it(ann, bo)
-    move_the_coronation(ann)
-    try_to_drop_ada(ann, bo)
-    withdraw_the_wake(ann, bo)
-    misspell_a_revision(ann)
-    mention_each_other(ann, bo)
+    restart()
+    finish_mending_it()
+    move_the_coronation()
+    try_to_drop_ada()
+    withdraw_the_wake()
+    misspell_a_revision()
+    mention_each_other()
 
-    (last_ann, last_bo) = restart("last")
-    expect send(last_bo, "WITHDRAW exile") == needed_by_founding
-    race_over_the_coronation(last_ann, last_bo)
+    restart()
+    expect send("bo", "WITHDRAW exile") == needed_by_founding
+    race_over_the_coronation()
   })
 }
 
@@ -967,7 +913,7 @@ test "MENTIONS works while the open draft has a contradiction, and while nothing
 }
 
 // ## Two writers see what leans on their stories
-// The functions that take Ann's connection carry on from one another.
+// Each function carries on from the one before it.
 
 const ada_and_coronation =
   "character ada; ada.birth in 2200; event coronation; coronation between 2240 and 2245"
@@ -1003,47 +949,47 @@ fn publish_five_stories() {
   publish("bo", "wake", "event toast; toast after founding-two/fair")
 }
 
-fn set_a_sequel_aside(ann: Str) {
-  write_draft(ann, "sequel", "event x; x after founding/coronation; x before 2300")
-  expect send(ann, "LEAVE") == "OK"
-  expect_mentions_of_founding(ann, [first_census], [drafted_sequel])
+fn set_a_sequel_aside() {
+  write_draft("ann", "sequel", "event x; x after founding/coronation; x before 2300")
+  expect send("ann", "LEAVE") == "OK"
+  expect_mentions_of_founding("ann", [first_census], [drafted_sequel])
 }
 
-fn revise_the_annals(ann: Str) {
-  expect send(ann, "REVISE annals\nRETRACT 2\nSTATE census after founding/ada.birth")
+fn revise_the_annals() {
+  expect send("ann", "REVISE annals\nRETRACT 2\nSTATE census after founding/ada.birth")
     == "OK new\nOK\nOK 4"
   revised = "ann draft annals#4 census after founding/ada.birth"
-  expect_mentions_of_founding(ann, [first_census, revised], [drafted_sequel])
-  expect send(ann, "SUBMIT") == "OK revised"
-  expect_mentions_of_founding(ann, [later_census], [drafted_sequel])
+  expect_mentions_of_founding("ann", [first_census, revised], [drafted_sequel])
+  expect send("ann", "SUBMIT") == "OK revised"
+  expect_mentions_of_founding("ann", [later_census], [drafted_sequel])
 }
 
-fn lose_the_wake(ann: Str, bo: Str) {
-  expect send(ann, "OPEN sequel\nSTATE x after wake/toast") == "OK resumed\nOK 4"
-  expect send(ann, "MENTIONS wake") == listing(["ann draft sequel#4 x after wake/toast"])
-  expect send(bo, "WITHDRAW wake") == "OK withdrawn"
-  expect send(ann, "MENTIONS wake") == "ERR missing there is no accepted story wake"
-  expect send(ann, "WHEN x") == gone("wake/toast", "sequel#4 x after wake/toast")
-  expect_mentions_of_founding(ann, [later_census], [drafted_sequel])
+fn lose_the_wake() {
+  expect send("ann", "OPEN sequel\nSTATE x after wake/toast") == "OK resumed\nOK 4"
+  expect send("ann", "MENTIONS wake") == listing(["ann draft sequel#4 x after wake/toast"])
+  expect send("bo", "WITHDRAW wake") == "OK withdrawn"
+  expect send("ann", "MENTIONS wake") == "ERR missing there is no accepted story wake"
+  expect send("ann", "WHEN x") == gone("wake/toast", "sequel#4 x after wake/toast")
+  expect_mentions_of_founding("ann", [later_census], [drafted_sequel])
 }
 
-fn submit_the_sequel(ann: Str) {
-  expect send(ann, "RETRACT 4") == "OK"
-  expect send(ann, "MENTIONS sequel") == "ERR missing there is no accepted story sequel"
-  expect send(ann, "MENTIONS") == "ERR syntax write MENTIONS story"
-  expect send(ann, "SUBMIT") == "OK accepted"
-  expect_mentions_of_founding(ann, [later_census], [accepted_sequel])
+fn submit_the_sequel() {
+  expect send("ann", "RETRACT 4") == "OK"
+  expect send("ann", "MENTIONS sequel") == "ERR missing there is no accepted story sequel"
+  expect send("ann", "MENTIONS") == "ERR syntax write MENTIONS story"
+  expect send("ann", "SUBMIT") == "OK accepted"
+  expect_mentions_of_founding("ann", [later_census], [accepted_sequel])
 }
 
-fn add_and_drop_a_fire(ann: Str) {
-  expect send(ann, "REVISE founding\nSTATE event fire\nSUBMIT") == "OK new\nOK 5\nOK revised"
-  write_draft(ann, "notes", "founding/fire in 2260")
-  expect send(ann, "REVISE founding\nRETRACT 5\nSTATE founding/ada.death after 2250")
+fn add_and_drop_a_fire() {
+  expect send("ann", "REVISE founding\nSTATE event fire\nSUBMIT") == "OK new\nOK 5\nOK revised"
+  write_draft("ann", "notes", "founding/fire in 2260")
+  expect send("ann", "REVISE founding\nRETRACT 5\nSTATE founding/ada.death after 2250")
     == "OK new\nOK\nOK 6"
   fire = "ann draft notes#1 founding/fire in 2260"
-  expect_mentions_of_founding(ann, [later_census], [fire, accepted_sequel])
-  expect send(ann, "SUBMIT") == "OK revised"
-  expect_mentions_of_founding(ann, [later_census], [fire, accepted_sequel])
+  expect_mentions_of_founding("ann", [later_census], [fire, accepted_sequel])
+  expect send("ann", "SUBMIT") == "OK revised"
+  expect_mentions_of_founding("ann", [later_census], [fire, accepted_sequel])
 }
 
 test "what mentions a story follows its drafts, revisions and withdrawals" {
@@ -1054,13 +1000,13 @@ test "what mentions a story follows its drafts, revisions and withdrawals" {
       expect_mentions_of_founding(writer, [first_census], [])
     }
 
-    set_a_sequel_aside("ann")
-    (ann, bo) = restart("again")
-    expect_mentions_of_founding(ann, [first_census], [drafted_sequel])
-    revise_the_annals(ann)
-    lose_the_wake(ann, bo)
-    submit_the_sequel(ann)
-    add_and_drop_a_fire(ann)
+    set_a_sequel_aside()
+    restart()
+    expect_mentions_of_founding("ann", [first_census], [drafted_sequel])
+    revise_the_annals()
+    lose_the_wake()
+    submit_the_sequel()
+    add_and_drop_a_fire()
   })
 }
 
@@ -1090,9 +1036,6 @@ test "a story that's submitted just as its mentions are listed is there once, as
 
 // ## Slips
 
-const incomplete =
-  "ERR incomplete a line was refused, so check the draft with SHOW and then write SUBMIT anyway"
-
 test "a story that's sent all at once with a slip isn't accepted, until its writer insists" {
   with_server(() => {
     story = """
@@ -1102,11 +1045,11 @@ test "a story that's sent all at once with a slip isn't accepted, until its writ
       SUBMIT
       """
     bad_length = "ERR syntax a length is like 3 to 5 years, at least 2 weeks or 10 days"
-    expect send("ann", story) == "OK new\nOK 1 2\n{bad_length}\n{incomplete}"
+    expect send("ann", story) == "OK new\nOK 1 2\n{bad_length}\n{not_submitted}"
     expect send("ann", "STORIES") == listing([])
 
     expect send("ann", "STATE ada lives 60 to 80 years") == "OK 3"
-    expect send("ann", "SUBMIT") == incomplete
+    expect send("ann", "SUBMIT") == not_submitted
     expect send("ann", "submit ANYWAY") == "OK accepted"
     expect send("ann", "WHEN founding/ada.death") == "OK 2260-01-01 2280-12-31"
   })
@@ -1117,7 +1060,7 @@ test "a contradiction is a slip, until the draft is opened again" {
     publish("ann", "founding", "character ada; ada.birth in 2200")
     write_draft("ann", "exile", "event duel; duel in 2241")
     expect send("ann", "STATE duel before founding/ada.birth").starts_with("CONFLICT 3\n")
-    expect send("ann", "SUBMIT") == incomplete
+    expect send("ann", "SUBMIT") == not_submitted
     expect send("ann", "OPEN exile") == "OK resumed"
     expect send("ann", "SUBMIT") == "OK accepted"
   })
@@ -1128,7 +1071,7 @@ test "a misspelled OPEN doesn't publish the previous draft, and the slip is just
     write_draft("ann", "old", "event secret")
     expect send("ann", "OPNE fresh") == "ERR syntax there is no such command, and HELP lists them"
     expect send("ann", "STATE event y") == "OK 2"
-    expect send("ann", "SUBMIT") == incomplete
+    expect send("ann", "SUBMIT") == not_submitted
     expect send("bo", "SHOW old") == "ERR missing there is no story old"
 
     sign_in("laptop", "ann")
@@ -1153,11 +1096,11 @@ test "a refused RETRACT or DISCARD is a slip" {
   with_server(() => {
     write_draft("ann", "trim", "event x; x in 2241")
     expect send("ann", "RETRACT 1") == "ERR in-use it is needed by trim#2 x in 2241"
-    expect send("ann", "SUBMIT") == incomplete
+    expect send("ann", "SUBMIT") == not_submitted
 
     write_draft("ann", "kept", "event x")
     expect send("ann", "DISCARD kept") == "ERR syntax write DISCARD [anyway]"
-    expect send("ann", "SUBMIT") == incomplete
+    expect send("ann", "SUBMIT") == not_submitted
   })
 }
 
@@ -1165,7 +1108,7 @@ test "a slip is reported before an empty draft" {
   with_server(() => {
     expect send("ann", "OPEN blank") == "OK new"
     expect send("ann", "STATE event X").starts_with("ERR syntax ")
-    expect send("ann", "SUBMIT") == incomplete
+    expect send("ann", "SUBMIT") == not_submitted
     expect send("ann", "SUBMIT anyway") == "ERR empty the draft has no statements"
   })
 }
@@ -1178,7 +1121,7 @@ test "a slip is reported before a contradiction or a full disk" {
     publish("ann", "early", "founding/vote in 2241")
     set_disk_fault(:full)
     expect send("ann", "OPEN next") == "ERR down nothing was saved"
-    expect send("bo", "SUBMIT") == incomplete
+    expect send("bo", "SUBMIT") == not_submitted
   })
 }
 
@@ -1189,12 +1132,9 @@ test "a line that's refused while the draft is gone is a slip, if the draft come
     expect send("laptop", "OPEN exile\nDISCARD") == "OK resumed\nOK"
     expect send("ann", "STATE event b") == "ERR no-draft you have no draft open"
     write_draft("laptop", "exile", "event a")
-    expect send("ann", "SUBMIT") == incomplete
+    expect send("ann", "SUBMIT") == not_submitted
   })
 }
-
-const not_discarded =
-  "ERR incomplete a line was refused, so check the draft with SHOW and then write DISCARD anyway"
 
 test "a misspelled OPEN doesn't get the previous draft discarded, until its writer insists" {
   with_server(() => {
@@ -1407,17 +1347,6 @@ test "a long contradiction is cited in full, by each command that meets it" {
   })
 }
 
-// The rows of all of a list's pages.
-fn all_rows(connection: Str, request: Str) -> List<Text> {
-  var reply = send(connection, request), rows = List<Text>()
-  loop {
-    lines = reply.lines()
-    rows.extend(lines[1..].map(line => "{line}"))
-    cursor = lines[0].cut_text(" MORE ").1 else return rows
-    reply = send(connection, "FETCH {cursor}")
-  }
-}
-
 test "ALIVE and CONSTRAINS miss nobody when they take several pages" {
   stories = List.filled_by(120, at => "s{at.zero_pad(3)}")
   with_server(() => {
@@ -1439,15 +1368,12 @@ test "two writers' random sessions get the replies that the model expects, acros
     with_server(() => {
       for turn in 0..300 {
         if turn == 100 {
-          power_loss()
-          start([])
+          restart()
           plain.restart()
-          for writer in ["ann", "bo"] { sign_in("{writer}-again", writer) }
         }
 
         writer = if turn % 2 == 0 { "ann" } else { "bo" }
-        connection = if turn < 100 { "{writer}" } else { "{writer}-again" }
-        plain.take_turn(writer, request => send(connection, request))
+        plain.take_turn(writer, request => send(writer, request))
       }
     })
 
