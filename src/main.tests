@@ -286,20 +286,18 @@ fn prying() -> List<Text> {
     + questions
 }
 
-// What Bo is told while Ann's draft has these sentences. One of his connections had a draft of the
-// same name open before she took it.
-fn replies_to_bo(secret: [Text]) -> List<Text> {
+// What Bo is told when he makes his own requests and then pries. He pries on a connection that had
+// a draft called `exile` open before `set_up` gave Ann that name.
+fn replies_to_bo(own_requests: [Str], set_up: fn()) -> List<Text> {
   var replies = List<Text>()
   with_server(() => {
-    publish("ann", "founding", "event vote")
     sign_in("stale", "bo")
-    expect send("stale", "OPEN exile") == "OK new" and send("bo", "OPEN exile") == "OK resumed"
-    expect send("bo", "DISCARD") == "OK" and send("ann", "OPEN exile") == "OK new"
-    if not secret.is_empty() {
-      expect send("ann", "STATE {secret.join(";")}").starts_with("OK 1")
-    }
+    expect send("stale", "OPEN exile") == "OK new"
+    expect send("bo", "OPEN exile\nDISCARD") == "OK resumed\nOK"
+    set_up()
 
     shown = send("ann", "SHOW")
+    for request in own_requests { replies.push("{request}: {send("bo", request)}") }
     for request in prying() { replies.push("{request}: {send("stale", request)}") }
     expect send("ann", "SHOW").lines()[1..] == shown.lines()[1..]
   })
@@ -311,9 +309,30 @@ test "nothing that a writer is told depends on what's in another's draft" {
   set_time_limit(120s)
   plot: List<Text> = ["event plot", "character spy", "founding/vote in 2241", "plot during spy"]
   filler = List.filled_by(each(0, 20, 996), at => "event e{at}")
-  (with_nothing, with_secret) = (replies_to_bo([]), replies_to_bo(plot + filler))
+  replies = [List<Text>(), plot + filler].map(secret => replies_to_bo([], () => {
+    publish("ann", "founding", "event vote")
+    expect send("ann", "OPEN exile") == "OK new"
+    if not secret.is_empty() {
+      expect send("ann", "STATE {secret.join(";")}").starts_with("OK 1")
+    }
+  }))
+
+  (with_nothing, with_secret) = (replies[0], replies[1])
   expect with_nothing.has("SUBMIT anyway: OK accepted") and with_secret.size == with_nothing.size
   for at, reply in with_secret { expect reply == with_nothing[at] }
+}
+
+test "nothing that a writer is told depends on whether another's story has a revision" {
+  set_time_limit(120s)
+  revising = "REVISE exile\nRETRACT 3\nRETRACT 2\nSTATE plot in 2100; plot with founding/vote"
+  resubmitting = ["WITHDRAW founding", "OPEN founding", "SUBMIT"]
+  replies = ["LEAVE", revising].map(anns_lines => replies_to_bo(resubmitting, () => {
+    publish("bo", "founding", "event vote")
+    publish("ann", "exile", "event plot; character spy; plot during spy")
+    expect send("ann", anns_lines).lines().all(reply => reply.starts_with("OK"))
+  }))
+
+  expect replies[0] == replies[1]
 }
 
 // ## Accepting stories
@@ -714,33 +733,6 @@ test "a connection whose draft was submitted elsewhere has none, until there's o
     expect send("laptop", "REVISE founding") == "OK new"
     expect send("ann", "STATE event x\nSUBMIT") == "OK 2\n{not_submitted}"
   })
-}
-
-// What Bo is told about Ann's accepted story, once she has sent these lines. One of his connections
-// had a draft of the same name open before she took it.
-fn replies_about_a_story(anns_lines: Str) -> List<Text> {
-  var replies = List<Text>()
-  with_server(() => {
-    publish("bo", "founding", "event vote")
-    sign_in("stale", "bo")
-    expect send("stale", "OPEN exile") == "OK new"
-    expect send("bo", "OPEN exile\nDISCARD") == "OK resumed\nOK"
-    publish("ann", "exile", "event plot; character spy; plot during spy")
-    expect send("ann", anns_lines).lines().all(reply => reply.starts_with("OK"))
-    for request in ["WITHDRAW founding", "OPEN founding", "SUBMIT"] {
-      replies.push(send("bo", request))
-    }
-
-    for request in prying() { replies.push("{request}: {send("stale", request)}") }
-  })
-
-  replies
-}
-
-test "nothing that a writer is told depends on whether another's story has a revision" {
-  set_time_limit(120s)
-  revising = "REVISE exile\nRETRACT 3\nRETRACT 2\nSTATE plot in 2100; plot with founding/vote"
-  expect replies_about_a_story(revising) == replies_about_a_story("LEAVE")
 }
 
 // ## Two writers correct their stories
