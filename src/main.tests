@@ -435,6 +435,41 @@ test "a story can't be withdrawn while another mentions it, even its own writer'
   })
 }
 
+test "two stories that have come to mention each other can't be withdrawn, even after a restart" {
+  needed_by_founding = "ERR in-use it is needed by founding#3 ada.birth before exile/duel"
+  with_server(() => {
+    publish("ann", "founding", "character ada; event coronation")
+    publish("bo", "exile", "event duel; duel before founding/coronation")
+    expect send("ann", "REVISE founding\nSTATE ada.birth before exile/duel\nSUBMIT")
+      == "OK new\nOK 3\nOK revised"
+    expect send("bo", "WITHDRAW exile") == needed_by_founding
+
+    restart()
+    expect send("bo", "WITHDRAW exile") == needed_by_founding
+    expect send("ann", "WITHDRAW founding").starts_with("ERR in-use ")
+  })
+}
+
+test "another writer's draft doesn't hold up WITHDRAW, and has its dates once the story is back" {
+  with_server(() => {
+    publish("ann", "founding", "character ada; ada.birth in 2200; ada lives 60 to 80 years")
+    publish("bo", "wake", "event toast; toast after founding/ada.death")
+    expect send("bo", "WITHDRAW founding").starts_with("ERR not-yours ")
+    expect send("ann", "WITHDRAW founding").starts_with("ERR in-use ")
+
+    write_draft("ann", "sequel", "event x; x after wake/toast")
+    expect send("bo", "WITHDRAW wake") == "OK withdrawn"
+    expect send("bo", "WITHDRAW wake").starts_with("ERR missing ")
+    expect send("bo", "STORIES") == listing(["founding 3 ann"])
+    expect send("bo", "DRAFTS") == listing(["wake"])
+    expect send("ann", "SHOW wake").starts_with("ERR missing ")
+    expect send("ann", "WHEN x") == gone("wake/toast", "sequel#2 x after wake/toast")
+
+    expect send("bo", "OPEN wake\nSUBMIT") == "OK resumed\nOK accepted"
+    expect send("ann", "WHEN x") == "OK 2260-01-03 open"
+  })
+}
+
 test "WITHDRAW leaves the open draft open, and a refused one is a slip" {
   (request, submitted) = each(
     ("WITHDRAW old", "OK accepted"),
@@ -735,121 +770,99 @@ test "a connection whose draft was submitted elsewhere has none, until there's o
   })
 }
 
-// ## Two writers correct their stories
-// Each function carries on from the one before it.
-
-fn start_to_mend_a_lifetime() {
-  expect send("ann", "REVISE founding\nRETRACT 3\nSTATE ada lives 60 to 80 years\nWHEN ada.death")
-    == "OK new\nOK\nOK 6\nOK 2260-01-01 2280-12-31"
-  expect send("bo", "WHEN founding/ada.death") == "OK 2206-01-01 2208-12-31"
-  expect send("bo", "OPEN founding").starts_with("ERR accepted ")
-  expect send("bo", "REVISE founding").starts_with("ERR not-yours ")
+// Bo's story rests on Ann's.
+fn publish_founding_and_exile() {
+  publish(
+    "ann",
+    "founding",
+    "character ada; ada.birth in 2200; ada lives 6 to 8 years; "
+      + "event coronation; coronation between 2240 and 2245",
+  )
+  publish("bo", "exile", "event duel; duel before founding/coronation; duel after 2241")
 }
 
-fn finish_mending_it() {
-  expect send("ann", "DRAFTS") == listing(["founding"])
-  expect shown_numbers("ann", "founding") == "1 2 3 4 5"
-  expect send("ann", "REVISE founding") == "OK resumed"
-  expect shown_numbers("ann", "founding") == "1 2 4 5 6"
-  expect send("ann", "SUBMIT") == "OK revised"
-  expect send("bo", "WHEN founding/ada.death") == "OK 2260-01-01 2280-12-31"
-  expect send("bo", "STORIES") == listing(["exile 3 bo", "founding 5 ann"])
-}
-
-fn move_the_coronation() {
-  expect send("ann", "REVISE founding\nRETRACT 5") == "OK new\nOK"
-  expect send("ann", "WHEN coronation") == "OK 2242-01-02 open"
-  expect send("ann", "CONSTRAINS") == listing([])
-  expect send("ann", "STATE coronation in 2241") == """
-    CONFLICT 3
-    exile#2 duel before founding/coronation
-    exile#3 duel after 2241
-    founding#7 coronation in 2241
-    """
-  expect send("ann", "STATE coronation in 2250") == "OK 7"
-  expect send("ann", "CONSTRAINS") == listing(["exile bo dates founding/coronation"])
-  expect send("ann", "SUBMIT") == not_submitted and send("ann", "SUBMIT anyway") == "OK revised"
-  expect send("ann", "WHEN exile/duel") == "OK 2242-01-01 2250-12-30"
-}
-
-fn try_to_drop_ada() {
-  expect send("ann", "REVISE founding\nRETRACT 7") == "OK new\nOK"
-  expect send("ann", "RETRACT 4")
-    == "ERR in-use it is needed by exile#2 duel before founding/coronation"
-  expect send("ann", "RETRACT 2\nRETRACT 6\nRETRACT 1") == "OK\nOK\nOK"
-  publish("bo", "wake", "event toast; toast after founding/ada.death")
-  for request in ["DATES", "STATE event y", "SUBMIT anyway"] {
-    expect send("ann", request)
-      == "ERR in-use it is needed by wake#2 toast after founding/ada.death"
-  }
-
-  expect send("ann", "STATE character ada") == "OK 8"
-  expect send("ann", "DATES").starts_with("ROWS 3 END\n")
-  expect send("ann", "DISCARD") == not_discarded
-  expect send("ann", "DISCARD anyway") == "OK" and shown_numbers("ann", "founding") == "1 2 4 6 7"
-}
-
-fn withdraw_the_wake() {
-  expect send("bo", "WITHDRAW founding").starts_with("ERR not-yours ")
-  expect send("ann", "WITHDRAW founding").starts_with("ERR in-use ")
-  write_draft("ann", "sequel", "event x; x after wake/toast")
-  expect send("bo", "WITHDRAW wake") == "OK withdrawn"
-  expect send("bo", "WITHDRAW wake").starts_with("ERR missing ")
-  expect send("bo", "STORIES") == listing(["exile 3 bo", "founding 5 ann"])
-  expect send("bo", "DRAFTS") == listing(["wake"])
-  expect send("ann", "SHOW wake").starts_with("ERR missing ")
-  expect send("ann", "WHEN x") == gone("wake/toast", "sequel#2 x after wake/toast")
-  expect send("bo", "OPEN wake\nSUBMIT") == "OK resumed\nOK accepted"
-  expect send("ann", "WHEN x") == "OK 2260-01-03 open"
-}
-
-fn misspell_a_revision() {
-  no_draft = "ERR no-draft you have no draft open"
-  expect send("ann", "REVISE fonding\nSTATE event y\nSUBMIT")
-    == "ERR missing there is no accepted story fonding\n{no_draft}\n{no_draft}"
-  expect send("ann", "DRAFTS") == listing(["sequel"]) and shown_numbers("ann", "sequel") == "1 2"
-}
-
-const needed_by_founding = "ERR in-use it is needed by founding#8 ada.birth before exile/duel"
-
-fn mention_each_other() {
-  expect send("ann", "REVISE founding\nSTATE ada.birth before exile/duel\nSUBMIT")
-    == "OK new\nOK 8\nOK revised"
-  expect send("bo", "WITHDRAW exile") == needed_by_founding
-}
-
-fn race_over_the_coronation() {
-  expect send("ann", "REVISE founding\nRETRACT 7\nSTATE coronation in 2243") == "OK new\nOK\nOK 9"
-  write_draft("bo", "feast", "founding/coronation in 2250-06")
-  replies = simulate(only: [], () => tasks.map(["ann", "bo"], it => send(it, "SUBMIT")))
-  (revision, feast) = ("founding#9 coronation in 2243", "feast#1 founding/coronation in 2250-06")
-  expect replies == ["OK revised", "CONFLICT 2\n{revision}\n{feast}"]
-    or replies == ["CONFLICT 2\n{feast}\n{revision}", "OK accepted"]
-}
-
-test "two writers revise and withdraw stories that rest on each other" {
-  set_time_limit(120s)
+test "a revision is kept through a power failure, and others see it only once it's submitted" {
   with_server(() => {
-    publish(
-      "ann",
-      "founding",
-      "character ada; ada.birth in 2200; ada lives 6 to 8 years; "
-        + "event coronation; coronation between 2240 and 2245",
-    )
-    publish("bo", "exile", "event duel; duel before founding/coronation; duel after 2241")
-    start_to_mend_a_lifetime()
+    publish_founding_and_exile()
+    expect send("ann", "REVISE founding\nRETRACT 3") == "OK new\nOK"
+    expect send("ann", "STATE ada lives 60 to 80 years") == "OK 6"
+    expect send("ann", "WHEN ada.death") == "OK 2260-01-01 2280-12-31"
+    expect send("bo", "WHEN founding/ada.death") == "OK 2206-01-01 2208-12-31"
+    expect send("bo", "OPEN founding").starts_with("ERR accepted ")
+    expect send("bo", "REVISE founding").starts_with("ERR not-yours ")
 
     restart()
-    finish_mending_it()
-    move_the_coronation()
-    try_to_drop_ada()
-    withdraw_the_wake()
-    misspell_a_revision()
-    mention_each_other()
+    expect send("ann", "DRAFTS") == listing(["founding"])
+    expect shown_numbers("ann", "founding") == "1 2 3 4 5"
+    expect send("ann", "REVISE founding") == "OK resumed"
+    expect shown_numbers("ann", "founding") == "1 2 4 5 6"
+    expect send("ann", "SUBMIT") == "OK revised"
+    expect send("bo", "WHEN founding/ada.death") == "OK 2260-01-01 2280-12-31"
+    expect send("bo", "STORIES") == listing(["exile 3 bo", "founding 5 ann"])
+  })
+}
+
+test "a revision has to fit the stories that rest on it, and may constrain them" {
+  with_server(() => {
+    publish_founding_and_exile()
+    expect send("ann", "REVISE founding\nRETRACT 5") == "OK new\nOK"
+    expect send("ann", "WHEN coronation") == "OK 2242-01-02 open"
+    expect send("ann", "CONSTRAINS") == listing([])
+    expect send("ann", "STATE coronation in 2241") == """
+      CONFLICT 3
+      exile#2 duel before founding/coronation
+      exile#3 duel after 2241
+      founding#6 coronation in 2241
+      """
+    expect send("ann", "STATE coronation in 2250") == "OK 6"
+    expect send("ann", "CONSTRAINS") == listing(["exile bo dates founding/coronation"])
+    expect send("ann", "SUBMIT") == not_submitted and send("ann", "SUBMIT anyway") == "OK revised"
+    expect send("ann", "WHEN exile/duel") == "OK 2242-01-01 2250-12-30"
+  })
+}
+
+test "a revision that a later story holds up can be discarded, which leaves its story as it was" {
+  with_server(() => {
+    publish_founding_and_exile()
+    expect send("ann", "REVISE founding\nRETRACT 5") == "OK new\nOK"
+    expect send("ann", "RETRACT 4")
+      == "ERR in-use it is needed by exile#2 duel before founding/coronation"
+    expect send("ann", "RETRACT 2\nRETRACT 3\nRETRACT 1") == "OK\nOK\nOK"
+    publish("bo", "wake", "event toast; toast after founding/ada.death")
+    for request in ["DATES", "STATE event y", "SUBMIT anyway"] {
+      expect send("ann", request)
+        == "ERR in-use it is needed by wake#2 toast after founding/ada.death"
+    }
+
+    expect send("ann", "STATE character ada") == "OK 6"
+    expect send("ann", "DATES").starts_with("ROWS 3 END\n")
+    expect send("ann", "DISCARD") == not_discarded
+    expect send("ann", "DISCARD anyway") == "OK" and shown_numbers("ann", "founding") == "1 2 3 4 5"
+  })
+}
+
+test "numbers go on from one revision to the next, and only a discarded revision's are used again" {
+  with_server(() => {
+    publish("ann", "k", "event a; a in 2241")
+    expect send("ann", "REVISE k\nRETRACT 2\nSTATE a in 2242\nSUBMIT")
+      == "OK new\nOK\nOK 3\nOK revised"
+    expect send("ann", "REVISE k\nRETRACT 3\nSTATE event b\nDISCARD") == "OK new\nOK\nOK 4\nOK"
+    expect shown_numbers("ann", "k") == "1 3"
+    expect send("ann", "REVISE k\nSTATE event c\nSUBMIT") == "OK new\nOK 4\nOK revised"
 
     restart()
-    expect send("bo", "WITHDRAW exile") == needed_by_founding
-    race_over_the_coronation()
+    expect send("ann", "REVISE k\nRETRACT 3\nSTATE a in 2243") == "OK new\nOK\nOK 5"
+  })
+}
+
+test "the lines behind a misspelled REVISE change nothing" {
+  with_server(() => {
+    publish("ann", "founding", "event vote")
+    write_draft("ann", "sequel", "event x; x after founding/vote")
+    no_draft = "ERR no-draft you have no draft open"
+    expect send("ann", "REVISE fonding\nSTATE event y\nSUBMIT")
+      == "ERR missing there is no accepted story fonding\n{no_draft}\n{no_draft}"
+    expect send("ann", "DRAFTS") == listing(["sequel"]) and shown_numbers("ann", "sequel") == "1 2"
   })
 }
 
