@@ -917,101 +917,114 @@ test "MENTIONS works while the open draft has a contradiction, and while nothing
   })
 }
 
-// ## Two writers see what leans on their stories
-// Each function carries on from the one before it.
-
-const ada_and_coronation =
-  "character ada; ada.birth in 2200; event coronation; coronation between 2240 and 2245"
-
-const first_census: Text = "ann accepted annals#2 census 20 years after founding/ada.birth"
-const later_census: Text = "ann accepted annals#4 census after founding/ada.birth"
-const drafted_sequel: Text = "ann draft sequel#2 x after founding/coronation"
-const accepted_sequel: Text = "ann accepted sequel#2 x after founding/coronation"
-
-const exile_rows: List<Text> = [
-  "bo accepted exile#2 duel before founding/coronation",
-  "bo accepted exile#4 founding/coronation during founding/ada",
-]
-
-fn expect_mentions_of_founding(connection: Str, before_exile: [Text], after_exile: [Text]) {
-  expect send(connection, "MENTIONS founding") == listing(before_exile + exile_rows + after_exile)
-}
-
-fn publish_five_stories() {
-  publish("ann", "founding", ada_and_coronation)
-  publish(
-    "bo",
-    "exile",
-    "event duel; duel before founding/coronation; duel after 2241; "
-      + "founding/coronation during founding/ada",
-  )
-  publish(
-    "ann",
-    "annals",
-    "event census; census 20 years after founding/ada.birth; census before exile/duel",
-  )
-  publish("bo", "founding-two", "event fair; fair in 2250")
-  publish("bo", "wake", "event toast; toast after founding-two/fair")
-}
-
-fn set_a_sequel_aside() {
-  write_draft("ann", "sequel", "event x; x after founding/coronation; x before 2300")
-  expect send("ann", "LEAVE") == "OK"
-  expect_mentions_of_founding("ann", [first_census], [drafted_sequel])
-}
-
-fn revise_the_annals() {
-  expect send("ann", "REVISE annals\nRETRACT 2\nSTATE census after founding/ada.birth")
-    == "OK new\nOK\nOK 4"
-  revised = "ann draft annals#4 census after founding/ada.birth"
-  expect_mentions_of_founding("ann", [first_census, revised], [drafted_sequel])
-  expect send("ann", "SUBMIT") == "OK revised"
-  expect_mentions_of_founding("ann", [later_census], [drafted_sequel])
-}
-
-fn lose_the_wake() {
-  expect send("ann", "OPEN sequel\nSTATE x after wake/toast") == "OK resumed\nOK 4"
-  expect send("ann", "MENTIONS wake") == listing(["ann draft sequel#4 x after wake/toast"])
-  expect send("bo", "WITHDRAW wake") == "OK withdrawn"
-  expect send("ann", "MENTIONS wake") == "ERR missing there is no accepted story wake"
-  expect send("ann", "WHEN x") == gone("wake/toast", "sequel#4 x after wake/toast")
-  expect_mentions_of_founding("ann", [later_census], [drafted_sequel])
-}
-
-fn submit_the_sequel() {
-  expect send("ann", "RETRACT 4") == "OK"
-  expect send("ann", "MENTIONS sequel") == "ERR missing there is no accepted story sequel"
-  expect send("ann", "MENTIONS") == "ERR syntax write MENTIONS story"
-  expect send("ann", "SUBMIT") == "OK accepted"
-  expect_mentions_of_founding("ann", [later_census], [accepted_sequel])
-}
-
-fn add_and_drop_a_fire() {
-  expect send("ann", "REVISE founding\nSTATE event fire\nSUBMIT") == "OK new\nOK 5\nOK revised"
-  write_draft("ann", "notes", "founding/fire in 2260")
-  expect send("ann", "REVISE founding\nRETRACT 5\nSTATE founding/ada.death after 2250")
-    == "OK new\nOK\nOK 6"
-  fire = "ann draft notes#1 founding/fire in 2260"
-  expect_mentions_of_founding("ann", [later_census], [fire, accepted_sequel])
-  expect send("ann", "SUBMIT") == "OK revised"
-  expect_mentions_of_founding("ann", [later_census], [fire, accepted_sequel])
-}
-
-test "what mentions a story follows its drafts, revisions and withdrawals" {
+test "each writer sees the accepted stories' mentions, in order of story and then of number" {
   with_server(() => {
-    publish_five_stories()
+    publish("ann", "founding", "character ada; event vote")
+    publish(
+      "bo",
+      "exile",
+      "event duel; duel before founding/vote; duel after 2241; founding/vote during founding/ada",
+    )
+    publish(
+      "ann",
+      "annals",
+      "event census; census 20 years after founding/ada.birth; census before exile/duel",
+    )
+    publish("bo", "founding-two", "event fair; fair in 2250")
+    publish("bo", "wake", "event toast; toast after founding-two/fair")
     for writer in ["ann", "bo"] {
       expect send(writer, "MENTIONS wake") == listing([])
-      expect_mentions_of_founding(writer, [first_census], [])
+      expect send(writer, "MENTIONS founding") == listing([
+        "ann accepted annals#2 census 20 years after founding/ada.birth",
+        "bo accepted exile#2 duel before founding/vote",
+        "bo accepted exile#4 founding/vote during founding/ada",
+      ])
     }
+  })
+}
 
-    set_a_sequel_aside()
+test "a draft that's set aside is listed, even after a restart" {
+  rows = listing([
+    "bo accepted exile#1 founding/vote after 2241",
+    "ann draft sequel#2 x after founding/vote",
+  ])
+  with_server(() => {
+    publish("ann", "founding", "event vote")
+    publish("bo", "exile", "founding/vote after 2241")
+    write_draft("ann", "sequel", "event x; x after founding/vote; x before 2300")
+    expect send("ann", "LEAVE") == "OK" and send("ann", "MENTIONS founding") == rows
     restart()
-    expect_mentions_of_founding("ann", [first_census], [drafted_sequel])
-    revise_the_annals()
-    lose_the_wake()
-    submit_the_sequel()
-    add_and_drop_a_fire()
+    expect send("ann", "MENTIONS founding") == rows
+  })
+}
+
+test "a revision's rows follow its story's, and replace them once it's submitted" {
+  with_server(() => {
+    publish("ann", "founding", "event vote")
+    publish("ann", "annals", "event census; census 20 years after founding/vote")
+    publish("bo", "exile", "founding/vote after 2241")
+    write_draft("ann", "sequel", "founding/vote before 2300")
+    others: List<Text> = [
+      "bo accepted exile#1 founding/vote after 2241",
+      "ann draft sequel#1 founding/vote before 2300",
+    ]
+
+    expect send("ann", "REVISE annals\nRETRACT 2\nSTATE census after founding/vote")
+      == "OK new\nOK\nOK 3"
+    both: List<Text> = [
+      "ann accepted annals#2 census 20 years after founding/vote",
+      "ann draft annals#3 census after founding/vote",
+    ]
+    expect send("ann", "MENTIONS founding") == listing(both + others)
+
+    expect send("ann", "SUBMIT") == "OK revised"
+    expect send("ann", "MENTIONS founding")
+      == listing(["ann accepted annals#3 census after founding/vote"] + others)
+  })
+}
+
+test "a withdrawn story has no list, and a draft that still mentions it is in the others" {
+  with_server(() => {
+    publish("ann", "founding", "event vote")
+    publish("bo", "wake", "event toast")
+    write_draft("ann", "sequel", "event x; x after founding/vote; x after wake/toast")
+    expect send("ann", "MENTIONS wake") == listing(["ann draft sequel#3 x after wake/toast"])
+
+    expect send("bo", "WITHDRAW wake") == "OK withdrawn"
+    expect send("ann", "MENTIONS wake") == "ERR missing there is no accepted story wake"
+    expect send("ann", "WHEN x") == gone("wake/toast", "sequel#3 x after wake/toast")
+    expect send("ann", "MENTIONS founding") == listing(["ann draft sequel#2 x after founding/vote"])
+    expect send("ann", "RETRACT 3\nSUBMIT") == "OK\nOK accepted"
+  })
+}
+
+test "a refused MENTIONS isn't a slip, and a draft's rows say accepted once it's submitted" {
+  with_server(() => {
+    publish("ann", "founding", "event vote")
+    write_draft("ann", "sequel", "event x; x after founding/vote")
+    expect send("ann", "MENTIONS sequel") == "ERR missing there is no accepted story sequel"
+    expect send("ann", "MENTIONS") == "ERR syntax write MENTIONS story"
+    expect send("ann", "SUBMIT") == "OK accepted"
+    expect send("ann", "MENTIONS founding")
+      == listing(["ann accepted sequel#2 x after founding/vote"])
+  })
+}
+
+test "a mention of what a revision removes is still listed, and the revision's own lines aren't" {
+  rows = listing([
+    "ann draft notes#1 founding/fire in 2260",
+    "ann accepted sequel#1 founding/vote after 2241",
+  ])
+  with_server(() => {
+    publish("ann", "founding", "event vote")
+    publish("ann", "sequel", "founding/vote after 2241")
+    expect send("ann", "REVISE founding\nSTATE event fire\nSUBMIT") == "OK new\nOK 2\nOK revised"
+    write_draft("ann", "notes", "founding/fire in 2260")
+
+    expect send("ann", "REVISE founding\nRETRACT 2\nSTATE founding/vote after 2250")
+      == "OK new\nOK\nOK 3"
+    expect send("ann", "MENTIONS founding") == rows
+    expect send("ann", "SUBMIT") == "OK revised" and send("ann", "MENTIONS founding") == rows
   })
 }
 
@@ -1019,7 +1032,7 @@ test "a long list of mentions keeps its rows when their story is withdrawn" {
   sentences = List.filled_by(150, at => "founding/coronation after {at + 1}")
   rows = List.filled_by(150, at => "bo accepted many#{at + 1} {sentences[at]}")
   with_server(() => {
-    publish("ann", "founding", ada_and_coronation)
+    publish("ann", "founding", "event coronation; coronation between 2240 and 2245")
     publish("bo", "many", sentences.join(";"))
     expect send("ann", "MENTIONS founding") == "ROWS 100 MORE 1\n{rows[..100].join("\n")}"
     expect send("bo", "WITHDRAW many") == "OK withdrawn"
