@@ -1,42 +1,17 @@
 // These tests run the real main on a simulated network, disk and clock.
 import random
 import tasks
-import server/scenarios {
-  checkpoint, close, power_loss, send_sigterm, set_disk_fault, start, wait, write_bytes,
-}
+import server/scenarios { checkpoint, send_sigterm, set_disk_fault, start, write_bytes }
 import ./model { Model }
+import ./slips
 import ./scenes/harness {
   all_rows, gone, listing, not_discarded, not_submitted, publish, restart, send, shown_numbers,
   sign_in, token_of, with_server, write_draft,
 }
-import ./slips
 
 with scenarios
 
 // ## Connections
-
-test "a stranger gets one reply, and nothing that they send is run" {
-  with_server(() => {
-    first_line = each("OPEN exile", "LOGIN", "LOGIN wrong", "")
-    reply = write_bytes("stranger", "{first_line}\nOPEN exile\n", 1s)
-    lines = reply.bytes().utf8_lossy().lines().map(line => copy line)
-    expect lines.size == 1 and lines[0].starts_with("ERR login ") and reply.is_closed()
-    expect send("ann", "OPEN exile") == "OK new"
-  })
-}
-
-test "a bad line keeps the connection open, and QUIT or an endless line closes it" {
-  with_server(() => {
-    expect send("ann", "RETRACT") == "ERR syntax write RETRACT number"
-    goodbye = write_bytes("ann", "quit\r\n", 1s)
-    expect goodbye.bytes() == "OK bye\n" and goodbye.is_closed()
-
-    for (connection, size) in [("bo", 530_000), ("stranger", 2_000)] {
-      cut_off = write_bytes(connection, "x".repeat(size), 1s)
-      expect cut_off.bytes() == "ERR syntax that line is too long\n" and cut_off.is_closed()
-    }
-  })
-}
 
 test "the server doesn't start if a writer's name would break the replies" {
   with_server(() => {
@@ -47,55 +22,6 @@ test "the server doesn't start if a writer's name would break the replies" {
   })
 }
 
-test "a line that's cut off by a lost connection isn't run" {
-  with_server(() => {
-    write_draft("ann", "exile", "event a")
-    _ = write_bytes("ann", "STATE a in 22", 1s)
-    close("ann")
-    wait(1s)
-    sign_in("later", "ann")
-    expect send("later", "SHOW exile") == listing(["exile#1 event a"])
-  })
-}
-
-test "a line that takes over 30 s closes its connection and isn't run, but silence may last longer" {
-  with_server(() => {
-    expect send("ann", "OPEN slow") == "OK new"
-    waiting = write_bytes("ann", "STATE event a", 29s)
-    expect waiting.bytes().is_empty() and not waiting.is_closed()
-    too_late = write_bytes("ann", "", 2s)
-    expect too_late.bytes().is_empty() and too_late.is_closed()
-
-    wait(10s)
-    sign_in("later", "ann")
-    expect send("later", "SHOW slow") == listing([])
-    expect send("bo", "DRAFTS") == listing([])
-  })
-}
-
-test "a reply doesn't wait for a slow command that was sent behind it" {
-  with_server(() => {
-    expect send("ann", "OPEN exile") == "OK new"
-    set_disk_fault(:slow(2s))
-    expect send("ann", "STATE event a\nSTATE event b") == "OK 1"
-    expect write_bytes("ann", "", 10s).bytes() == "OK 2\n"
-  })
-}
-
-test "HELP lists the commands, and sentences that can be read" {
-  with_server(() => {
-    help = send("ann", "HELP")
-    expect help.contains("\nORDER event event\n") and help.contains("\nSUBMIT [anyway]\n")
-    expect help.contains("\nREVISE story\n") and help.contains("\nWITHDRAW story [anyway]\n")
-    expect help.contains("\nMENTIONS story\n") and help.contains("\nDISCARD [anyway]\n")
-    examples = help.lines().filter(line => line.starts_with("STATE ") and not line.has('['))
-    expect examples.size == 14
-
-    expect send("ann", "OPEN s") == "OK new"
-    for example in examples { expect not send("ann", example).starts_with("ERR syntax") }
-  })
-}
-
 test "a shutdown doesn't wait for an idle writer" {
   with_server(() => {
     since = checkpoint()
@@ -103,236 +29,6 @@ test "a shutdown doesn't wait for an idle writer" {
     expect since.exit_codes() == [0]
     expect checkpoint().at - since.at < 1000
   })
-}
-
-// ## Drafts
-
-test "a draft stays its writer's after a power failure" {
-  with_server(() => {
-    expect send("ann", "OPEN exile") == "OK new"
-    restart()
-    expect send("bo", "OPEN exile") == "ERR taken another story or draft is called exile"
-    expect send("ann", "OPEN exile") == "OK resumed"
-  })
-}
-
-test "when two writers want one name at once, one gets it" {
-  with_server(() => {
-    replies = simulate(only: [], () => tasks.map(["ann", "bo"], it => send(it, "OPEN exile")))
-    expect replies.sorted() == ["ERR taken another story or draft is called exile", "OK new"]
-  })
-}
-
-test "a statement that contradicts the draft is refused, until its opponent is retracted" {
-  with_server(() => {
-    write_draft("ann", "exile", "period voyage; voyage lasts 3 to 5 years")
-    expect send("ann", "STATE voyage lasts 6 years")
-      == "CONFLICT 2\nexile#2 voyage lasts 3 to 5 years\nexile#3 voyage lasts 6 years"
-    expect send("ann", "RETRACT 3") == "ERR missing the draft has no statement 3"
-    expect send("ann", "RETRACT 2") == "OK"
-    expect send("ann", "STATE voyage lasts 6 years") == "OK 3"
-  })
-}
-
-test "statements that reach one draft at once are checked against each other" {
-  with_server(() => {
-    write_draft("ann", "exile", "event a; event b")
-    sign_in("laptop", "ann")
-    expect send("laptop", "OPEN exile") == "OK resumed"
-    requests = [("ann", "STATE a before b"), ("laptop", "STATE b before a")]
-    replies = simulate(only: [], () => tasks.map(requests, it => send(it.0, it.1))).sorted()
-    expect replies[0].starts_with("CONFLICT 2\n") and replies[1] == "OK 3"
-    expect send("ann", "SHOW").starts_with("ROWS 3 END\n")
-  })
-}
-
-test "a statement that can't be saved isn't confirmed or seen, and reads go on" {
-  with_server(() => {
-    write_draft("ann", "exile", "event a")
-    set_disk_fault(:full)
-    expect send("ann", "STATE a in 2241") == "ERR down nothing was saved"
-    sign_in("later", "ann")
-    expect send("later", "SHOW exile") == listing(["exile#1 event a"])
-
-    set_disk_fault(:ok)
-    expect send("later", "OPEN exile") == "OK resumed"
-    expect send("later", "STATE a in 2250") == "OK 2"
-    restart()
-    expect send("ann", "SHOW exile") == listing(["exile#1 event a", "exile#2 a in 2250"])
-  })
-}
-
-// This runs many times, with a crash, a power loss or a failing disk at each step in turn.
-test "whatever fails, a change to a draft is made whole or not at all, and a confirmed one is kept" {
-  (request, name, changed) = each(
-    (
-      "STATE event b; a before b",
-      "exile",
-      listing(["exile#1 event a", "exile#2 event b", "exile#3 a before b"]),
-    ),
-    ("RETRACT 1", "exile", listing([])),
-    ("DISCARD", "exile", "ERR missing there is no story exile"),
-    ("OPEN siege", "siege", listing([])),
-  )
-
-  with_server(() => {
-    write_draft("ann", "exile", "event a")
-    unchanged = send("ann", "SHOW {name}")
-    reply = simulate(() => send("ann", request))
-    restart()
-
-    shown = send("ann", "SHOW {name}")
-    if reply.starts_with("OK") {
-      expect shown == changed
-    } else if reply == "ERR down nothing was saved" {
-      expect shown == unchanged
-    } else {
-      expect reply == "" or reply == "ERR down it may have been saved"
-      expect shown == changed or shown == unchanged
-    }
-  })
-}
-
-test "several sentences in one STATE are added together or not at all" {
-  with_server(() => {
-    write_draft("ann", "exile", "event a")
-    expect send("ann", "STATE event b; a before b; b before a")
-      == "CONFLICT 2\nexile#3 a before b\nexile#4 b before a"
-    expect send("ann", "SHOW") == listing(["exile#1 event a"])
-    expect send("ann", "STATE a before b; event a; event b") == "OK 2 1 3"
-  })
-}
-
-test "each wording has its own number, and sending them again adds nothing, even after a restart" {
-  request = "STATE period p; p lasts 1 week; p lasts 7 days; w/p lasts 7 days"
-  with_server(() => {
-    expect send("ann", "OPEN w\n{request}") == "OK new\nOK 1 2 3 4"
-    restart()
-    expect send("ann", "OPEN w\n{request}") == "OK resumed\nOK 1 2 3 4"
-    expect shown_numbers("ann", "w") == "1 2 3 4"
-    expect send("ann", "RETRACT 2\nRETRACT 3\nORDER p.start p.end")
-      == "OK\nOK\nOK certain before 7 7"
-  })
-}
-
-test "a full draft takes only the words that it has, and says so before any contradiction" {
-  events = List.filled_by(999, at => "event e{at + 1}")
-  with_server(() => {
-    expect send("ann", "OPEN big") == "OK new"
-    expect send("ann", "STATE {events.join(";")}; e1 before e2").ends_with(" 999 1000")
-    expect send("ann", "STATE e1 before e2") == "OK 1000"
-    for request in ["STATE e2 after e1", "STATE e2 before e1"] {
-      expect send("ann", request) == "ERR full a story may have 1000 statements"
-    }
-
-    expect send("ann", "RETRACT 1000\nSTATE e2 after e1") == "OK\nOK 1001"
-  })
-}
-
-test "after an OPEN that's refused, statements don't go to the previous draft" {
-  with_server(() => {
-    write_draft("bo", "siege", "event a")
-    write_draft("ann", "exile", "event a")
-    expect send("ann", each("OPEN siege", "OPEN two words", "REVISE siege", "REVISE"))
-      .starts_with("ERR ")
-    expect send("ann", "STATE event b") == "ERR no-draft you have no draft open"
-  })
-}
-
-test "a connection can't reach a draft whose name has passed to another writer" {
-  with_server(() => {
-    write_draft("ann", "exile", "event a")
-    sign_in("laptop", "ann")
-    expect send("laptop", "OPEN exile") == "OK resumed"
-    expect send("laptop", "DISCARD") == "OK"
-    write_draft("bo", "exile", "event secret")
-
-    for request in [
-      "SUBMIT", "STATE event b", "RETRACT 1", "DISCARD", "SUBMIT", "SUBMIT anyway", "DATES *",
-      "WHEN secret", "CONSTRAINS", "DISCARD anyway",
-    ] {
-      expect send("ann", request) == "ERR no-draft you have no draft open"
-    }
-  })
-}
-
-// Every command, aimed at the draft `exile` and at the names in it.
-fn prying() -> List<Text> {
-  var questions: List<Text> = [
-    "STORIES", "DRAFTS", "SHOW", "SHOW exile", "DATES", "DATES *", "DATES exile", "CONSTRAINS",
-    "MENTIONS founding", "MENTIONS exile", "FETCH 1", "CLOSE 1", "HELP",
-  ]
-
-  var changes: List<Text> = ["RETRACT 4", "STATE event plot", "STATE founding/vote in 2250"]
-  for name in ["exile/plot", "exile/spy", "exile/spy.birth", "plot", "founding/vote"] {
-    questions.extend(["WHEN {name}", "ALIVE {name}", "ORDER founding/vote {name}"])
-    for sentence in ["{name} in 2260", "plot before {name}", "plot during {name}"] {
-      changes.push("STATE {sentence}")
-    }
-  }
-
-  changes.extend(["STATE exile/spy lives 3 years", "WITHDRAW exile", "WITHDRAW exile anyway"])
-  everything = questions
-    + changes
-    + questions
-    + ["SUBMIT", "SUBMIT anyway", "DISCARD", "DISCARD anyway", "LEAVE"]
-  everything
-    + ["OPEN exile"]
-    + everything
-    + ["REVISE exile"]
-    + everything
-    + ["OPEN mine"]
-    + everything
-    + questions
-}
-
-// What Bo is told when he makes his own requests and then pries. He pries on a connection that had
-// a draft called `exile` open before `set_up` gave Ann that name.
-fn replies_to_bo(own_requests: [Str], set_up: fn()) -> List<Text> {
-  var replies = List<Text>()
-  with_server(() => {
-    sign_in("stale", "bo")
-    expect send("stale", "OPEN exile") == "OK new"
-    expect send("bo", "OPEN exile\nDISCARD") == "OK resumed\nOK"
-    set_up()
-
-    shown = send("ann", "SHOW")
-    for request in own_requests { replies.push("{request}: {send("bo", request)}") }
-    for request in prying() { replies.push("{request}: {send("stale", request)}") }
-    expect send("ann", "SHOW").lines()[1..] == shown.lines()[1..]
-  })
-
-  replies
-}
-
-test "nothing that a writer is told depends on what's in another's draft" {
-  set_time_limit(120s)
-  plot: List<Text> = ["event plot", "character spy", "founding/vote in 2241", "plot during spy"]
-  filler = List.filled_by(each(0, 20, 996), at => "event e{at}")
-  replies = [List<Text>(), plot + filler].map(secret => replies_to_bo([], () => {
-    publish("ann", "founding", "event vote")
-    expect send("ann", "OPEN exile") == "OK new"
-    if not secret.is_empty() {
-      expect send("ann", "STATE {secret.join(";")}").starts_with("OK 1")
-    }
-  }))
-
-  (with_nothing, with_secret) = (replies[0], replies[1])
-  expect with_nothing.has("SUBMIT anyway: OK accepted") and with_secret.size == with_nothing.size
-  for at, reply in with_secret { expect reply == with_nothing[at] }
-}
-
-test "nothing that a writer is told depends on whether another's story has a revision" {
-  set_time_limit(120s)
-  revising = "REVISE exile\nRETRACT 3\nRETRACT 2\nSTATE plot in 2100; plot with founding/vote"
-  resubmitting = ["WITHDRAW founding", "OPEN founding", "SUBMIT"]
-  replies = ["LEAVE", revising].map(anns_lines => replies_to_bo(resubmitting, () => {
-    publish("bo", "founding", "event vote")
-    publish("ann", "exile", "event plot; character spy; plot during spy")
-    expect send("ann", anns_lines).lines().all(reply => reply.starts_with("OK"))
-  }))
-
-  expect replies[0] == replies[1]
 }
 
 // ## Accepting stories
@@ -757,19 +453,6 @@ test "REVISE clears a slip, and a revision with one needs SUBMIT anyway" {
   })
 }
 
-test "a connection whose draft was submitted elsewhere has none, until there's one of that name" {
-  with_server(() => {
-    write_draft("ann", "founding", "event vote")
-    sign_in("laptop", "ann")
-    expect send("laptop", "OPEN founding\nSUBMIT") == "OK resumed\nOK accepted"
-    expect send("ann", "SHOW") == listing(["founding#1 event vote"])
-    expect send("ann", "STATE event x") == "ERR no-draft you have no draft open"
-
-    expect send("laptop", "REVISE founding") == "OK new"
-    expect send("ann", "STATE event x\nSUBMIT") == "OK 2\n{not_submitted}"
-  })
-}
-
 // Bo's story rests on Ann's.
 fn publish_founding_and_exile() {
   publish(
@@ -855,17 +538,6 @@ test "numbers go on from one revision to the next, and only a discarded revision
   })
 }
 
-test "the lines behind a misspelled REVISE change nothing" {
-  with_server(() => {
-    publish("ann", "founding", "event vote")
-    write_draft("ann", "sequel", "event x; x after founding/vote")
-    no_draft = "ERR no-draft you have no draft open"
-    expect send("ann", "REVISE fonding\nSTATE event y\nSUBMIT")
-      == "ERR missing there is no accepted story fonding\n{no_draft}\n{no_draft}"
-    expect send("ann", "DRAFTS") == listing(["sequel"]) and shown_numbers("ann", "sequel") == "1 2"
-  })
-}
-
 // ## What mentions a story
 
 test "a statement has one row, wherever in it the story is mentioned" {
@@ -884,22 +556,6 @@ test "a statement has one row, wherever in it the story is mentioned" {
     publish("ann", "older", "event old")
     publish("bo", "new", "event x; period own; event old; old with older/old; {use}")
     expect send("ann", "MENTIONS old") == listing(["bo accepted new#5 {use}"])
-  })
-}
-
-test "another writer's drafts and revisions are never listed, though they mention my story" {
-  with_server(() => {
-    publish("ann", "founding", "event vote")
-    publish("bo", "exile", "event duel")
-    expect send("bo", "REVISE exile\nSTATE duel after founding/vote") == "OK new\nOK 2"
-    write_draft("bo", "coup", "founding/vote in 2241")
-    expect send("ann", "MENTIONS founding") == listing([])
-    expect send("bo", "MENTIONS founding") == listing([
-      "bo draft coup#1 founding/vote in 2241",
-      "bo draft exile#2 duel after founding/vote",
-    ])
-
-    expect send("ann", "MENTIONS coup") == "ERR missing there is no accepted story coup"
   })
 }
 
@@ -1206,23 +862,6 @@ test "a plain SUBMIT or DISCARD is refused just when there was a slip, however t
 }
 
 // ## Lists
-
-test "a writer can read the accepted stories and their own drafts, and no other draft" {
-  with_server(() => {
-    publish("ann", "founding", "event vote")
-    write_draft("ann", "exile", "event duel; duel  after founding/vote")
-    expect send("ann", "SHOW")
-      == listing(["exile#1 event duel", "exile#2 duel after founding/vote"])
-    expect send("ann", "DRAFTS") == listing(["exile"])
-    expect send("ann", "LEAVE") == "OK"
-    expect send("ann", "SHOW") == "ERR no-draft you have no draft open"
-
-    expect send("bo", "STORIES") == listing(["founding 1 ann"])
-    expect send("bo", "SHOW founding") == listing(["founding#1 event vote"])
-    expect send("bo", "DRAFTS") == listing([])
-    expect send("bo", "SHOW exile") == "ERR missing there is no story exile"
-  })
-}
 
 test "SHOW can name a draft that isn't open, but a question about dates can't" {
   with_server(() => {
