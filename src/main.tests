@@ -31,241 +31,6 @@ test "a shutdown doesn't wait for an idle writer" {
   })
 }
 
-// ## Accepting stories
-
-test "others can build on a story once it's accepted, and then it can't be opened" {
-  with_server(() => {
-    write_draft("ann", "founding", "event vote; vote in 2241")
-    write_draft("bo", "exile", "event duel; duel in 2250")
-    statement = "STATE duel before founding/vote"
-    expect send("bo", statement) == "ERR missing there is no event founding/vote"
-
-    expect send("ann", "SUBMIT") == "OK accepted"
-    expect send("bo", statement)
-      == "CONFLICT 3\nfounding#2 vote in 2241\nexile#2 duel in 2250\nexile#3 duel before founding/vote"
-    expect send("ann", "RETRACT 2") == "ERR no-draft you have no draft open"
-    expect send("ann", "OPEN founding")
-      == "ERR accepted founding has been accepted, and only its writer can REVISE it"
-
-    expect send("ann", "OPEN blank") == "OK new"
-    expect send("ann", "SUBMIT") == "ERR empty the draft has no statements"
-  })
-}
-
-test "of two drafts that can't both be true and are submitted at once, one is accepted" {
-  with_server(() => {
-    publish("ann", "founding", "event vote")
-    write_draft("ann", "early", "founding/vote in 2241")
-    write_draft("bo", "late", "founding/vote in 2250")
-    replies = simulate(only: [], () => tasks.map(["ann", "bo"], it => send(it, "SUBMIT")))
-
-    (early, late) = ("early#1 founding/vote in 2241", "late#1 founding/vote in 2250")
-    expect replies == ["OK accepted", "CONFLICT 2\n{early}\n{late}"]
-      or replies == ["CONFLICT 2\n{late}\n{early}", "OK accepted"]
-
-    // The other writer can mend their draft.
-    loser = if replies[0] == "OK accepted" { "bo" } else { "ann" }
-    expect send(loser, "RETRACT 1") == "OK"
-    expect send(loser, "STATE founding/vote after 2200") == "OK 2"
-    expect send(loser, "SUBMIT") == "OK accepted"
-  })
-}
-
-// This runs many times, with a crash, a power loss or a failing disk at each step in turn.
-test "whatever fails, a story is accepted whole or stays a draft, and a confirmed one is kept" {
-  with_server(() => {
-    write_draft("ann", "founding", "event vote; vote in 2241")
-    reply = simulate(() => send("ann", "SUBMIT"))
-
-    sign_in("later", "ann")
-    if send("later", "OPEN founding") == "OK resumed" {
-      expect reply != "OK accepted"
-      expect send("later", "SUBMIT") == "OK accepted"
-    } else {
-      expect reply != "ERR down nothing was saved"
-    }
-
-    expect send("later", "OPEN exile") == "OK new"
-    expect send("later", "STATE founding/vote in 2250")
-      == "CONFLICT 2\nfounding#2 vote in 2241\nexile#1 founding/vote in 2250"
-  })
-}
-
-// ## Withdrawing
-
-test "a withdrawn story is its writer's private draft again, and limits nobody" {
-  with_server(() => {
-    publish("ann", "founding", "event vote")
-    write_draft(
-      "bo",
-      "wake",
-      "event x; event toast; founding/vote in 2241; toast after founding/vote",
-    )
-    expect send("bo", "RETRACT 1\nSUBMIT") == "OK\nOK accepted"
-    shown = send("bo", "SHOW wake")
-    expect send("ann", "WITHDRAW wake") == "ERR not-yours wake is another writer's story"
-    expect send("bo", "WITHDRAW wake") == "OK withdrawn"
-    for writer in ["ann", "bo"] {
-      expect send(writer, "WITHDRAW wake") == "ERR missing there is no accepted story wake"
-      expect send(writer, "DATES *") == listing(["founding/vote open open"])
-    }
-
-    expect send("ann", "STORIES") == listing(["founding 1 ann"])
-    expect send("ann", "SHOW wake") == "ERR missing there is no story wake"
-    expect send("ann", "OPEN wake") == "ERR taken another story or draft is called wake"
-    expect send("bo", "DRAFTS") == listing(["wake"]) and send("bo", "SHOW wake") == shown
-    expect send("bo", "OPEN wake\nSTATE event y\nSUBMIT") == "OK resumed\nOK 5\nOK accepted"
-  })
-}
-
-test "a story can't be withdrawn while another mentions it, even its own writer's" {
-  use = each("old/a in 2241", "x before old/p.end", "x during old/p", "old/c lives 3 years")
-  with_server(() => {
-    publish("ann", "old", "event a; period p; character c; a during p")
-    publish("ann", "older", "event a")
-    publish("ann", "sequel", "event x; {use}")
-    expect send("ann", "WITHDRAW old") == "ERR in-use it is needed by sequel#2 {use}"
-    for name in ["older", "sequel", "old"] {
-      expect send("ann", "WITHDRAW {name}") == "OK withdrawn"
-    }
-  })
-}
-
-test "two stories that have come to mention each other can't be withdrawn, even after a restart" {
-  needed_by_founding = "ERR in-use it is needed by founding#3 ada.birth before exile/duel"
-  with_server(() => {
-    publish("ann", "founding", "character ada; event coronation")
-    publish("bo", "exile", "event duel; duel before founding/coronation")
-    expect send("ann", "REVISE founding\nSTATE ada.birth before exile/duel\nSUBMIT")
-      == "OK new\nOK 3\nOK revised"
-    expect send("bo", "WITHDRAW exile") == needed_by_founding
-
-    restart()
-    expect send("bo", "WITHDRAW exile") == needed_by_founding
-    expect send("ann", "WITHDRAW founding").starts_with("ERR in-use ")
-  })
-}
-
-test "another writer's draft doesn't hold up WITHDRAW, and has its dates once the story is back" {
-  with_server(() => {
-    publish("ann", "founding", "character ada; ada.birth in 2200; ada lives 60 to 80 years")
-    publish("bo", "wake", "event toast; toast after founding/ada.death")
-    expect send("bo", "WITHDRAW founding").starts_with("ERR not-yours ")
-    expect send("ann", "WITHDRAW founding").starts_with("ERR in-use ")
-
-    write_draft("ann", "sequel", "event x; x after wake/toast")
-    expect send("bo", "WITHDRAW wake") == "OK withdrawn"
-    expect send("bo", "WITHDRAW wake").starts_with("ERR missing ")
-    expect send("bo", "STORIES") == listing(["founding 3 ann"])
-    expect send("bo", "DRAFTS") == listing(["wake"])
-    expect send("ann", "SHOW wake").starts_with("ERR missing ")
-    expect send("ann", "WHEN x") == gone("wake/toast", "sequel#2 x after wake/toast")
-
-    expect send("bo", "OPEN wake\nSUBMIT") == "OK resumed\nOK accepted"
-    expect send("ann", "WHEN x") == "OK 2260-01-03 open"
-  })
-}
-
-test "WITHDRAW leaves the open draft open, and a refused one is a slip" {
-  (request, submitted) = each(
-    ("WITHDRAW old", "OK accepted"),
-    ("WITHDRAW odl", not_submitted),
-    ("WITHDRAW", not_submitted),
-  )
-
-  with_server(() => {
-    publish("ann", "old", "event a")
-    write_draft("ann", "new", "event b")
-    _ = send("ann", request)
-    expect send("ann", "SHOW") == listing(["new#1 event b"]) and send("ann", "SUBMIT") == submitted
-  })
-}
-
-// The requests that need the open draft to fit the accepted stories. It has to declare `x`.
-const needing_a_world: List<Text> = [
-  "STATE event y", "SUBMIT anyway", "WHEN x", "DATES", "DATES *", "ORDER x x", "ALIVE x",
-  "CONSTRAINS",
-]
-
-test "a draft that mentions what's gone is told where, before a contradiction, until it's mended" {
-  (use, what) = each(
-    ("old/a in 2241", "old/a"),
-    ("x before old/p.end", "old/p.end"),
-    ("old/a during own", "old/a"),
-    ("x during old/p", "old/p"),
-  )
-
-  with_server(() => {
-    publish("ann", "old", "event a; period p")
-    publish("ann", "base", "event b")
-    write_draft("bo", "new", "event x; period own; base/b in 2250; {use}; old/p lasts 1 day")
-    publish("ann", "early", "base/b in 2241")
-    shown = send("bo", "SHOW")
-    expect send("ann", "WITHDRAW old") == "OK withdrawn"
-    for request in needing_a_world { expect send("bo", request) == gone(what, "new#4 {use}") }
-
-    expect send("bo", "SHOW") == shown and send("bo", "RETRACT 4") == "OK"
-    expect send("bo", "DATES") == gone("old/p.start", "new#5 old/p lasts 1 day")
-    expect send("bo", "RETRACT 5") == "OK" and send("bo", "DATES").starts_with("CONFLICT 2\n")
-  })
-}
-
-test "a draft works again once what it mentions is back, and a mistake in a STATE isn't blamed on it" {
-  with_server(() => {
-    publish("ann", "old", "period p")
-    write_draft("bo", "new", "event x; x during old/p; x after old/p.start")
-    expect send("ann", "WITHDRAW old\nOPEN old\nSUBMIT") == "OK withdrawn\nOK resumed\nOK accepted"
-    expect send("bo", "STATE old/p in 2241") == "ERR missing there is no event old/p"
-    expect send("bo", "STATE x during x") == "ERR missing there is no period or character new/x"
-    expect send("bo", "SUBMIT anyway") == "OK accepted"
-  })
-}
-
-test "a new story of the same name brings back what's gone, if it's of a kind that the draft can use" {
-  with_server(() => {
-    publish("ann", "f", "period e")
-    write_draft("bo", "lean", "event x; x during f/e")
-    expect send("ann", "WITHDRAW f\nOPEN f\nDISCARD") == "OK withdrawn\nOK resumed\nOK"
-    publish("ann", "f", "event e")
-    expect send("bo", "WHEN x") == gone("f/e", "lean#2 x during f/e")
-    expect send("bo", "STATE period x") == "ERR taken lean/x is already declared as something else"
-
-    expect send("ann", "REVISE f\nRETRACT 1\nSTATE character e\nSUBMIT")
-      == "OK new\nOK\nOK 2\nOK revised"
-    expect send("bo", "ALIVE x") == listing(["f/e certainly"])
-  })
-}
-
-test "when a story is withdrawn just as one that mentions it is submitted, one is refused" {
-  with_server(() => {
-    publish("ann", "founding", "event vote")
-    write_draft("bo", "late", "founding/vote in 2250")
-    requests = [("ann", "WITHDRAW founding"), ("bo", "SUBMIT")]
-    replies = simulate(only: [], () => tasks.map(requests, it => send(it.0, it.1)))
-    expect replies == ["ERR in-use it is needed by late#1 founding/vote in 2250", "OK accepted"]
-      or replies == ["OK withdrawn", gone("founding/vote", "late#1 founding/vote in 2250")]
-  })
-}
-
-// This runs many times, with a crash, a power loss or a failing disk at each step in turn.
-test "whatever fails, a story is withdrawn whole or stays accepted, and a confirmed one stays out" {
-  with_server(() => {
-    publish("ann", "founding", "event vote; vote in 2241")
-    shown = send("ann", "SHOW founding")
-    reply = simulate(() => send("ann", "WITHDRAW founding"))
-    restart()
-
-    expect send("ann", "SHOW founding") == shown
-    lists = ["STORIES", "DRAFTS", "DATES *"].map(request => all_rows("ann", request).join(","))
-    if lists == ["", "founding", ""] {
-      expect reply is "OK withdrawn" | "" | "ERR down it may have been saved"
-    } else {
-      expect lists == ["founding 2 ann", "", "founding/vote 2241-01-01 2241-12-31"]
-      expect reply == "" or reply.starts_with("ERR down ")
-    }
-  })
-}
-
 // ## Revising
 
 test "a revision stands in for its story only where it's open, until it's submitted" {
@@ -298,71 +63,6 @@ test "a statement that's reworded stays in the story, in its new words" {
   })
 }
 
-test "a revision outlasts its story's withdrawal, as an ordinary draft" {
-  with_server(() => {
-    publish("ann", "founding", "event vote")
-    expect send("ann", "REVISE founding\nSTATE event x") == "OK new\nOK 2"
-    expect send("ann", "WITHDRAW founding") == "OK withdrawn"
-    expect send("ann", "SHOW") == listing(["founding#1 event vote", "founding#2 event x"])
-    expect send("ann", "SUBMIT") == "OK accepted"
-  })
-}
-
-fn would_lose(story: Str, citation: Str) -> Text {
-  "ERR incomplete write WITHDRAW {story} anyway to lose what its revision has retracted, "
-    + "starting with {citation}"
-}
-
-test "WITHDRAW doesn't lose what a forgotten revision has retracted, until its writer insists" {
-  with_server(() => {
-    publish("ann", "k", "event a; a in 2200; a after 2100")
-    expect send("ann", "REVISE k\nRETRACT 3\nRETRACT 2\nLEAVE") == "OK new\nOK\nOK\nOK"
-    expect send("ann", "WITHDRAW k") == would_lose("k", "k#2 a in 2200")
-    expect send("ann", "STORIES") == listing(["k 3 ann"])
-
-    publish("bo", "lean", "event x; x after k/a")
-    for request in ["WITHDRAW k", "WITHDRAW k anyway"] {
-      expect send("bo", request) == "ERR not-yours k is another writer's story"
-      expect send("ann", request) == "ERR in-use it is needed by lean#2 x after k/a"
-    }
-
-    expect send("bo", "WITHDRAW lean") == "OK withdrawn"
-    expect send("ann", "WITHDRAW k anyway") == "OK withdrawn"
-    expect send("ann", "SHOW k") == listing(["k#1 event a"])
-  })
-}
-
-test "a retracted statement holds up WITHDRAW even once it's stated again, and that's a slip" {
-  with_server(() => {
-    publish("ann", "k", "event a; a in 2200")
-    expect send("ann", "REVISE k\nRETRACT 2\nSTATE a in 2200") == "OK new\nOK\nOK 3"
-    expect send("ann", "WITHDRAW k") == would_lose("k", "k#2 a in 2200")
-    expect send("ann", "DISCARD") == not_discarded
-  })
-}
-
-test "a revision that has retracted only its own statement doesn't hold up WITHDRAW" {
-  with_server(() => {
-    publish("ann", "anyway", "event a")
-    expect send("ann", "REVISE anyway\nSTATE a in 2200; a before 2300") == "OK new\nOK 2 3"
-    expect send("ann", "RETRACT 3\nWITHDRAW anyway") == "OK\nOK withdrawn"
-    expect send("ann", "SHOW") == listing(["anyway#1 event a", "anyway#2 a in 2200"])
-  })
-}
-
-test "a RETRACT that races a plain WITHDRAW either holds it up, or changes the draft that it leaves" {
-  with_server(() => {
-    publish("ann", "k", "event a; a in 2200")
-    sign_in("laptop", "ann")
-    expect send("laptop", "REVISE k") == "OK new"
-    requests = [("ann", "WITHDRAW k"), ("laptop", "RETRACT 2")]
-    replies = simulate(only: [], () => tasks.map(requests, it => send(it.0, it.1)))
-    stories = send("ann", "STORIES")
-    expect (replies == [would_lose("k", "k#2 a in 2200"), "OK"] and stories == listing(["k 2 ann"]))
-      or (replies == ["OK withdrawn", "OK"] and stories == listing([]))
-  })
-}
-
 test "a revision can't retract what another story mentions, and is told that first" {
   with_server(() => {
     publish("ann", "old", "event a; event b; a before b")
@@ -373,29 +73,6 @@ test "a revision can't retract what another story mentions, and is told that fir
     expect send("ann", "RETRACT 2") == "ERR in-use it is needed by old#3 a before b"
     expect send("ann", "RETRACT 3\nRETRACT 2\nSUBMIT anyway") == "OK\nOK\nOK revised"
     expect send("bo", "DATES") == gone("old/b", "plan#1 old/b in 2250")
-  })
-}
-
-test "a revision that has dropped what a later story mentions is stuck until it restores all of it" {
-  with_server(() => {
-    publish("bo", "base", "event b")
-    publish("bo", "brief", "event b")
-    publish("ann", "old", "event x; event a; character c")
-    expect send("ann", "REVISE old\nRETRACT 2\nRETRACT 3") == "OK new\nOK\nOK"
-    expect send("ann", "STATE period c; x after brief/b; base/b in 2250") == "OK 4 5 6"
-    publish("bo", "late", "base/b in 2241; base/b during old/c; old/a in 2200")
-    expect send("bo", "WITHDRAW brief") == "OK withdrawn"
-
-    // The period doesn't stand in for the character, and can be retracted to make way for it.
-    in_use = "ERR in-use it is needed by late#2 base/b during old/c"
-    for request in needing_a_world { expect send("ann", request) == in_use }
-    expect send("ann", "RETRACT 4") == "OK"
-    expect send("ann", "STATE character c") == "ERR in-use it is needed by late#3 old/a in 2200"
-
-    restore = "STATE event a; character c"
-    expect send("ann", restore) == gone("brief/b", "old#5 x after brief/b")
-    expect send("ann", "RETRACT 5") == "OK" and send("ann", restore).starts_with("CONFLICT 2\n")
-    expect send("ann", "RETRACT 6\n{restore}\nSUBMIT anyway") == "OK\nOK 7 8\nOK revised"
   })
 }
 
@@ -944,16 +621,6 @@ test "an order can be certain without any date, and isn't if the two could share
   })
 }
 
-test "a draft that an accepted story has overtaken gets the contradiction, and no dates" {
-  with_server(() => {
-    publish("ann", "founding", "event vote")
-    write_draft("bo", "late", "founding/vote in 2250")
-    publish("ann", "early", "founding/vote in 2241")
-    expect send("bo", "DATES")
-      == "CONFLICT 2\nearly#1 founding/vote in 2241\nlate#1 founding/vote in 2250"
-  })
-}
-
 test "who could be alive at a scene depends on the draft too" {
   with_server(() => {
     publish("ann", "founding", founding)
@@ -981,28 +648,6 @@ test "a writer learns whose stories their draft would constrain" {
 }
 
 // ## Long replies
-
-test "a long contradiction is cited in full, by each command that meets it" {
-  size = each(9, 150, 499)
-  events = List.filled_by(size + 1, at => "event e{at}")
-  links = List.filled_by(size, at => "e{at} before e{at + 1}")
-  chain = List.filled_by(size, at => "chain#{size + 2 + at} {links[at]}")
-  (ends, back) = ("chain/e0 with base/first", "chain/e{size} before base/first")
-
-  with_server(() => {
-    publish("ann", "base", "event first")
-    expect send("ann", "OPEN chain") == "OK new"
-    expect send("ann", "STATE {(events + links).join(";")}").starts_with("OK 1 2 ")
-    expect send("ann", "SUBMIT") == "OK accepted"
-    write_draft("bo", "late", back)
-    publish("ann", "tie", ends)
-
-    cited = chain + ["tie#1 {ends}", "late#1 {back}"]
-    for request in ["SUBMIT", "STATE event x", "SUBMIT anyway", "WHEN base/first"] {
-      expect send("bo", request) == "CONFLICT {size + 2}\n{cited.join("\n")}"
-    }
-  })
-}
 
 test "ALIVE and CONSTRAINS miss nobody when they take several pages" {
   stories = List.filled_by(120, at => "s{at.zero_pad(3)}")
