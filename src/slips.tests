@@ -1,5 +1,5 @@
 // Makes up a careless writer's lines, and judges each SUBMIT and DISCARD among them by the replies
-// that came before it. main.tests sends them to the real server.
+// that came before it. scenes/slips.tests sends them to the real server.
 import random
 import ./facts { pick }
 
