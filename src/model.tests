@@ -1,5 +1,6 @@
 // A plain model of the server, written from README.md and NOTES.md. It makes up each writer's next
-// request, sends it and judges the reply. main.tests runs it against the real server.
+// request, sends it and judges the reply. scenes/random_sessions.tests runs it against the real
+// server.
 import random
 import ./facts { Bound, Distances, Fact, is_possible, pick }
 
