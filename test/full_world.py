@@ -10,7 +10,7 @@ import sys
 import threading
 import time
 
-from harness import Client, day_of, start_server, timed
+from harness import Client, Server, day_of, timed
 
 WORLD_SIZE = 50_000
 rng = random.Random(1)
@@ -121,13 +121,10 @@ def revise_and_withdraw(ann, bo, story_size):
 
 def main():
     story_size = int(sys.argv[1]) if len(sys.argv) > 1 else 1_000
-    server = start_server()
-    try:
+    with Server("data"):
         timed("filling the world", lambda: fill(Client("ann"), story_size))
-        server.kill()
-        server.wait()
-        server = timed("starting again after a kill", start_server)
 
+    with timed("starting again after a kill", lambda: Server("data")) as server:
         bo = Client("bo")
         check_answers(bo)
         revise_and_withdraw(Client("ann"), bo, story_size)
@@ -152,10 +149,7 @@ def main():
         heads = timed("DATES *, by 40 at once", lambda: [it.lines.readline() for it in crowd])
         assert heads == ["ROWS 100 MORE 1\n"] * 40, heads
 
-        server.terminate()
-        assert server.wait(20) == 0
-    finally:
-        server.kill()
+        assert server.shut_down() == 0
 
 
 main()

@@ -13,15 +13,29 @@ def token(writer):
     return f"{writer}-0123456789abcdef"
 
 
-def start_server(data="data"):
-    writers = ",".join(f"{name}:{token(name)}" for name in ["ann", "bo"])
-    server = subprocess.Popen(
-        [os.environ["PROGRAM"], "--listen", f"127.0.0.1:{os.environ['PORT']}"],
-        env={**os.environ, "WRITERS": writers, "DATA": data},
-        stdout=subprocess.PIPE,
-    )
-    assert server.stdout.readline().startswith(b"listening on")
-    return server
+class Server:
+    """Runs until the end of its `with`, which kills it. Its data is new, unless a folder is named."""
+
+    def __init__(self, data=None):
+        writers = ",".join(f"{name}:{token(name)}" for name in ["ann", "bo"])
+        self.process = subprocess.Popen(
+            [os.environ["PROGRAM"], "--listen", f"127.0.0.1:{os.environ['PORT']}"],
+            env={**os.environ, "WRITERS": writers, "DATA": data or tempfile.mkdtemp(dir=".")},
+            stdout=subprocess.PIPE,
+        )
+        assert self.process.stdout.readline().startswith(b"listening on")
+
+    def __enter__(self):
+        return self
+
+    def __exit__(self, *_):
+        self.process.kill()
+        self.process.wait()
+
+    def shut_down(self):
+        """Asks it to stop, and returns its exit code."""
+        self.process.terminate()
+        return self.process.wait(20)
 
 
 class Client:
@@ -74,8 +88,7 @@ def constrains_within(max_slowdown, label, stories, requests):
 
     It may take only so many times as long as a WHEN does there, which holds on a slow machine too.
     """
-    server = start_server(tempfile.mkdtemp(dir="."))
-    try:
+    with Server():
         client = Client("ann")
         for name, sentences in stories:
             client.publish(name, sentences)
@@ -88,9 +101,6 @@ def constrains_within(max_slowdown, label, stories, requests):
         print(f"{allowed:8.3f} s  allowed for {label}", flush=True)
         client.socket.settimeout(allowed)
         return [" ".join(row) for row in timed("taken", lambda: client.ok("CONSTRAINS"))]
-    finally:
-        server.kill()
-        server.wait()
 
 
 def day_of(date):

@@ -7,7 +7,7 @@ a slow machine too.
 import random
 import statistics
 
-from harness import Client, day_of, start_server
+from harness import Client, Server, day_of
 
 MAX_SLOWDOWN = 15
 PERIODS = 499  # in each story
@@ -86,8 +86,7 @@ def slowdown(client, sentences, least_days):
 
 
 def check(world):
-    server = start_server(world.__name__)
-    try:
+    with Server():
         client = Client("ann")
         client.publish("chronicle", DECLARED + IN_ORDER)
         for number in range(48):
@@ -101,9 +100,6 @@ def check(world):
                 print(f"{times:6.1f} times as long  {label}", flush=True)
                 if times > MAX_SLOWDOWN:
                     yield label
-    finally:
-        server.kill()
-        server.wait()
 
 
 too_slow = [label for world in [saga, fan] for label in check(world)]

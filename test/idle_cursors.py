@@ -1,6 +1,6 @@
 #!/usr/bin/env python3
 """Leaves cursors idle over the longest lists, whose events have the longest names."""
-from harness import Client, start_server
+from harness import Client, Server
 
 
 def longest(name):
@@ -60,15 +60,12 @@ def check_a_full_world(ann, events):
 
 
 def main():
-    server = start_server()
-    try:
+    with Server():
         ann = Client("ann")
         events = publish_periods(ann, range(25))
         check_half_a_world(ann, events)
         events += publish_periods(ann, range(25, 50))
         check_a_full_world(ann, events)
-    finally:
-        server.kill()
 
 
 main()

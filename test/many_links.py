@@ -5,7 +5,7 @@ It may take as long as three plain questions for each story, which holds on a sl
 """
 import statistics
 
-from harness import Client, start_server
+from harness import Client, Server
 
 # The number of stories, the number of scenes in each, and the gap from one scene to the next.
 WORLDS = [(200, 33, "10 days"), (300, 20, "1 to 3 weeks"), (150, 60, "10 to 12 days")]
@@ -31,8 +31,7 @@ def drafts(stories):
 
 
 def check(stories, scenes, gap):
-    server = start_server(f"world-{stories}")
-    try:
+    with Server():
         client = Client("ann")
         for number in range(stories):
             client.publish(f"s{number:03}", retelling(number, scenes, gap))
@@ -49,9 +48,6 @@ def check(stories, scenes, gap):
             print(f"{times:6.0f} times as long  {label}", flush=True)
             if times > 3 * stories:
                 yield label
-    finally:
-        server.kill()
-        server.wait()
 
 
 too_slow = [label for world in WORLDS for label in check(*world)]

@@ -5,7 +5,7 @@ Each of those stories has a revision too, so their writer has all the drafts tha
 """
 import time
 
-from harness import Client, start_server
+from harness import Client, Server
 
 MAX_SLOWDOWN = 4  # against DATES *, which holds on a slow machine too
 HUB, EVENT = "hub".ljust(48, "x"), "e".ljust(48, "x")
@@ -52,8 +52,7 @@ def first_page_seconds(client, request):
 
 def check(world):
     """Returns how many times as long as DATES * it takes."""
-    server = start_server(world.__name__)
-    try:
+    with Server():
         ann, request = Client("ann"), f"MENTIONS {HUB}"
         rows = fill(ann, world)
         assert ann.ok(request) == rows
@@ -62,9 +61,6 @@ def check(world):
         seconds, usual = first_page_seconds(ann, request), first_page_seconds(ann, "DATES *")
         print(f"{seconds:8.3f} s  {len(rows)} rows, where DATES * took {usual:.3f} s", flush=True)
         return seconds / usual
-    finally:
-        server.kill()
-        server.wait()
 
 
 assert check(scenes) <= MAX_SLOWDOWN

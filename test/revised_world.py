@@ -6,7 +6,7 @@ a slow machine too.
 """
 import random
 
-from harness import Client, start_server
+from harness import Client, Server
 
 MAX_SLOWDOWN = 6
 STORIES = 50
@@ -50,8 +50,7 @@ def time_commands(client, sentence, submitted):
 
 
 def check(world):
-    server = start_server(world.__name__)
-    try:
+    with Server():
         client = Client("ann")
         client.publish("hub", HUB + ["e9 at most 15 years after e0"])
         for number in range(STORIES):
@@ -73,9 +72,6 @@ def check(world):
                 print(f"{times:6.1f} times as long  {label}", flush=True)
                 if times > MAX_SLOWDOWN:
                     yield label
-    finally:
-        server.kill()
-        server.wait()
 
 
 too_slow = [label for world in [tangle, annals] for label in check(world)]
