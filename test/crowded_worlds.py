@@ -5,7 +5,7 @@ Each draft puts the old before the young, which was true already. All but the la
 """
 import random
 
-from harness import constrains_within
+from timing import constrains_within
 
 MAX_SLOWDOWN = 150
 HISTORY = [

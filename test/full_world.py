@@ -8,9 +8,9 @@ for that history.
 import random
 import sys
 import threading
-import time
 
-from harness import Client, Server, day_of, timed
+from harness import Client, Server, day_of
+from timing import seconds_for, timed
 
 WORLD_SIZE = 50_000
 rng = random.Random(1)
@@ -88,9 +88,7 @@ def time_constrains(client, label):
     asking.start()
     longest, other = 0, Client("ann")
     while asking.is_alive():
-        began = time.monotonic()
-        other.ok("DRAFTS")
-        longest = max(longest, time.monotonic() - began)
+        longest = max(longest, seconds_for(other.ask, "DRAFTS", ["ROWS"]))
         asking.join(0.1)
     print(f"{'':12}{len(rows[0])} stories, and another writer waited up to {longest:.3f} s")
     assert longest < 10

@@ -1,10 +1,8 @@
-"""What the scripts share. PROGRAM is the built server, and PORT a free port."""
+"""The scripts' server and client. PROGRAM is the built server, and PORT a free port."""
 import os
 import socket
-import statistics
 import subprocess
 import tempfile
-import time
 
 MONTHS = [31, 28, 31, 30, 31, 30, 31, 31, 30, 31, 30, 31]
 
@@ -67,40 +65,6 @@ class Client:
         self.ok(f"OPEN {name}")
         self.ok("STATE " + "; ".join(sentences))
         self.ok("SUBMIT")
-
-    def seconds(self, request, expected):
-        """Times a request, whose reply has to begin with the expected words."""
-        began = time.monotonic()
-        head, _ = self.ask(request)
-        assert head[: len(expected)] == expected, (request[:60], head[:5])
-        return time.monotonic() - began
-
-
-def timed(label, work):
-    began = time.monotonic()
-    result = work()
-    print(f"{time.monotonic() - began:8.3f} s  {label}", flush=True)
-    return result
-
-
-def constrains_within(max_slowdown, label, stories, requests):
-    """Returns the rows of CONSTRAINS, on a new server that has had these stories and requests.
-
-    It may take only so many times as long as a WHEN does there, which holds on a slow machine too.
-    """
-    with Server():
-        client = Client("ann")
-        for name, sentences in stories:
-            client.publish(name, sentences)
-        for request in requests:
-            client.ok(request)
-
-        question = f"WHEN {client.ok('DATES')[0][0]}"
-        usual = statistics.median(client.seconds(question, ["OK"]) for _ in range(9))
-        allowed = max_slowdown * usual + 1  # The second is for a pause of the machine.
-        print(f"{allowed:8.3f} s  allowed for {label}", flush=True)
-        client.socket.settimeout(allowed)
-        return [" ".join(row) for row in timed("taken", lambda: client.ok("CONSTRAINS"))]
 
 
 def day_of(date):

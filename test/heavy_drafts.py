@@ -5,9 +5,9 @@ A command may take only so many times as long as a question does with no draft o
 a slow machine too.
 """
 import random
-import statistics
 
 from harness import Client, Server, day_of
+from timing import check_slowdown, least_seconds, median_seconds
 
 MAX_SLOWDOWN = 15
 PERIODS = 499  # in each story
@@ -67,11 +67,10 @@ ORDERS = {
 }
 
 
-def slowdown(client, sentences, least_days):
-    """How many times longer than usual the slowest command on this draft takes."""
+def check_draft(client, label, sentences, least_days):
     first, last = "chronicle/p0.start", f"chronicle/p{LAST}.end"
     question = f"ORDER {first} {last}"
-    usual = statistics.median(client.seconds(question, ["OK"]) for _ in range(3))
+    usual = median_seconds(client.ask, question, ["OK"], tries=3)
     client.ok("OPEN draft")
     commands = [
         ("STATE " + "; ".join(sentences), ["OK"]),
@@ -79,10 +78,9 @@ def slowdown(client, sentences, least_days):
         (f"STATE {last} at most {least_days - 1} days after {first}", ["CONFLICT"]),
     ]
 
-    # A second try keeps a pause of the machine from counting.
-    took = max(min(client.seconds(*command) for _ in range(2)) for command in commands)
+    slowest = max(least_seconds(client.ask, *command, tries=2) for command in commands)
+    check_slowdown(label, slowest, usual, MAX_SLOWDOWN)
     client.ok("DISCARD anyway")
-    return took / usual
 
 
 def check(world):
@@ -95,12 +93,9 @@ def check(world):
         for draft, least_days in DRAFTS:
             for order, positions in ORDERS.items():
                 sentences = [it for at in positions for it in draft(f"chronicle/p{at}", at)]
-                times = slowdown(client, sentences, least_days)
                 label = f"{world.__name__}, {draft.__name__}, {order}"
-                print(f"{times:6.1f} times as long  {label}", flush=True)
-                if times > MAX_SLOWDOWN:
-                    yield label
+                check_draft(client, label, sentences, least_days)
 
 
-too_slow = [label for world in [saga, fan] for label in check(world)]
-assert not too_slow, too_slow
+check(saga)
+check(fan)

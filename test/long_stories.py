@@ -2,13 +2,13 @@
 """Times CONSTRAINS for long drafts, among long stories whose characters all live through a siege."""
 import random
 
-from harness import constrains_within
+from timing import constrains_within
 
 BATTLES = 200
 
 
 def check_the_longest():
-    """This may take about what it once took among stories of 50 statements."""
+    """Each of the draft's 999 sentences may take about as long as one question."""
     stories = [("war", ["event siege"] + [f"event b{j}" for j in range(999)])]
     for k in range(24):
         stories.append((f"cast{k}", [f"character c{i}" for i in range(1_000)]))

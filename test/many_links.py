@@ -3,9 +3,8 @@
 
 It may take as long as three plain questions for each story, which holds on a slow machine too.
 """
-import statistics
-
 from harness import Client, Server
+from timing import check_slowdown, least_seconds, median_seconds
 
 # The number of stories, the number of scenes in each, and the gap from one scene to the next.
 WORLDS = [(200, 33, "10 days"), (300, 20, "1 to 3 weeks"), (150, 60, "10 to 12 days")]
@@ -40,15 +39,10 @@ def check(stories, scenes, gap):
             client.ok(f"OPEN draft-{number}")
             client.ok("STATE " + "; ".join(sentences))
             assert [row[0] for row in client.ok("CONSTRAINS")] == constrained, sentences
-            usual = statistics.median(client.seconds("WHEN s000/e0", ["OK"]) for _ in range(5))
-
-            # A second try keeps a pause of the machine from counting.
-            times = min(client.seconds("CONSTRAINS", ["ROWS"]) for _ in range(2)) / usual
-            label = f"{stories} stories, draft {number}"
-            print(f"{times:6.0f} times as long  {label}", flush=True)
-            if times > 3 * stories:
-                yield label
+            usual = median_seconds(client.ask, "WHEN s000/e0", ["OK"], tries=5)
+            seconds = least_seconds(client.ask, "CONSTRAINS", ["ROWS"], tries=2)
+            check_slowdown(f"{stories} stories, draft {number}", seconds, usual, 3 * stories)
 
 
-too_slow = [label for world in WORLDS for label in check(*world)]
-assert not too_slow, too_slow
+for world in WORLDS:
+    check(*world)

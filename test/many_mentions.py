@@ -3,9 +3,10 @@
 
 Each of those stories has a revision too, so their writer has all the drafts that she may.
 """
-import time
+import math
 
 from harness import Client, Server
+from timing import check_slowdown, least_seconds
 
 MAX_SLOWDOWN = 4  # against DATES *, which holds on a slow machine too
 HUB, EVENT = "hub".ljust(48, "x"), "e".ljust(48, "x")
@@ -39,29 +40,18 @@ def fill(ann, sentence_at):
     return rows
 
 
-def first_page_seconds(client, request):
-    """The whole list is made for its first page. More tries keep a pause from counting."""
-    took = []
-    for _ in range(9):
-        began = time.monotonic()
-        head, _ = client.page(request)
-        took.append(time.monotonic() - began)
-        assert head[0] == "ROWS", head
-    return min(took)
-
-
-def check(world):
-    """Returns how many times as long as DATES * it takes."""
+def check(world, max_slowdown):
     with Server():
         ann, request = Client("ann"), f"MENTIONS {HUB}"
         rows = fill(ann, world)
         assert ann.ok(request) == rows
         assert Client("bo").ok(request) == [row for row in rows if row[1] == "accepted"]
 
-        seconds, usual = first_page_seconds(ann, request), first_page_seconds(ann, "DATES *")
-        print(f"{seconds:8.3f} s  {len(rows)} rows, where DATES * took {usual:.3f} s", flush=True)
-        return seconds / usual
+        # The whole list is made for its first page.
+        seconds = least_seconds(ann.page, request, ["ROWS"], tries=9)
+        usual = least_seconds(ann.page, "DATES *", ["ROWS"], tries=9)
+        check_slowdown(f"{len(rows)} rows", seconds, usual, max_slowdown)
 
 
-assert check(scenes) <= MAX_SLOWDOWN
-check(longest_rows)  # That world has one event, so DATES * has just one row to make.
+check(scenes, MAX_SLOWDOWN)
+check(longest_rows, math.inf)  # That world has one event, so DATES * has just one row to make.

@@ -7,6 +7,7 @@ a slow machine too.
 import random
 
 from harness import Client, Server
+from timing import check_slowdown, least_seconds
 
 MAX_SLOWDOWN = 6
 STORIES = 50
@@ -41,9 +42,7 @@ def annals(number, at):
 def time_commands(client, sentence, submitted):
     """Returns the time of each command on the open draft, and how many stories it constrains."""
     requests = [(f"STATE {sentence}", "OK"), ("WHEN e0", "OK"), ("CONSTRAINS", "ROWS")]
-
-    # More tries keep a pause of the machine from counting.
-    took = {it.split()[0]: min(client.seconds(it, [word]) for _ in range(5)) for it, word in requests}
+    took = {it.split()[0]: least_seconds(client.ask, it, [word], tries=5) for it, word in requests}
     constrained = len(client.ok("CONSTRAINS"))
     assert client.ok("SUBMIT") == [submitted]
     return took, constrained
@@ -68,11 +67,9 @@ def check(world):
             took, constrained = time_commands(client, sentence, "revised")
             assert constrained == expected, (sentence, constrained)
             for command, seconds in took.items():
-                times, label = seconds / usual[command], f"{world.__name__}, {sentence}, {command}"
-                print(f"{times:6.1f} times as long  {label}", flush=True)
-                if times > MAX_SLOWDOWN:
-                    yield label
+                label = f"{world.__name__}, {sentence}, {command}"
+                check_slowdown(label, seconds, usual[command], MAX_SLOWDOWN)
 
 
-too_slow = [label for world in [tangle, annals] for label in check(world)]
-assert not too_slow, too_slow
+check(tangle)
+check(annals)
