@@ -1,77 +1,147 @@
 # Shared World Continuity Server
 
-A timeline server for writers who share one invented future. You state loose facts in a draft, such as that a voyage lasts three to five years. The server combines them with the accepted stories, and tells you what remains possible, or which statements contradict each other.
+This is a timeline server for writers who set their stories in one invented future, usually without exact dates. You state loose facts in a private *draft*, such as that a voyage lasts three to five years. The server combines them with everyone's accepted stories, and tells you what remains possible, or which statements contradict each other. When you submit a draft that fits, it becomes an accepted story that others can build on.
 
 ## Running it
-Build it with `stet build`. Then give each writer a random token, and start it:
+The examples on this page run as they're shown, one after another in one bash shell. Begin in the project's folder, with no data saved yet. These lines build the server, give two writers a random token each, and start it:
 
-    export WRITERS="ann:$(od -An -N16 -tx8 /dev/urandom | tr -d ' '),bo:$(od -An -N16 -tx8 /dev/urandom | tr -d ' ')"
-    echo "$WRITERS"
-    tmp/main --listen 127.0.0.1:7070
+```sh
+stet build
+ANN_TOKEN=$(od -An -N16 -tx8 /dev/urandom | tr -d ' ')
+BO_TOKEN=$(od -An -N16 -tx8 /dev/urandom | tr -d ' ')
+export WRITERS="ann:$ANN_TOKEN,bo:$BO_TOKEN"
+tmp/main --listen 127.0.0.1:7070 &
+sleep 1
+```
 
-It saves to the folder that `DATA` names, or to ./data. The protocol is lines of text over TCP, so `nc 127.0.0.1 7070` is a client. Nothing is encrypted, so reach it from other machines through a tunnel such as SSH.
+It prints two warnings, which "Keeping the data" explains, and `listening on 127.0.0.1:7070`. When you've finished, `kill $!` stops it.
+
+The protocol is lines of text over TCP, so `nc 127.0.0.1 7070` will do as a client. The first line has to be LOGIN and the writer's token. Nothing is encrypted, so reach the server from other machines through a tunnel such as SSH. The examples use this function, which signs in as ann, sends its input and prints the replies:
+
+```sh
+as_ann() (
+  exec 3<>/dev/tcp/127.0.0.1/7070
+  { echo "LOGIN $ANN_TOKEN"; cat; echo QUIT; } >&3
+  cat <&3
+)
+```
 
 ## A session
-Lines after `>` are the writer's.
+Ann writes a first story, and submits it. Each statement gets a number.
 
-    > LOGIN ann's-token
-    OK ann
-    > OPEN founding
-    OK new
-    > STATE character ada; ada.birth in 2200; ada lives 60 to 80 years
-    OK 1 2 3
-    > STATE event coronation; coronation between 2240 and 2245
-    OK 4 5
-    > SUBMIT
-    OK accepted
-    > OPEN exile
-    OK new
-    > STATE period voyage; voyage lasts 3 to 5 years; voyage.start after 2238
-    OK 1 2 3
-    > STATE event meeting; meeting after voyage.end; meeting before founding/coronation
-    OK 4 5 6
-    > DATES
-    ROWS 4 END
-    exile/voyage.start 2239-01-01 2242-12-29
-    exile/voyage.end 2242-01-01 2245-12-29
-    exile/meeting 2242-01-02 2245-12-30
-    founding/coronation 2242-01-03 2245-12-31
-    > ORDER voyage.start founding/coronation
-    OK certain before 1097 2554
-    > ALIVE meeting
-    ROWS 1 END
-    founding/ada certainly
-    > CONSTRAINS
-    ROWS 1 END
-    founding ann dates founding/coronation
-    > STATE meeting in 2241
-    CONFLICT 4
-    exile#2 voyage lasts 3 to 5 years
-    exile#3 voyage.start after 2238
-    exile#5 meeting after voyage.end
-    exile#7 meeting in 2241
+```sh
+as_ann <<END
+OPEN founding
+STATE character ada; ada.birth in 2200; ada lives 60 to 80 years
+STATE event coronation; coronation between 2240 and 2245
+SUBMIT
+END
+```
+```text
+OK ann
+OK new
+OK 1 2 3
+OK 4 5
+OK accepted
+OK bye
+```
+
+Then she drafts a second story that leans on the first, and asks for the earliest and latest date of each event.
+
+```sh
+as_ann <<END
+OPEN exile
+STATE period voyage; voyage lasts 3 to 5 years; voyage.start after 2238
+STATE event meeting; meeting after voyage.end; meeting before founding/coronation
+DATES
+END
+```
+```text
+OK ann
+OK new
+OK 1 2 3
+OK 4 5 6
+ROWS 4 END
+exile/voyage.start 2239-01-01 2242-12-29
+exile/voyage.end 2242-01-01 2245-12-29
+exile/meeting 2242-01-02 2245-12-30
+founding/coronation 2242-01-03 2245-12-31
+OK bye
+```
+
+She asks whether the voyage starts before the coronation, who could be alive at the meeting, and whose stories her draft would constrain. Then she tries a date that can't be true, and the server refuses it by citing the statements that contradict each other.
+
+```sh
+as_ann <<END
+OPEN exile
+ORDER voyage.start founding/coronation
+ALIVE meeting
+CONSTRAINS
+STATE meeting in 2241
+END
+```
+```text
+OK ann
+OK resumed
+OK certain before 1097 2554
+ROWS 1 END
+founding/ada certainly
+ROWS 1 END
+founding ann dates founding/coronation
+CONFLICT 4
+exile#2 voyage lasts 3 to 5 years
+exile#3 voyage.start after 2238
+exile#5 meeting after voyage.end
+exile#7 meeting in 2241
+OK bye
+```
 
 ## Correcting a story
-    > REVISE founding
-    OK new
-    > RETRACT 3
-    OK
-    > STATE ada lives 70 to 90 years
-    OK 6
-    > SUBMIT
-    OK revised
+Here Ann gives Ada a longer life.
 
-A *revision* is a private draft that has the name of your accepted story, and starts as a copy of it. On a connection that has it open, your commands use it in place of that story, apart from STORIES. Everyone else sees the accepted version until you submit it. WITHDRAW takes a story out altogether. If that would lose a statement that your revision has retracted, it replies `ERR incomplete` and cites the statement, until you add `anyway`.
+```sh
+as_ann <<END
+REVISE founding
+RETRACT 3
+STATE ada lives 70 to 90 years
+SUBMIT
+END
+```
+```text
+OK ann
+OK new
+OK
+OK 6
+OK revised
+OK bye
+```
 
-Neither can remove an event, a period or a character that another accepted story mentions, and `ERR in-use` cites the statement that does. Drafts hold up nothing. One that mentions what's gone gets `ERR missing`, citing the statement, until that's retracted or the thing is back.
+A *revision* is a private draft that has the name of your accepted story, and starts as a copy of it. On a connection that has it open, your commands use it in place of that story, apart from STORIES. Everyone else sees the accepted version until you submit it.
+
+**OPEN resumes a revision too, even one that you've forgotten.** It replies just `OK resumed`, and SUBMIT then replaces the accepted story, so whatever the revision had retracted is lost. A name that's in both DRAFTS and STORIES is a revision. Open it and read it with SHOW before you submit it, or DISCARD it to keep the accepted story as it is.
+
+WITHDRAW takes a story out altogether. If that would lose a statement that your revision has retracted, it replies `ERR incomplete` and cites the statement, until you add `anyway`.
+
+Neither a revision nor a withdrawal can remove an event, a period or a character that another accepted story mentions, and `ERR in-use` cites the statement that does. Drafts hold up nothing. One that mentions what's gone gets `ERR missing`, citing the statement, until that's retracted or the thing is back.
 
 To see what leans on a story before you change it, ask:
 
-    > MENTIONS founding
-    ROWS 1 END
-    ann draft exile#6 meeting before founding/coronation
+```sh
+echo "MENTIONS founding" | as_ann
+```
+```text
+OK ann
+ROWS 1 END
+ann draft exile#6 meeting before founding/coronation
+OK bye
+```
 
 It lists the statements outside that story that mention anything of it, even what a revision has removed. They come from the accepted stories and from your own drafts and revisions, open or not. Other writers' drafts are private, so they aren't listed, though your change may break one. An `accepted` row means that WITHDRAW would be refused.
+
+## Keeping the data
+The server saves to the folder that `DATA` names, or to ./data. It warns of two things at its first start, and neither stops it from working.
+- **The folder has no store.** That's as it should be the first time. From then on, start the server with `DATA_THERE=1`, and it will refuse to start if its data is missing. Without that, a mistyped folder would start an empty world.
+- **It knows of no backup.** This is repeated at each start. If the data needs no backup, as when you're trying the examples, set `BACKUP_SENT=none`. Otherwise run `stet release --verify` and `stet deploy backup`, which need Stet's extra tools, to get out/backup. Send copies off the machine with `out/backup send`, and set `BACKUP_SENT` to the folder where that writes its receipt. `stet doc BACKUPS` has the steps, which haven't been tried with this server.
 
 ## Sentences
 | Sentence | Meaning |
@@ -93,7 +163,7 @@ A name is up to 48 of `a-z`, `0-9` and `-`, and starts with a letter. It belongs
 | Command | What it does, and its reply or rows |
 |-|-|
 | `LOGIN token` | Has to be the first line. |
-| `OPEN story`, `LEAVE` | Starts or resumes a draft, or sets it aside. Drafts are saved, and private. |
+| `OPEN story`, `LEAVE` | Starts or resumes a draft, or sets it aside. OPEN resumes a revision too. Drafts are saved, and private. |
 | `REVISE story` | Starts or resumes a revision of your accepted story. It counts as an OPEN. |
 | `WITHDRAW story [anyway]` | Makes your accepted story a draft again, or leaves its revision as that draft. If that has retracted an accepted statement, it needs `anyway`. |
 | `STATE sentence[; sentence...]` | Adds all of them or none, and replies with their numbers. One that the draft has in the same words keeps its number. |
@@ -129,7 +199,16 @@ The server takes it that the writers trust one another:
 - **Nothing limits the time of a CONSTRAINS.** Speed, below, says what these two can cost.
 
 ## What's proved
-A *timeline* gives every event a day. src/timelines.stet says when a statement is true of one, and the claims rest on that. The numbers here are those of the rules in NOTES.md.
+It's proved that the accepted stories can always all be true together. It's also proved that the dates, the orders and the living characters that the server works out are exactly those that the statements allow, that nobody else can read or change your draft, and that only you can change your accepted story.
+
+That the statements in a CONFLICT really contradict each other is checked on every call, by a check that's proved.
+
+The list that CONSTRAINS gives is only tested. So are reading sentences, writing replies, signing in, accepting what's valid, surviving a crash, and speed.
+
+`stet prove --thorough` checks the proofs, and `stet test --thorough --scripts` runs the tests.
+
+### In detail
+A *timeline* gives every event a day. src/timelines.stet says when a statement is true of one, and the claims rest on that. The numbers in parentheses are those of the rules in NOTES.md.
 
 **Proved:**
 - **The accepted stories (1).** A new world has a timeline that makes them all true, and no change takes that away.
@@ -175,16 +254,22 @@ When a draft moves much of the world, an unproved search proposes the timeline t
 In a full world of 50,000 statements, most commands take 10 to 100 ms. MENTIONS took 7 ms for 50,000 rows, as did `DATES *` in that world, and 16 ms for the longest list that there can be. These cost more:
 - **CONSTRAINS** took 0.1 to 0.3 s for a draft of one line, where 19,000 characters hang on one war and one peace, and 4 s with 240 separate wars. For a draft that mentions hundreds of accepted events it usually took 2 to 10 s, among long stories or short. Other writers carry on, but it runs to its end even if the asker hangs up.
 - **The slowest CONSTRAINS that's known took two minutes, and that's no limit.** Its draft had 500 gaps, each tighter than the last, and each reaching the characters of 95 separate wars. A draft of one line took 80 s, where 9,500 stories of one statement each needed a search of their own.
-- **A draft that moves much of the world** is usually as quick as any other. The slowest that was found, 999 gaps across a tangled world, took 1.3 s a command, and its STATE held up other writers' changes for that long.
+- **A draft that moves much of the world** is usually as quick as any other. But the slowest that's known took 2 to 4 s a command, and another writer's OPEN waited up to 6 s, since changes are made one at a time. **That's no limit,** and on a busy machine such a STATE took 7.5 s. Its world had 1,400 reigns in a row and then a family tree of 20,000 characters, and the draft put two scenes at least 2 years apart in each of the last 1,000 reigns.
 - **A revision** costs about what a draft of its size does, and its CONSTRAINS up to about twice as much. Among 2,500 short stories, rewriting one that hundreds rest on took 17 s for CONSTRAINS, where a draft with those statements took 9 s.
 - **Cursors** keep their rows in memory, and 100,000 rows of DATES, with the longest names, took 15 MB for each connection. That many of MENTIONS, with the longest names and sentences, took 40 MB.
 
 ## The code
-- **main, talk, protocol, session:** the listener, one connection, its requests, and carrying them out.
-- **state, stories, revisions, witnesses:** what's saved, the rules for changing it, and the check of its days.
-- **names, calendar, statements, refusal:** the words that writers send and get back.
-- **world, catalog:** turn stories into limits. **limits, network, sweep, gaps:** solve those.
-- **queries, possibilities, lifetimes, impact, doubts, mentions, cursors:** the answers.
-- **timelines, privacy, proofs/:** what statements mean, the proofs about drafts and mentions, and lemmas. None of it runs.
-- model.tests, facts.tests and slips.tests are the models that main.tests runs against the server.
-- test/full_world.py, test/idle_cursors.py and slow/many_stories.sh run the built server at full size. test/heavy_drafts.py, test/many_links.py, test/crowded_worlds.py, test/long_stories.py, test/revised_world.py and test/many_mentions.py limit the time that hard drafts, CONSTRAINS, revisions and MENTIONS take.
+The server is in src/.
+- **main, talk, protocol and session** start the listener, handle one connection, read its requests and carry them out.
+- **state, stories, revisions and witnesses** have what's saved, the rules for changing it, and the check of its days.
+- **names, calendar, statements and refusal** have the words that writers send and get back.
+- **world and catalog** turn stories into limits, and **limits, network, sweep and gaps** solve those.
+- **queries, possibilities, lifetimes, mentions and cursors** give the answers.
+- **impact** answers CONSTRAINS, and its header explains the method and its terms. In **impact/**, comparison and baseline set up the question, searches measures gaps, and doubts, landmarks and hubs spare most of the searches.
+- **timelines** says what statements mean. **proofs/** has the proofs about privacy, accepted stories and mentions, and the lemmas. None of this runs.
+
+The tests are in four places.
+- A module's own tests are beside it.
+- **src/scenes/** runs the real main on a simulated network, disk and clock. It has a file for each subject, and harness.tests has their helpers. The models that they compare it with are model.tests, facts.tests and slips.tests in src/.
+- **test/** runs the built server. full_world.py and idle_cursors.py try it at full size, and the other scripts limit the time that hard drafts, CONSTRAINS, revisions and MENTIONS take. They share harness.py for the server and its clients, and timing.py for the clock.
+- **slow/many_stories.sh** takes minutes, so it has to be run by hand.
